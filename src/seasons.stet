@@ -1,0 +1,15 @@
+// Field seasons, which are the sampling occasions of the study.
+import time { Date }
+
+pub type SeasonName = Text where 1 <= it.size <= 64
+
+// Both days are part of the season.
+pub data Season { first_day: Date, last_day: Date } where first_day <= last_day
+
+pub fn Season.includes(self, day: Date) -> Bool { @first_day <= day <= @last_day }
+
+pub fn Season.overlaps(self, other: Season) -> Bool {
+  claim result == any day: Date { @includes(day) and other.includes(day) }
+
+  @includes(other.first_day) or other.includes(@first_day)
+}

@@ -1,0 +1,29 @@
+// The stored data, and the rules that every change to it has to pass.
+import server/saved_state { Tx }
+import server/store
+import ./seasons { Season, SeasonName }
+
+pub type State { pub seasons: store.Table<Text, Season> = store.Table() }
+pub State is store.Tables
+
+pub const database = saved_state.Database<State>.new()
+
+// Returns whether `season` shares a day with one that has another name.
+pub fn State.has_overlap(self, name: Str, season: Season) -> Bool {
+  @seasons.all().any(row => row.key() != name and row.value().overlaps(season))
+}
+
+pub State is saved_state.Stored {
+  keeps_members = true
+
+  fn rules(before: State, after: State, edit tx: Tx) {
+    // A new table won't compile until it's listed here.
+    State { seasons } = after
+
+    are_apart = seasons.all_changes(before.seasons, (name, _, saved) => {
+      not (saved is some(season) and after.has_overlap(name, season))
+    })
+
+    tx.guard_rule("no day is in two seasons", are_apart)
+  }
+}
