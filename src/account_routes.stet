@@ -1,11 +1,16 @@
-// Signing up, and logging in and out.
+// Signing up, logging in and out, and giving people their roles.
+import error
+import json { Json }
 import server/http { Anyone, NoLimit, Request, Response, SignedIn }
 import server/members
 import server/verbs { Verbs }
+import ./access { Coordinator, Role }
 import ./state { database }
 
 pub fn add_routes(edit router: http.Router<Text>) {
   router.write("POST /logout", log_out)
+  router.read("GET /team", list_team)
+  router.write("PUT /team/:name", set_role)
 
   // These hash a password, so they get a longer time limit.
   router.with(members.slow, group => {
@@ -25,4 +30,23 @@ fn log_in(_: Anyone<NoLimit>, request: Request) -> Response {
 
 fn log_out(caller: SignedIn<Text>, request: Request) -> Response {
   members.log_out(request, caller, database)
+}
+
+data Teammate is Json { name: Text, role: Role }
+data Team is Json { team: List<Teammate> }
+
+fn list_team(_: Coordinator) -> Team {
+  everyone = database.members().list().items
+  team = everyone.filter(member => member.role > Role.visitor.rank)
+  Team { team: team.map(member => Teammate { name: member.name, role: Role.of_rank(member.role) }) }
+}
+
+data NewRole is Json { role: Role }
+
+fn set_role(caller: Coordinator, request: Request, name: Str, new: NewRole) -> Response {
+  database.write(request, caller, (_, tx) => {
+    member = error.found(tx.members.by_name(name))
+    members.set_role(edit tx, member.id, new.role.rank, members.as_staff(caller), database)
+    http.json_of(200, Teammate { name: member.name, role: new.role })
+  })
 }

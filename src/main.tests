@@ -2,6 +2,8 @@
 // 2027-03-01.
 import json
 import tasks
+import server/access_test { Customer }
+import server/request_search
 import server/scenarios { Reply, TestClient, anonymous, as_user, kill, start }
 
 with scenarios
@@ -15,6 +17,15 @@ fn log_in(name: Str) -> TestClient {
   as_user(name)
     .with_login(anonymous().post("/login", "name={name}&password={name}+password", :form))
 }
+
+// Signs someone up, and has the coordinator give them a role.
+fn recruit(name: Str, role: Role) -> TestClient {
+  joined = anonymous().post("/join", "name={name}&password={name}+password", :form)
+  expect log_in("rosemary").put("/team/{name}", role_body(role)).status() == 200
+  as_user(name).with_login(joined)
+}
+
+fn role_body(role: Role) -> Text { json.object().put("role", role.name).finish() }
 
 fn set_season(client: TestClient, name: Str, first_day: Str, last_day: Str) -> Reply {
   days = json.object().put("first_day", first_day).put("last_day", last_day)
@@ -44,4 +55,59 @@ test "when two seasons ask for the same days at once, only one gets them" {
 
     expect statuses.sorted() == [200, 409]
   })
+}
+
+test "seasons are listed by date, whatever their names" {
+  with_server(() => {
+    rosemary = log_in("rosemary")
+    _ = set_season(rosemary, "dry", "2020-05-01", "2020-12-31")
+    _ = set_season(rosemary, "wet", "2020-01-01", "2020-04-30")
+    expect rosemary.get("/seasons").text_at("seasons.0.name") == "wet"
+    expect rosemary.delete("/seasons/wet").status() == 204
+    expect rosemary.delete("/seasons/wet").status() == 404
+    expect rosemary.get("/seasons").int_at("seasons.size") == 1
+  })
+}
+
+test "the study is open only to those whom a coordinator has given a role" {
+  with_server(() => {
+    (rosemary, olga) = (log_in("rosemary"), recruit("olga", :observer))
+    expect anonymous().get("/seasons").status() == 401
+    expect olga.get("/seasons").status() == 200
+    expect olga.put("/team/olga", role_body(:bander)).status() == 403
+    expect rosemary.get("/team").json_at("team.1") == `{"name":"olga","role":"observer"}`
+
+    expect rosemary.put("/team/olga", role_body(:visitor)).status() == 200
+    expect olga.get("/seasons").status() == 403
+    expect rosemary.get("/team").int_at("team.size") == 1
+  })
+}
+
+// Makes one person in each role, and some records, for the next two tests.
+fn set_up_team(name: Str) -> Customer {
+  rosemary = log_in("rosemary")
+  bander = recruit("{name}-bander", :bander)
+  observer = recruit("{name}-observer", :observer)
+  visitor = recruit("{name}-visitor", :visitor)
+  _ = set_season(rosemary, "2020", "2020-01-01", "2020-04-30")
+
+  Customer {
+    people: [rosemary, bander, observer, visitor],
+    refused: [
+      (visitor, "/* except /join /login /logout /healthz"),
+      (observer, "POST PUT DELETE /* except /join /login /logout"),
+      (observer, "/team/*"),
+      (bander, "PUT DELETE /seasons/*"),
+      (bander, "/team/*"),
+    ],
+  }
+}
+
+test "each route refuses the roles that it isn't for" {
+  set_time_limit(5m)
+  access_test.run(with_server, set_up_team, [:shared("/*")])
+}
+
+test "no sequence of requests breaks a rule or causes a panic" (seed: request_search.Seed) {
+  request_search.run(with_server, seed, set_up_team)
 }

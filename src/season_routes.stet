@@ -2,17 +2,22 @@
 import error
 import json { Json }
 import time { Date }
-import server/http { Request, Response, Staff }
+import server/http { Request, Response }
 import server/verbs { Verbs }
+import ./access { Coordinator, Observer }
 import ./seasons { Season, SeasonName }
 import ./state { database }
 
-pub fn add_routes(edit router: http.Router<Text>) { router.write("PUT /seasons/:name", set) }
+pub fn add_routes(edit router: http.Router<Text>) {
+  router.read("GET /seasons", list)
+  router.write("PUT /seasons/:name", set)
+  router.write("DELETE /seasons/:name", delete)
+}
 
 data SeasonDays is Json { first_day: Date, last_day: Date }
 data SeasonReply is Json { name: Text, first_day: Date, last_day: Date }
 
-fn set(caller: Staff<Text>, request: Request, name: SeasonName, days: SeasonDays) -> Response {
+fn set(caller: Coordinator, request: Request, name: SeasonName, days: SeasonDays) -> Response {
   SeasonDays { first_day, last_day } = days
   if last_day < first_day {
     fail error.bad_request("a season can't end before it begins")
@@ -27,5 +32,26 @@ fn set(caller: Staff<Text>, request: Request, name: SeasonName, days: SeasonDays
 
     state.seasons.put(name, season)
     http.json_of(200, SeasonReply { name, first_day, last_day })
+  })
+}
+
+// The records from its days are kept, and count again if another season takes those days.
+fn delete(caller: Coordinator, request: Request, name: Str) -> Response {
+  database.write(request, caller, (state, _) => {
+    if not state.seasons.has(name) { fail error.not_found() }
+    state.seasons.remove(name)
+    http.empty(204)
+  })
+}
+
+data SeasonList is Json { seasons: List<SeasonReply> }
+
+fn list(_: Observer, request: Request) -> SeasonList {
+  database.read(request, state => {
+    seasons = state.calendar().map(((name, season)) => {
+      SeasonReply { name, first_day: season.first_day, last_day: season.last_day }
+    })
+
+    SeasonList { seasons }
   })
 }

@@ -1,12 +1,18 @@
 // The stored data, and the rules that every change to it has to pass.
 import server/saved_state { Tx }
 import server/store
+import ./access { acts_as }
 import ./seasons { Season, SeasonName }
 
 pub type State { pub seasons: store.Table<Text, Season> = store.Table() }
 pub State is store.Tables
 
 pub const database = saved_state.Database<State>.new()
+
+// The seasons and their names, earliest first.
+pub fn State.calendar(self) -> List<(Text, Season)> {
+  @seasons.all().to_list().sorted_by(((_, season)) => season.first_day)
+}
 
 // Returns whether `season` shares a day with one that has another name.
 pub fn State.has_overlap(self, name: Str, season: Season) -> Bool {
@@ -19,6 +25,9 @@ pub State is saved_state.Stored {
   fn rules(before: State, after: State, edit tx: Tx) {
     // A new table won't compile until it's listed here.
     State { seasons } = after
+
+    by_coordinator = seasons.all_changes(before.seasons, (_, _, _) => acts_as(tx, :coordinator))
+    tx.guard_rule("only a coordinator changes the seasons", by_coordinator)
 
     are_apart = seasons.all_changes(before.seasons, (name, _, saved) => {
       not (saved is some(season) and after.has_overlap(name, season))
