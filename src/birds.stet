@@ -1,0 +1,63 @@
+// What banders have recorded of one bird, and when it could have been alive.
+import time { Date }
+import server/store
+import ./bands { Bands }
+
+// Darwin's finches have been known to reach about 17. Erring high only leaves a sighting
+// uncredited, while erring low could credit it to the wrong bird.
+const max_years_since_capture = 20
+
+pub type Bird {
+  pub readonly bands: Bands,
+  pub readonly caught_on: List<Date>,  // in the order that they were posted
+  pub readonly died_on: Date? = none,
+}
+  // No bird is caught after its death.
+  claim if @died_on is some(death) {
+    every day in @caught_on { day <= death }
+  }
+
+pub Bird is store.Row
+pub Bird is Equal
+
+// Why a new record can't be true of the bird.
+pub type Contradiction = other_bands | caught_after_death
+
+pub fn Bird.new(bands: Bands, banded_on: Date) -> Bird { Bird { bands, caught_on: [banded_on] } }
+
+// A second capture on the same day adds nothing.
+pub fn Bird.add_capture(edit self, bands: Bands, day: Date) {
+  claim fails == (bands != @bands or (@died_on is some(death) and death < day))
+  claim if succeeds { @caught_on.has(day) }
+  claim every earlier in old @caught_on { @caught_on.has(earlier) }
+
+  if bands != @bands { fail Contradiction.other_bands }
+  if @was_dead_before(day) { fail Contradiction.caught_after_death }
+  @caught_on.push_unique(day)
+}
+
+pub fn Bird.remove_capture(edit self, day: Date) { @caught_on.retain(caught => caught != day) }
+
+pub fn Bird.set_death(edit self, day: Date) {
+  if @caught_on.any(caught => caught > day) { fail Contradiction.caught_after_death }
+  @died_on = day
+}
+
+pub fn Bird.clear_death(edit self) { @died_on = none }
+
+fn Bird.was_dead_before(self, day: Date) -> Bool { @died_on is some(death) and death < day }
+
+pub fn Bird.could_be_alive(self, day: Date) -> Bool {
+  // No bird is seen before it was banded, or after it died.
+  claim if every caught in @caught_on { day < caught } { not result }
+  claim if @died_on is some(death) and death < day { not result }
+
+  // A bird that was certainly alive is never ruled out, however old it was.
+  claim if @caught_on.any(caught => caught <= day) and @caught_on.any(caught => day <= caught) {
+    result
+  }
+
+  was_banded = @caught_on.any(caught => caught <= day)
+  is_young_enough = @caught_on.any(caught => day.year - caught.year <= max_years_since_capture)
+  was_banded and is_young_enough and not @was_dead_before(day)
+}
