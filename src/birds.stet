@@ -7,6 +7,12 @@ import ./bands { Bands }
 // uncredited, while erring low could credit it to the wrong bird.
 const max_years_since_capture = 20
 
+// The number that banders know a bird by. It has no lower case, so "a1" and "A1" can't be two
+// birds.
+pub type BirdId = Text
+  where 1 <= it.size <= 32 and it.bytes.all(c => c is 'A'..='Z' | '0'..='9' | '-'),
+    "must be 1 to 32 capital letters, digits and hyphens"
+
 pub type Bird {
   pub readonly bands: Bands,
   pub readonly caught_on: List<Date>,  // in the order that they were posted

@@ -32,6 +32,20 @@ fn set_season(client: TestClient, name: Str, first_day: Str, last_day: Str) -> R
   client.put("/seasons/{name}", days.finish())
 }
 
+// Takes bands as words, as in "red ? metal bare", where ? is one that couldn't be read.
+fn bands_in(words: Str) -> List<Text?> {
+  words.words().map(word => if word == "?" { none } else { some("{word}") })
+}
+
+fn capture(client: TestClient, bird: Str, date: Str, bands: Str) -> Reply {
+  body = json.object().put("bird", bird).put("date", date).put("bands", bands_in(bands))
+  client.post("/captures", body.finish())
+}
+
+fn report_death(client: TestClient, bird: Str, date: Str) -> Reply {
+  client.put("/birds/{bird}/death", json.object().put("date", date).finish())
+}
+
 test "seasons may touch, but not share a day" {
   with_server(() => {
     rosemary = log_in("rosemary")
@@ -83,6 +97,71 @@ test "the study is open only to those whom a coordinator has given a role" {
   })
 }
 
+test "a bird is made by its first capture, and goes with its last" {
+  with_server(() => {
+    ben = recruit("ben", :bander)
+    for date in ["2021-02-01", "2020-02-01", "2021-02-01"] {
+      expect capture(ben, "A1", date, "red blue metal bare").status() == 201
+    }
+
+    expect ben.get("/birds/A1").json_at("caught_on") == `["2020-02-01","2021-02-01"]`
+    expect ben.delete("/birds/A1/captures/2020-02-02").status() == 404
+    expect ben.delete("/birds/A1/captures/2020-02-01").status() == 204
+    expect ben.get("/birds").json_at("birds.0.caught_on") == `["2021-02-01"]`
+    expect ben.delete("/birds/A1/captures/2021-02-01").status() == 204
+    expect ben.get("/birds/A1").status() == 404
+  })
+}
+
+test "a capture that can't be right is refused" {
+  with_server(() => {
+    ben = recruit("ben", :bander)
+    expect capture(ben, "A1", "2027-03-01", "red blue metal bare").status() == 201
+    expect capture(ben, "A1", "2027-03-02", "red blue metal bare").text_at("error") == "future_date"
+    expect capture(ben, "A1", "2020-02-01", "red red metal bare").text_at("error") == "other_bands"
+    expect capture(ben, "A2", "2020-02-01", "bare bare bare bare").text_at("error") == "no_bands"
+    expect capture(ben, "a1", "2020-02-01", "red blue metal bare").text_at("field") == "bird"
+    for bands in ["red ? metal bare", "red blue metal", "red blue metal mauve"] {
+      expect capture(ben, "A2", "2020-02-01", bands).status() == 400
+    }
+
+    expect ben.get("/birds").int_at("birds.size") == 1
+  })
+}
+
+test "a bander is told when a combination is already in use" {
+  with_server(() => {
+    ben = recruit("ben", :bander)
+    expect capture(ben, "A1", "2020-02-01", "red blue metal bare").json_at("same_bands_as") == "[]"
+    expect capture(ben, "A2", "2020-02-01", "red blue metal bare").json_at("same_bands_as")
+      == `["A1"]`
+  })
+}
+
+test "a dead bird can't be caught until its death is withdrawn" {
+  with_server(() => {
+    ben = recruit("ben", :bander)
+    _ = capture(ben, "A1", "2020-02-01", "red blue metal bare")
+    expect report_death(ben, "A1", "2020-01-31").status() == 409
+    expect report_death(ben, "A1", "2030-01-01").status() == 400
+    expect report_death(ben, "A1", "2020-06-01").text_at("died_on") == "2020-06-01"
+    expect capture(ben, "A1", "2021-02-01", "red blue metal bare").status() == 409
+    expect ben.delete("/birds/A1/death").status() == 204
+    expect capture(ben, "A1", "2021-02-01", "red blue metal bare").status() == 201
+  })
+}
+
+test "captures of one bird that are posted at once are all kept" {
+  with_server(() => {
+    ben = recruit("ben", :bander)
+    _ = simulate(
+      only: [],
+      () => tasks.map_index(3, i => capture(ben, "A1", "202{i}-02-01", "red blue metal bare")),
+    )
+    expect ben.get("/birds/A1").int_at("caught_on.size") == 3
+  })
+}
+
 // Makes one person in each role, and some records, for the next two tests.
 fn set_up_team(name: Str) -> Customer {
   rosemary = log_in("rosemary")
@@ -90,6 +169,7 @@ fn set_up_team(name: Str) -> Customer {
   observer = recruit("{name}-observer", :observer)
   visitor = recruit("{name}-visitor", :visitor)
   _ = set_season(rosemary, "2020", "2020-01-01", "2020-04-30")
+  _ = capture(bander, name.upper_ascii(), "2020-02-01", "red blue metal bare")
 
   Customer {
     people: [rosemary, bander, observer, visitor],

@@ -1,0 +1,98 @@
+// The routes for captures and deaths, and for the birds that they add up to.
+import error
+import json { Json }
+import time { Date }
+import server/http { Created, Reply, Request, Response }
+import server/verbs { Verbs }
+import ./access { Bander, Observer }
+import ./bands { Bands, read_fully }
+import ./birds { Bird, BirdId, Contradiction }
+import ./inputs { PageQuery }
+import ./state { database }
+
+pub fn add_routes(edit router: http.Router<Text>) {
+  router.write("POST /captures", add_capture)
+  router.read("GET /birds", list)
+  router.read("GET /birds/:id", show)
+  router.write("DELETE /birds/:id/captures/:date", delete_capture)
+  router.write("PUT /birds/:id/death", set_death)
+  router.write("DELETE /birds/:id/death", delete_death)
+}
+
+data BirdReply { id: Text, bands: Bands, caught_on: List<Date>, died_on: Date? }
+BirdReply is Json { writes_null = true }
+
+fn describe(id: Str, bird: Bird) -> BirdReply {
+  BirdReply { id, bands: bird.bands, caught_on: bird.caught_on.sorted(), died_on: bird.died_on }
+}
+
+fn refusal(contradiction: Contradiction) -> error.Error {
+  match contradiction {
+    :other_bands => error.conflict("that bird is recorded with other bands", code: "other_bands")
+    :caught_after_death =>
+      error.conflict("a bird can't be caught after its death", code: "caught_after_death")
+  }
+}
+
+data BirdPage { birds: List<BirdReply>, next: Text? }
+BirdPage is Json { writes_null = true }
+
+fn list(_: Observer, request: Request, query: PageQuery) -> BirdPage {
+  database.read(request, state => {
+    page = state.birds.all().page(query.from, query.limit, (id, bird) => describe(id, bird))
+    BirdPage { birds: page.items, next: page.next }
+  })
+}
+
+fn show(_: Observer, id: Str) -> BirdReply {
+  describe(id, error.found(database.state().birds.get(id)))
+}
+
+data NewCapture is Json { bird: BirdId, date: Date, bands: Bands }
+data CaptureReply is Json { bird: BirdReply, same_bands_as: List<Text> }
+
+// A combination that's already in use is reported, and not refused. The bird is wearing it either
+// way, and if it went unrecorded, its sightings would be credited to its lookalike.
+fn add_capture(bander: Bander, request: Request, new: NewCapture) -> Response {
+  inputs.check_shows_a_band(read_fully(new.bands))
+
+  database.write(request, bander.caller, (state, tx) => {
+    inputs.check_not_future(new.date, tx.now)
+    var bird = state.birds.get(new.bird) else Bird(new.bands, new.date)
+    bird.add_capture(new.bands, new.date) catch e { fail refusal(e) }
+    state.birds.put(new.bird, bird)
+
+    same_bands_as = state.birds_fitting(read_fully(new.bands)).ids.filter(id => id != new.bird)
+    Created(CaptureReply { bird: describe(new.bird, bird), same_bands_as }).respond()
+  })
+}
+
+// A bird is known only by its captures, so it goes with the last of them.
+fn delete_capture(bander: Bander, request: Request, id: Str, date: Date) -> Response {
+  database.write(request, bander.caller, (state, _) => {
+    var bird = error.found(state.birds.get(id))
+    if not bird.caught_on.has(date) { fail error.not_found() }
+    bird.remove_capture(date)
+    if bird.caught_on.is_empty() { state.birds.remove(id) } else { state.birds.put(id, bird) }
+    http.empty(204)
+  })
+}
+
+data Death is Json { date: Date }
+
+fn set_death(bander: Bander, request: Request, id: Str, death: Death) -> Response {
+  database.write(request, bander.caller, (state, tx) => {
+    inputs.check_not_future(death.date, tx.now)
+    var bird = error.found(state.birds.get(id))
+    bird.set_death(death.date) catch e { fail refusal(e) }
+    state.birds.put(id, bird)
+    http.json_of(200, describe(id, bird))
+  })
+}
+
+fn delete_death(bander: Bander, request: Request, id: Str) -> Response {
+  database.write(request, bander.caller, (state, _) => {
+    if not state.birds.update(id, bird => bird.clear_death()) { fail error.not_found() }
+    http.empty(204)
+  })
+}
