@@ -38,6 +38,18 @@ pub fn fits(reading: Reading, bands: Bands) -> Bool {
 
 pub fn read_fully(bands: Bands) -> Reading { [bands[0], bands[1], bands[2], bands[3]] }
 
+// The 16 readings that a bird could give, as each of its places is read or not.
+pub fn possible_readings(bands: Bands) -> List<Reading> {
+  claim every reading: Reading { result.has(reading) == fits(reading, bands) }
+
+  [a, b, c, d] = bands
+  with_left_leg(a, b, c, d) + with_left_leg(a, none, c, d) + with_left_leg(none, b, c, d) + with_left_leg(none, none, c, d)
+}
+
+fn with_left_leg(a: Band?, b: Band?, c: Band, d: Band) -> List<Reading> {
+  [[a, b, c, d], [a, b, c, none], [a, b, none, d], [a, b, none, none]]
+}
+
 // A reading that shows no band at all may be of an unbanded bird, so it can't identify anyone.
 pub fn shows_a_band(reading: Reading) -> Bool {
   reading.any(seen => seen is some(band) and band is not :bare)

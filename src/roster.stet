@@ -1,0 +1,72 @@
+// Works out which bird a sighting is of.
+import time { Date }
+import ./bands { Reading, fits, possible_readings }
+import ./birds { Bird }
+
+pub data Sighting { date: Date, bands: Reading }
+
+// A credited bird is named by its position in the roster.
+pub type Resolution = credited(Size) | ambiguous | unmatched
+
+// The birds that sightings are resolved against. It lists them by reading, so that a study's every
+// sighting needn't be compared with its every bird.
+pub type Roster { pub readonly birds: List<Bird>, by_reading: Map<Reading, List<Size>> }
+  claim indexes(@by_reading, @birds, @birds.size)
+
+spec fn is_listed(by_reading: Map<Reading, List<Size>>, reading: Reading, at: Size) -> Bool {
+  by_reading.get(reading) is some(listed) and listed.has(at)
+}
+
+// Each reading lists just those of the first `count` birds that it fits.
+spec fn indexes(by_reading: Map<Reading, List<Size>>, birds: [Bird], count: Int) -> Bool {
+  every reading: Reading, at: Size {
+    is_listed(by_reading, reading, at)
+      == (at < count and at < birds.size and fits(reading, birds[at].bands))
+  }
+}
+
+pub fn Roster.new(take birds: List<Bird>) -> Roster {
+  claim result.birds == birds
+
+  var by_reading = Map<Reading, List<Size>>()
+  for at, bird in birds {
+    invariant indexes(by_reading, birds, at)
+
+    list_under(edit by_reading, possible_readings(bird.bands), at)
+  }
+
+  Roster { birds, by_reading }
+}
+
+fn list_under(edit by_reading: Map<Reading, List<Size>>, readings: [Reading], added: Size) {
+  claim every reading: Reading, at: Size {
+    is_listed(by_reading, reading, at)
+      == (is_listed(old by_reading, reading, at) or (at == added and readings.has(reading)))
+  }
+
+  for reading in readings { by_reading.get_or_insert(reading, []).push(added) }
+}
+
+// The sighting could be of this bird.
+pub spec fn could_be(bird: Bird, sighting: Sighting) -> Bool {
+  fits(sighting.bands, bird.bands) and bird.could_be_alive(sighting.date)
+}
+
+// The sighting could be of the bird at this position, and of no other.
+pub spec fn could_only_be(birds: [Bird], at: Int, sighting: Sighting) -> Bool {
+  0 <= at < birds.size
+    and every other in 0..birds.size { could_be(birds[other], sighting) == (other == at) }
+}
+
+pub fn Roster.resolve(self, sighting: Sighting) -> Resolution {
+  claim every at: Size {
+    (result == :credited(at)) == could_only_be(@birds, at, sighting)
+  }
+
+  claim (result is :unmatched) == every bird in @birds { not could_be(bird, sighting) }
+
+  fitting = @by_reading.get(sighting.bands) else return :unmatched
+  first = fitting.first_where(at => @birds[at].could_be_alive(sighting.date)) else return :unmatched
+  has_rival = fitting.any(at => at != first and @birds[at].could_be_alive(sighting.date))
+  if has_rival { :ambiguous } else { :credited(first) }
+}
