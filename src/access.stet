@@ -25,3 +25,8 @@ pub fn Role.of_rank(rank: Int) -> Role {
 
 // Returns whether a change is being made by someone with at least this role.
 pub fn acts_as(tx: saved_state.Tx, role: Role) -> Bool { tx.role >= role.rank }
+
+// Returns whether the change may remove a sighting that this observer posted.
+pub fn may_withdraw(tx: saved_state.Tx, observer_id: Str) -> Bool {
+  tx.user_id == observer_id or acts_as(tx, :coordinator)
+}

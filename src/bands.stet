@@ -43,7 +43,10 @@ pub fn possible_readings(bands: Bands) -> List<Reading> {
   claim every reading: Reading { result.has(reading) == fits(reading, bands) }
 
   [a, b, c, d] = bands
-  with_left_leg(a, b, c, d) + with_left_leg(a, none, c, d) + with_left_leg(none, b, c, d) + with_left_leg(none, none, c, d)
+  with_left_leg(a, b, c, d)
+    + with_left_leg(a, none, c, d)
+    + with_left_leg(none, b, c, d)
+    + with_left_leg(none, none, c, d)
 }
 
 fn with_left_leg(a: Band?, b: Band?, c: Band, d: Band) -> List<Reading> {

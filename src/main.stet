@@ -13,12 +13,14 @@ import ./access { Role }
 import ./account_routes
 import ./bird_routes
 import ./season_routes
+import ./sighting_routes
 import ./state { database }
 
 fn add_routes(edit router: http.Router<Text>) {
   account_routes.add_routes(edit router)
   season_routes.add_routes(edit router)
   bird_routes.add_routes(edit router)
+  sighting_routes.add_routes(edit router)
   router.health("/healthz", () => true)
 }
 

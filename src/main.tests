@@ -42,6 +42,10 @@ fn capture(client: TestClient, bird: Str, date: Str, bands: Str) -> Reply {
   client.post("/captures", body.finish())
 }
 
+fn sight(client: TestClient, date: Str, bands: Str) -> Reply {
+  client.post("/sightings", json.object().put("date", date).put("bands", bands_in(bands)).finish())
+}
+
 fn report_death(client: TestClient, bird: Str, date: Str) -> Reply {
   client.put("/birds/{bird}/death", json.object().put("date", date).finish())
 }
@@ -162,6 +166,90 @@ test "captures of one bird that are posted at once are all kept" {
   })
 }
 
+test "a partial sighting follows the captures and deaths that are posted after it" {
+  with_server(() => {
+    (ben, olga) = (recruit("ben", :bander), recruit("olga", :observer))
+    posted = sight(olga, "2021-02-01", "red blue metal ?")
+    expect posted.status() == 201 and posted.text_at("status") == "unmatched"
+    path = "/sightings/{posted.text_at("id")}"
+
+    _ = capture(ben, "A1", "2020-02-01", "red blue metal green")
+    expect olga.get(path).text_at("bird") == "A1"
+
+    _ = capture(ben, "A2", "2020-02-01", "red blue metal white")
+    shared = olga.get(path)
+    expect shared.text_at("status") == "ambiguous" and shared.json_at("bird") == "null"
+    expect shared.json_at("candidates") == `["A1","A2"]`
+
+    _ = report_death(ben, "A1", "2020-12-01")
+    expect olga.get(path).text_at("bird") == "A2"
+  })
+}
+
+test "a sighting needs a band, and a date that has come" {
+  with_server(() => {
+    olga = recruit("olga", :observer)
+    expect sight(olga, "2021-02-01", "? ? ? ?").text_at("error") == "no_bands"
+    expect sight(olga, "2021-02-01", "bare bare ? ?").text_at("error") == "no_bands"
+    expect sight(olga, "9999-12-31", "red blue metal ?").text_at("error") == "future_date"
+    expect sight(olga, "2021-02-30", "red blue metal ?").text_at("field") == "date"
+    expect olga.get("/sightings").int_at("sightings.size") == 0
+  })
+}
+
+test "sightings are listed latest first, by status and in pages" {
+  with_server(() => {
+    ben = recruit("ben", :bander)
+    _ = capture(ben, "A1", "2020-02-01", "red blue metal green")
+    for date in ["2020-03-01", "2020-01-01", "2020-04-01"] { _ = sight(ben, date, "red ? ? ?") }
+
+    first = ben.get("/sightings?status=credited&limit=1")
+    expect first.text_at("sightings.0.date") == "2020-04-01"
+    expect first.text_at("sightings.0.observer") == "ben"
+    second = ben.get("/sightings?status=credited&limit=1&from={first.text_at("next")}")
+    expect second.text_at("sightings.0.date") == "2020-03-01" and second.json_at("next") == "null"
+  })
+}
+
+test "a sighting is withdrawn by its observer or a coordinator" {
+  with_server(() => {
+    (ben, olga) = (recruit("ben", :bander), recruit("olga", :observer))
+    for client in [olga, log_in("rosemary")] {
+      path = "/sightings/{sight(olga, "2021-02-01", "red blue metal ?").text_at("id")}"
+      expect ben.delete(path).status() == 403
+      expect client.delete(path).status() == 204
+      expect olga.get(path).status() == 404
+    }
+  })
+}
+
+// Posts a capture and two sightings at once, each under its own idempotency key.
+fn upload_notebook(client: TestClient) -> List<Reply> {
+  tasks.map_index(3, i => {
+    keyed = client.with_header("idempotency-key", "line-{i}")
+    if i == 0 {
+      return capture(keyed, "A1", "2020-02-01", "red blue metal green")
+    }
+
+    sight(keyed, "2021-02-01", "red blue metal ?")
+  })
+}
+
+test "whatever fails, an acknowledged record is kept and a retry doesn't save it twice" {
+  with_server(() => {
+    ben = recruit("ben", :bander)
+    replies = simulate(() => upload_notebook(ben))
+    for i, reply in replies {
+      if reply.end is not :status(201) { continue }
+      path = if i == 0 { "/birds/A1" } else { "/sightings/{reply.text_at("id")}" }
+      expect ben.get(path).status() == 200
+    }
+
+    expect upload_notebook(ben).all(reply => reply.status() == 201)
+    expect ben.get("/sightings?status=credited").int_at("sightings.size") == 2
+  })
+}
+
 // Makes one person in each role, and some records, for the next two tests.
 fn set_up_team(name: Str) -> Customer {
   rosemary = log_in("rosemary")
@@ -170,12 +258,13 @@ fn set_up_team(name: Str) -> Customer {
   visitor = recruit("{name}-visitor", :visitor)
   _ = set_season(rosemary, "2020", "2020-01-01", "2020-04-30")
   _ = capture(bander, name.upper_ascii(), "2020-02-01", "red blue metal bare")
+  _ = sight(observer, "2020-03-01", "red blue metal ?")
 
   Customer {
     people: [rosemary, bander, observer, visitor],
     refused: [
       (visitor, "/* except /join /login /logout /healthz"),
-      (observer, "POST PUT DELETE /* except /join /login /logout"),
+      (observer, "POST PUT DELETE /* except /join /login /logout /sightings/*"),
       (observer, "/team/*"),
       (bander, "PUT DELETE /seasons/*"),
       (bander, "/team/*"),

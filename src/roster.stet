@@ -70,3 +70,13 @@ pub fn Roster.resolve(self, sighting: Sighting) -> Resolution {
   has_rival = fitting.any(at => at != first and @birds[at].could_be_alive(sighting.date))
   if has_rival { :ambiguous } else { :credited(first) }
 }
+
+// The positions of the birds that the sighting could be of.
+pub fn Roster.candidates(self, sighting: Sighting) -> List<Size> {
+  claim every at: Size {
+    result.has(at) == (at < @birds.size and could_be(@birds[at], sighting))
+  }
+
+  fitting = @by_reading.get(sighting.bands) else return []
+  fitting.filter(at => @birds[at].could_be_alive(sighting.date))
+}

@@ -1,14 +1,18 @@
 // The stored data, and the rules that every change to it has to pass.
 import server/saved_state { Tx }
 import server/store
-import ./access { acts_as }
+import ./access { acts_as, may_withdraw }
 import ./bands { Reading, fits }
 import ./birds { Bird }
+import ./roster { Roster, Sighting }
 import ./seasons { Season }
 
+pub data Report { observer_id: Text, sighting: Sighting }
+
 pub type State {
-  pub seasons: store.Table<Text, Season> = store.Table(),  // by name
-  pub birds: store.Table<Text, Bird> = store.Table(),      // by the banders' id
+  pub seasons: store.Table<Text, Season> = store.Table(),    // by name
+  pub birds: store.Table<Text, Bird> = store.Table(),        // by the banders' id
+  pub sightings: store.Table<Text, Report> = store.Table(),  // in the order posted
 }
 
 pub State is store.Tables
@@ -26,19 +30,23 @@ pub fn State.has_overlap(self, name: Str, season: Season) -> Bool {
 }
 
 // Some birds, each at the same position as its id.
-pub data Flock { ids: List<Text> = [], birds: List<Bird> = [] }
+pub data Flock { ids: List<Text>, roster: Roster }
+
+pub fn State.all_birds(self) -> Flock {
+  Flock { ids: @birds.all().keys(), roster: Roster(@birds.all().values()) }
+}
 
 // The birds whose bands fit the reading, living or dead.
 pub fn State.birds_fitting(self, reading: Reading) -> Flock {
-  var flock = Flock {}
+  var ids = List<Text>(), fitting = List<Bird>()
   @birds.with_prefix("", (id, bird) => {
     if fits(reading, bird.bands) {
-      flock.ids.push(id)
-      flock.birds.push(bird)
+      ids.push(id)
+      fitting.push(bird)
     }
   })
 
-  flock
+  Flock { ids, roster: Roster(fitting) }
 }
 
 pub State is saved_state.Stored {
@@ -46,7 +54,7 @@ pub State is saved_state.Stored {
 
   fn rules(before: State, after: State, edit tx: Tx) {
     // A new table won't compile until it's listed here.
-    State { seasons, birds } = after
+    State { seasons, birds, sightings } = after
 
     by_coordinator = seasons.all_changes(before.seasons, (_, _, _) => acts_as(tx, :coordinator))
     tx.guard_rule("only a coordinator changes the seasons", by_coordinator)
@@ -59,5 +67,15 @@ pub State is saved_state.Stored {
 
     by_bander = birds.all_changes(before.birds, (_, _, _) => acts_as(tx, :bander))
     tx.guard_rule("only a bander changes a bird", by_bander)
+
+    by_observer = sightings.all_changes(before.sightings, (_, _, saved) => {
+      acts_as(tx, :observer) and (saved is none or saved?.observer_id == tx.user_id)
+    })
+
+    tx.guard_rule("a sighting is posted by an observer, in their own name", by_observer)
+
+    by_owner =
+      sightings.all_old_rows(before.sightings, report => may_withdraw(tx, report.observer_id))
+    tx.guard_rule("only its observer or a coordinator withdraws a sighting", by_owner)
   }
 }

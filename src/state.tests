@@ -3,10 +3,17 @@
 import ./access { Role }
 import ./samples { day, wet_season }
 
+fn report_by(observer_id: Str) -> Report {
+  sighting = Sighting { date: day("2020-02-01"), bands: [:red, :red, :red, none] }
+  Report { observer_id, sighting }
+}
+
+// Returns whether the rules let Rosemary make this edit, if she has that role.
 fn is_allowed(role: Role, make_edit: fn(edit State)) -> Bool {
   var before = State {}
   before.seasons.put("2020", wet_season(2020))
   before.birds.put("A1", Bird([:red, :red, :red, :red], day("2020-02-01")))
+  for name in ["rosemary", "olga"] { before.sightings.put("by {name}", report_by(name)) }
   var after = copy before, tx = saved_state.fake_tx("rosemary", Moment.epoch(), role.rank)
   make_edit(edit after)
   saved_state.run_rules(before, after, edit tx)
@@ -26,4 +33,16 @@ test "only a coordinator changes the seasons" {
 test "only a bander changes a bird" {
   expect is_allowed(:bander, state => state.birds.remove("A1"))
   expect not is_allowed(:observer, state => state.birds.remove("A1"))
+}
+
+test "a sighting is posted by an observer, in their own name" {
+  expect is_allowed(:observer, state => state.sightings.put("new", report_by("rosemary")))
+  expect not is_allowed(:visitor, state => state.sightings.put("new", report_by("rosemary")))
+  expect not is_allowed(:coordinator, state => state.sightings.put("new", report_by("olga")))
+}
+
+test "only its observer or a coordinator withdraws a sighting" {
+  expect is_allowed(:observer, state => state.sightings.remove("by rosemary"))
+  expect is_allowed(:coordinator, state => state.sightings.remove("by olga"))
+  expect not is_allowed(:bander, state => state.sightings.remove("by olga"))
 }

@@ -1,0 +1,109 @@
+// The routes for sightings. Each reply resolves a sighting afresh, since a capture or a death
+// that's posted later can change which birds it fits.
+import error
+import json { Json }
+import time { Date }
+import server/http { Created, Reply, Request, Response }
+import server/members { Members }
+import server/verbs { Verbs }
+import ./access { Observer }
+import ./bands { Reading }
+import ./inputs { PageSize }
+import ./roster { Sighting }
+import ./state { database, Flock, Report }
+
+pub fn add_routes(edit router: http.Router<Text>) {
+  router.write("POST /sightings", add)
+  router.read("GET /sightings", list)
+  router.read("GET /sightings/:id", show)
+  router.write("DELETE /sightings/:id", delete)
+}
+
+type Status = credited | ambiguous | unmatched
+
+data SightingReply {
+  id: Text,
+  observer: Text?,
+  date: Date,
+  bands: Reading,
+  status: Status,
+  bird: Text?,
+  candidates: List<Text>,
+}
+
+SightingReply is Json { writes_null = true }
+
+// `flock` has to include every bird that the sighting's bands fit.
+fn describe(id: Str, report: Report, flock: Flock, team: Members) -> SightingReply {
+  Report { observer_id, sighting } = report
+  resolution = flock.roster.resolve(sighting)
+  SightingReply {
+    id,
+    observer: team.get(observer_id)?.name,
+    date: sighting.date,
+    bands: sighting.bands,
+    status: status_of(resolution),
+    bird: if resolution is :credited(at) { flock.ids[at] } else { none },
+    candidates: flock.roster.candidates(sighting).map(at => flock.ids[at]),
+  }
+}
+
+table status_of(resolution: roster.Resolution) -> Status {
+  :credited(_) => :credited
+  :ambiguous   => :ambiguous
+  :unmatched   => :unmatched
+}
+
+data NewSighting is Json { date: Date, bands: Reading }
+
+fn add(observer: Observer, request: Request, new: NewSighting) -> Response {
+  inputs.check_shows_a_band(new.bands)
+
+  database.write(request, observer.caller, (state, tx) => {
+    inputs.check_not_future(new.date, tx.now)
+    id = tx.new_id()
+    sighting = Sighting { date: new.date, bands: new.bands }
+    report = Report { observer_id: tx.user_id, sighting }
+    state.sightings.insert(id, report)
+    Created(describe(id, report, state.birds_fitting(new.bands), tx.members)).respond()
+  })
+}
+
+fn show(_: Observer, request: Request, id: Str) -> SightingReply {
+  team = database.members()
+  database.read(request, state => {
+    report = error.found(state.sightings.get(id))
+    describe(id, report, state.birds_fitting(report.sighting.bands), team)
+  })
+}
+
+data Search is http.Query { status: Status?, from: Text = "", limit: PageSize = 100 }
+
+data SightingPage { sightings: List<SightingReply>, next: Text? }
+SightingPage is Json { writes_null = true }
+
+fn list(_: Observer, request: Request, search: Search) -> SightingPage {
+  team = database.members()
+  database.read(request, state => {
+    flock = state.all_birds()
+    page = state.sightings.all().reversed().page(search.from, search.limit, (id, report) => {
+      status = status_of(flock.roster.resolve(report.sighting))
+      if search.status is some(wanted) and status != wanted { return none }
+      describe(id, report, flock, team)
+    })
+
+    SightingPage { sightings: page.items, next: page.next }
+  })
+}
+
+fn delete(observer: Observer, request: Request, id: Str) -> Response {
+  database.write(request, observer.caller, (state, tx) => {
+    report = error.found(state.sightings.get(id))
+    if not access.may_withdraw(tx, report.observer_id) {
+      fail error.forbidden("that's another observer's sighting")
+    }
+
+    state.sightings.remove(id)
+    http.empty(204)
+  })
+}
