@@ -12,6 +12,7 @@ import server/saved_state
 import ./access { Role }
 import ./account_routes
 import ./bird_routes
+import ./result_routes
 import ./season_routes
 import ./sighting_routes
 import ./state { database }
@@ -21,6 +22,7 @@ fn add_routes(edit router: http.Router<Text>) {
   season_routes.add_routes(edit router)
   bird_routes.add_routes(edit router)
   sighting_routes.add_routes(edit router)
+  result_routes.add_routes(edit router)
   router.health("/healthz", () => true)
 }
 

@@ -4,6 +4,7 @@ import server/store
 import ./access { acts_as, may_withdraw }
 import ./bands { Reading, fits }
 import ./birds { Bird }
+import ./histories { History }
 import ./roster { Roster, Sighting }
 import ./seasons { Season }
 
@@ -47,6 +48,21 @@ pub fn State.birds_fitting(self, reading: Reading) -> Flock {
   })
 
   Flock { ids, roster: Roster(fitting) }
+}
+
+// Everything that's been recorded, boiled down. Each history is at the same position as its bird's
+// id.
+pub data Study { season_names: List<Text>, bird_ids: List<Text>, histories: List<History> }
+
+pub fn State.study(self) -> Study {
+  calendar = @calendar()
+  flock = @all_birds()
+  sightings = @sightings.all().map(row => row.value().sighting)
+  Study {
+    season_names: calendar.map(((name, _)) => name),
+    bird_ids: flock.ids,
+    histories: histories.build(calendar.map(((_, season)) => season), flock.roster, sightings),
+  }
 }
 
 pub State is saved_state.Stored {

@@ -1,0 +1,83 @@
+// Turns captures and sightings into a seen-or-unseen history for each bird.
+import time { Date }
+import ./birds { Bird }
+import ./roster { Roster, Sighting, could_only_be }
+import ./seasons { Season }
+
+// A season is named by its position in the study's seasons, earliest first.
+pub data History { seen_in: List<Size>, died_in: Size? = none }
+
+// The history as ecologists write it, such as "01101", with a 1 for each season that it was seen.
+pub fn History.digits(self, season_count: Size) -> Text {
+  var digits = ""
+  for season in 0..season_count {
+    digits.push(if @seen_in.has(season) { '1' } else { '0' })
+  }
+
+  digits
+}
+
+// The bird was caught in that season, or was the only one to fit one of the season's sightings.
+pub spec fn was_seen(birds: [Bird], at: Int, season: Season, sightings: [Sighting]) -> Bool {
+  (birds.get(at) is some(bird) and any day in bird.caught_on { season.includes(day) })
+    or any sighting in sightings {
+      season.includes(sighting.date) and could_only_be(birds, at, sighting)
+    }
+}
+
+// Returns a history for each of the roster's birds, in the same order.
+pub fn build(seasons: [Season], roster: Roster, sightings: [Sighting]) -> List<History> {
+  claim result.size == roster.birds.size
+  claim every at in 0..result.size {
+    every season in 0..seasons.size {
+      result[at].seen_in.has(season) == was_seen(roster.birds, at, seasons[season], sightings)
+    }
+  }
+
+  sighted_on = days_sighted(roster, sightings)
+  List.filled_by(roster.birds.size, at => history_of(roster.birds[at], sighted_on[at], seasons))
+}
+
+// The dates of the sightings that are credited to each bird.
+fn days_sighted(roster: Roster, sightings: [Sighting]) -> List<List<Date>> {
+  claim result.size == roster.birds.size
+  claim are_days_sighted(result, roster.birds, sightings)
+
+  var days = List.filled(roster.birds.size, List<Date>())
+  for done, sighting in sightings {
+    invariant days.size == roster.birds.size
+    invariant are_days_sighted(days, roster.birds, sightings[..done])
+
+    if roster.resolve(sighting) is :credited(at) { days[at].push(sighting.date) }
+  }
+
+  days
+}
+
+spec fn are_days_sighted(days: [List<Date>], birds: [Bird], sightings: [Sighting]) -> Bool {
+  every at in 0..days.size {
+    every day: Date {
+      days[at].has(day)
+        == any sighting in sightings { sighting.date == day and could_only_be(birds, at, sighting) }
+    }
+  }
+}
+
+fn history_of(bird: Bird, sighted_on: [Date], seasons: [Season]) -> History {
+  claim every at in 0..seasons.size {
+    result.seen_in.has(at)
+      == (bird.caught_on.any(day => seasons[at].includes(day))
+        or sighted_on.any(day => seasons[at].includes(day)))
+  }
+
+  var seen_in = List<Size>()
+  for at, season in seasons {
+    if bird.caught_on.any(day => season.includes(day))
+        or sighted_on.any(day => season.includes(day)) {
+      seen_in.push(at)
+    }
+  }
+
+  died_in = seasons.find_where(season => bird.died_on is some(day) and season.includes(day))
+  History { seen_in, died_in }
+}
