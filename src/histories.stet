@@ -7,11 +7,16 @@ import ./seasons { Season }
 // A season is named by its position in the study's seasons, earliest first.
 pub data History { seen_in: List<Size>, died_in: Size? = none }
 
+pub fn History.is_seen(self, season: Size) -> Bool { @seen_in.has(season) }
+pub fn History.is_seen_before(self, season: Size) -> Bool { @seen_in.any(other => other < season) }
+pub fn History.is_seen_after(self, season: Size) -> Bool { @seen_in.any(other => other > season) }
+pub fn History.is_released(self, season: Size) -> Bool { @is_seen(season) and @died_in != season }
+
 // The history as ecologists write it, such as "01101", with a 1 for each season that it was seen.
 pub fn History.digits(self, season_count: Size) -> Text {
   var digits = ""
   for season in 0..season_count {
-    digits.push(if @seen_in.has(season) { '1' } else { '0' })
+    digits.push(if @is_seen(season) { '1' } else { '0' })
   }
 
   digits

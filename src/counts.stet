@@ -1,0 +1,39 @@
+// The counts that the Jolly-Seber method takes from the histories, for one season.
+import json { Json }
+import ./histories { History }
+
+// The comments give each count's usual letter.
+pub data Counts {
+  seen: Size,        // n: birds caught or sighted in this season
+  resighted: Size,   // m: those of them that were seen in an earlier season
+  released: Size,    // R: those of them that weren't reported dead in this season
+  seen_again: Size,  // r: the released birds that were seen in a later season
+  missed: Size,      // z: birds seen both earlier and later, but not in this season
+} where resighted <= seen, seen_again <= released <= seen
+
+pub Counts is Json
+
+// The bird must have been alive in that season, whether or not anyone saw it then.
+pub spec fn is_known_alive(history: History, season: Int) -> Bool {
+  history.seen_in.any(other => other <= season) and history.seen_in.any(other => other >= season)
+}
+
+pub fn count(histories: [History], season: Size) -> Counts {
+  // A bird counts once per season, however often it's seen.
+  claim result.seen == histories.count(history => history.seen_in.has(season))
+
+  // Each bird that must have been alive is either seen or missed, and not both.
+  claim result.seen + result.missed == histories.count(history => is_known_alive(history, season))
+
+  Counts {
+    seen: histories.count(bird => bird.is_seen(season)),
+    resighted: histories.count(bird => bird.is_seen(season) and bird.is_seen_before(season)),
+    released: histories.count(bird => bird.is_released(season)),
+    seen_again: histories.count(bird => bird.is_released(season) and bird.is_seen_after(season)),
+    missed: histories.count(
+      bird => not bird.is_seen(season)
+        and bird.is_seen_before(season)
+        and bird.is_seen_after(season)
+    ),
+  }
+}
