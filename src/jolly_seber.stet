@@ -1,0 +1,105 @@
+// The estimators of Jolly (1965). With a season's counts lettered as in counts.stet:
+//
+//     banded birds alive     M = m + R z / r
+//     population             N = n M / m
+//     survival               M / (M' - m' + R'), where ' is the season before
+//
+// Seber's small-sample version, which adds 1 to several counts, isn't used, because it can give a
+// population below the number of birds that were seen. The minimum on m and r keeps the bias that
+// it corrects small. Each estimate is worked out as one exact fraction, and then rounded.
+import ./counts { Counts }
+
+// The fewest resightings that an estimate may rest on.
+pub type Minimum = Int where it >= 1
+
+pub type Survival = Decimal(3)
+
+// A season has the survival that leads into it, and not out of it. Both of its estimates then rest
+// on its own M, so a season with too few resightings has neither.
+pub type Outcome = estimated(Estimate) | too_few(Shortage)
+pub data Estimate { population: Int, survival: Survival? }
+
+// The count that's below the minimum.
+pub type Shortage = resighted | seen_again
+
+pub fn estimate(previous: Counts?, counts: Counts, minimum: Minimum) -> Outcome {
+  claim (result is :too_few(_)) == (counts.resighted < minimum or counts.seen_again < minimum)
+  claim if result is :estimated(found) {
+    (found.survival is not none) == (previous is some(earlier) and earlier.seen_again >= minimum)
+  }
+
+  // The population is never less than the birds known to be alive.
+  claim if result is :estimated(found) { found.population >= counts.seen + counts.missed }
+
+  // No birds are invented when none is known to have been missed.
+  claim if result is :estimated(found) and counts.missed == 0 { found.population == counts.seen }
+
+  if counts.resighted < minimum { return :too_few(:resighted) }
+  if counts.seen_again < minimum { return :too_few(:seen_again) }
+
+  :estimated(Estimate {
+    population: population(counts),
+    survival: if previous is some(earlier) and earlier.seen_again >= minimum {
+      survival(earlier, counts)
+    } else {
+      none
+    },
+  })
+}
+
+spec fn is_nearest(rounded: Int, numerator: Int, denominator: Int) -> Bool {
+  -denominator <= 2 * (rounded * denominator - numerator) <= denominator
+}
+
+// The claims have their own copy of the next function, so that a slip in it fails their proofs.
+spec fn exact_banded_times_seen_again(counts: Counts) -> Int {
+  counts.resighted * counts.seen_again + counts.released * counts.missed
+}
+
+// M r, which unlike M is a whole number.
+fn banded_times_seen_again(counts: Counts) -> i128 {
+  i128(counts.resighted) * counts.seen_again + i128(counts.released) * counts.missed
+}
+
+fn population(counts: Counts) -> Int {
+  require counts.resighted > 0, counts.seen_again > 0
+  claim is_nearest(
+    result,
+    counts.seen * exact_banded_times_seen_again(counts),
+    counts.resighted * counts.seen_again,
+  )
+  claim result >= counts.seen + counts.missed
+  claim if counts.missed == 0 { result == counts.seen }
+
+  nearest(counts.seen * banded_times_seen_again(counts), i128(counts.resighted) * counts.seen_again)
+}
+
+// Sampling error can put this above 1. It isn't capped, since that would bias an average of
+// seasons.
+fn survival(earlier: Counts, later: Counts) -> Survival {
+  require earlier.seen_again > 0, later.seen_again > 0
+  claim is_nearest(
+    result.units,
+    1_000 * exact_banded_times_seen_again(later) * earlier.seen_again,
+    (
+      exact_banded_times_seen_again(earlier)
+        + (earlier.released - earlier.resighted) * earlier.seen_again
+    ) * later.seen_again,
+  )
+
+  // M' - m' + R' is R' (z' + r') / r'.
+  at_risk_times_seen_again = i128(earlier.released) * (earlier.missed + earlier.seen_again)
+  thousandths = nearest(
+    1_000 * banded_times_seen_again(later) * earlier.seen_again,
+    at_risk_times_seen_again * later.seen_again,
+  )
+
+  Survival.units(thousandths)
+}
+
+fn nearest(numerator: i128, denominator: i128) -> Int {
+  require denominator > 0
+  claim is_nearest(result, numerator, denominator)
+
+  Int(numerator.div_round(denominator, :half_up) else never)
+}

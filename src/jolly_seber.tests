@@ -1,0 +1,47 @@
+// Takes n, m, R, r and z.
+fn counts(seen: Size, resighted: Size, released: Size, seen_again: Size, missed: Size) -> Counts {
+  Counts { seen, resighted, released, seen_again, missed }
+}
+
+fn estimated(population: Int, survival: Survival?) -> Outcome {
+  :estimated(Estimate { population, survival })
+}
+
+// The expected values were worked out separately, from the textbook formulas in exact fractions.
+test "a study of seven seasons, with deaths and a survival above 1" {
+  seasons = [
+    counts(54, 0, 54, 24, 0),
+    counts(146, 10, 143, 80, 14),
+    counts(169, 37, 164, 70, 57),
+    counts(209, 56, 202, 71, 71),
+    counts(220, 53, 214, 109, 89),
+    counts(209, 77, 207, 101, 121),
+    counts(250, 112, 243, 108, 110),
+  ]
+
+  expect estimate(none, seasons[0], 10) == :too_few(:resighted)
+  expect estimate(seasons[0], seasons[1], 10) == estimated(511, 0.649)
+  expect estimate(seasons[1], seasons[2], 10) == estimated(779, 1.015)
+  expect estimate(seasons[2], seasons[3], 10) == estimated(963, 0.867)
+  expect estimate(seasons[3], seasons[4], 10) == estimated(945, 0.564)
+  expect estimate(seasons[4], seasons[5], 10) == estimated(882, 0.836)
+  expect estimate(seasons[5], seasons[6], 10) == estimated(802, 0.790)
+}
+
+test "the minimum itself is enough, and one less isn't" {
+  first = counts(20, 0, 20, 10, 0)
+  expect estimate(first, counts(30, 10, 30, 10, 0), 10) == estimated(30, 0.5)
+  expect estimate(first, counts(30, 9, 30, 10, 1), 10) == :too_few(:resighted)
+  expect estimate(first, counts(30, 10, 30, 9, 0), 10) == :too_few(:seen_again)
+  expect estimate(first, counts(0, 0, 0, 0, 10), 1) == :too_few(:resighted)
+}
+
+test "a thin season leaves the next with a population, but no survival" {
+  expect estimate(counts(20, 5, 20, 9, 1), counts(30, 10, 30, 10, 0), 10) == estimated(30, none)
+}
+
+test "a billion birds don't overflow" {
+  billion = 1_000_000_000
+  huge = counts(billion, billion, billion, billion, billion)
+  expect estimate(huge, huge, 10) == estimated(2 * billion, 1)
+}
