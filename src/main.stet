@@ -34,11 +34,13 @@ fn main() {
   system.private_file_modes()  // so that this machine's other users can't read what it saves
   host = settings.host("HOST") else "127.0.0.1"
   port = settings.port("PORT") else 8080
+  min_resightings = settings.int("MIN_RESIGHTINGS", min: 1) else 10
+  analysis = result_routes.Analysis { min_resightings }
   http_config = http.Config { max_body: 65_536, staff_role: Role.coordinator.rank }
 
   // Check the settings first, since opening the data may upgrade it, and that can't be undone.
   http_config.validate(host)
-  with saved_state.Store = database.open() {
+  with saved_state.Store = database.open(), settings.Given = settings.give(analysis) {
     members.add_admin_from_env(
       "COORDINATOR_NAME",
       "COORDINATOR_PASSWORD",

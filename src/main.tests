@@ -5,12 +5,15 @@ import tasks
 import server/access_test { Customer }
 import server/request_search
 import server/scenarios { Reply, TestClient, anonymous, as_user, kill, start }
+import ./counts { Counts }
 
 with scenarios
 
-fn with_server(scene: fn()) {
-  coordinator = ["COORDINATOR_NAME=rosemary", "COORDINATOR_PASSWORD=rosemary password"]
-  scenarios.run(main, settings: coordinator, scene)
+fn with_server(scene: fn()) { with_settings([], scene) }
+
+fn with_settings(extra: List<Text>, scene: fn()) {
+  coordinator: List<Text> = ["COORDINATOR_NAME=rosemary", "COORDINATOR_PASSWORD=rosemary password"]
+  scenarios.run(main, settings: coordinator + extra, scene)
 }
 
 fn log_in(name: Str) -> TestClient {
@@ -255,6 +258,63 @@ test "one bird's history can be read by itself" {
     expect rosemary.get("/histories/B1").json_at("seasons")
       == `[{"season":"wet","seen":false},{"season":"dry","seen":true}]`
     expect rosemary.get("/histories/C1").status() == 404
+  })
+}
+
+// Records five birds, whose histories over three seasons are 111, 101, 110, 100 and 010.
+fn post_small_study() -> TestClient {
+  rosemary = log_in("rosemary")
+  for year in 2020..=2022 {
+    _ = set_season(rosemary, "{year}", "{year}-01-01", "{year}-04-30")
+  }
+
+  for color in ["red", "blue", "pink", "gray"] {
+    _ = capture(rosemary, color.upper_ascii(), "2020-02-01", "metal white white {color}")
+  }
+
+  _ = capture(rosemary, "GREEN", "2021-02-01", "metal white white green")
+  _ = capture(rosemary, "RED", "2021-02-01", "metal white white red")
+  for color in ["red", "red", "pink", "?"] {
+    _ = sight(rosemary, "2021-03-01", "metal ? white {color}")
+  }
+
+  for color in ["red", "blue"] {
+    _ = sight(rosemary, "2022-03-01", "metal white white {color}")
+  }
+
+  rosemary
+}
+
+test "a bird that's missed and then reappears raises the estimates" {
+  with_settings(["MIN_RESIGHTINGS=1"], () => {
+    middle = post_small_study().get("/estimates/2021")
+    expect middle.text_at("status") == "estimated"
+
+    // M is 2 + 3 * 1 / 1, so N is 3 * 5 / 2, and survival is 5 / 4.
+    expect middle.int_at("population") == 8
+    expect middle.json_at("survival_from_previous") == "1.250"
+  })
+}
+
+test "a season with too few resightings says so, and gives only its counts" {
+  with_server(() => {
+    rosemary = post_small_study()
+    expected = json.object()
+      .put("season", "2021")
+      .put("status", "too_few_resightings")
+      .put("counts", Counts { seen: 3, resighted: 2, released: 3, seen_again: 1, missed: 1 })
+      .put(
+        "reason",
+        "too few of this season's birds were seen in an earlier season (the minimum is 10)",
+      )
+    expect rosemary.get("/estimates").json_at("seasons.1") == expected.finish()
+  })
+}
+
+test "a study with no seasons has no estimates" {
+  with_server(() => {
+    expect log_in("rosemary").get("/estimates").body == `{"seasons":[]}`
+    expect log_in("rosemary").get("/estimates/2020").status() == 404
   })
 }
 

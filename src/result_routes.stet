@@ -1,14 +1,19 @@
 // The routes for what the records add up to.
 import error
 import json { Json }
+import settings
 import server/http { Request }
 import server/verbs { Verbs }
 import ./access { Observer }
-import ./state { database }
+import ./counts { Counts, count }
+import ./jolly_seber { Minimum, Outcome, Survival }
+import ./state { database, Study }
 
 pub fn add_routes(edit router: http.Router<Text>) {
   router.read("GET /histories", list_histories)
   router.read("GET /histories/:id", show_history)
+  router.read("GET /estimates", list_estimates)
+  router.read("GET /estimates/:season", show_estimate)
 }
 
 data HistoryRow { id: Text, history: Text }
@@ -42,4 +47,79 @@ fn show_history(_: Observer, request: Request, id: Str) -> BirdHistory {
 
     BirdHistory { id, seasons }
   })
+}
+
+pub data Analysis { min_resightings: Minimum }
+
+type Status = estimated | population_only | too_few_resightings
+
+// An estimate that's withheld is left out of the JSON, and `reason` says why.
+data SeasonResult is Json {
+  season: Text,
+  status: Status,
+  counts: Counts,
+  population: Int? = none,
+  survival_from_previous: Survival? = none,
+  reason: Text? = none,
+}
+
+fn describe(season: Str, counts: Counts, outcome: Outcome, minimum: Minimum) -> SeasonResult {
+  // A season with too few resightings says so, and gives only its counts.
+  claim result.counts == counts
+  claim (result.status is :too_few_resightings) == (outcome is :too_few(_))
+  claim match outcome {
+    :too_few(_) => result.population is none and result.survival_from_previous is none
+    :estimated(found) =>
+      result.population == found.population and result.survival_from_previous == found.survival
+  }
+
+  match outcome {
+    :too_few(shortage) => {
+      when = match shortage {
+        :resighted => "an earlier"
+        :seen_again => "a later"
+      }
+
+      reason =
+        "too few of this season's birds were seen in {when} season (the minimum is {minimum})"
+      SeasonResult { season, status: :too_few_resightings, counts, reason }
+    }
+    :estimated(jolly_seber.Estimate { population, survival: none }) => {
+      reason = "too few of the previous season's birds were seen again (the minimum is {minimum})"
+      SeasonResult { season, status: :population_only, counts, population, reason }
+    }
+    :estimated(jolly_seber.Estimate { population, survival }) => {
+      SeasonResult {
+        season,
+        status: :estimated,
+        counts,
+        population,
+        survival_from_previous: survival,
+      }
+    }
+  }
+}
+
+fn season_results(study: Study, minimum: Minimum) -> List<SeasonResult> {
+  var results = List<SeasonResult>(), previous: Counts? = none
+  for at, name in study.season_names {
+    counts = count(study.histories, at)
+    results.push(describe(name, counts, jolly_seber.estimate(previous, counts, minimum), minimum))
+    previous = counts
+  }
+
+  results
+}
+
+data Estimates is Json { seasons: List<SeasonResult> }
+
+fn list_estimates(_: Observer, request: Request) -> Estimates {
+  minimum = settings.Given<Analysis>.get().min_resightings
+  database.read(request, state => Estimates { seasons: season_results(state.study(), minimum) })
+}
+
+fn show_estimate(observer: Observer, request: Request, season: Str) -> SeasonResult {
+  error.found(
+    list_estimates(observer, request).seasons.first_where(found => found.season == season)
+  )
 }
