@@ -1,0 +1,192 @@
+// These tests go all the way from stored records to each season's result.
+import arrays
+import random
+import time { Date }
+import ./bands { Band, Bands, Reading, read_fully }
+import ./birds { Bird }
+import ./roster { Sighting }
+import ./samples { day, wet_season }
+import ./state { Report, State }
+
+fn State.add_capture(edit self, id: Str, bands: Bands, date: Date) {
+  var bird = @birds.get(id) else Bird(bands, date)
+  bird.add_capture(bands, date)
+  @birds.put(id, bird)
+}
+
+fn State.add_sighting(edit self, bands: Reading, date: Date) {
+  report = Report { observer_id: "olga", sighting: Sighting { date, bands } }
+  @sightings.insert(@sightings.size().zero_pad(9), report)
+}
+
+// The seasons begin in 2020, and their names sort against their dates.
+fn with_seasons(season_count: Int) -> State {
+  var state = State {}
+  for at in 0..season_count { state.seasons.put("{99 - at}", wet_season(2020 + at)) }
+
+  state
+}
+
+// A small world. Time is in half years, of which the even ones are in a season. Each bird has red
+// or blue in its first two places, and birds 0 and 4 wear the same.
+type HalfYear = Int where 0 <= it < 8
+type BirdNumber = Int where 0 <= it < 5
+type Event = caught(BirdNumber, HalfYear) | sighted(Bool?, Bool?, HalfYear)
+
+fn date_of(time: HalfYear) -> Date { day("{2020 + time / 2}-0{2 + time % 2 * 6}-01") }
+
+fn color(is_red: Bool) -> Band {
+  if is_red { :red } else { :blue }
+}
+
+fn reds_of(bird: BirdNumber) -> (Bool, Bool) { (bird % 2 == 0, bird / 2 % 2 == 0) }
+
+fn record(events: [Event], deaths: [HalfYear?]) -> State {
+  var state = with_seasons(4)
+  for event in events {
+    match event {
+      :caught(bird, time) => {
+        (upper, lower) = reds_of(bird)
+        state.add_capture("{bird}", [color(upper), color(lower), :metal, :bare], date_of(time))
+      }
+      :sighted(upper, lower, time) =>
+        state.add_sighting([upper.map(color), lower.map(color), :metal, :bare], date_of(time))
+    }
+  }
+
+  for id, death in deaths {
+    if death is some(time) {
+      _ = state.birds.update("{id}", bird => bird.set_death(date_of(time)))
+    }
+  }
+
+  state
+}
+
+// The model is written from the spec's words, and calls none of the service's code.
+fn model_was_seen(events: [Event], deaths: [HalfYear?], bird: BirdNumber, season: Int) -> Bool {
+  everyone: List<BirdNumber> = [0, 1, 2, 3, 4]
+  events.any(event => match event {
+    :caught(who, time) => who == bird and time == 2 * season
+    :sighted(upper, lower, time) => time == 2 * season
+      and [bird] == everyone.filter(other => {
+        is_banded =
+          events.any(earlier => earlier is :caught(who, when) and who == other and when <= time)
+        is_dead = deaths[other] is some(death) and death < time
+        differs = upper == (not reds_of(other).0) or lower == (not reds_of(other).1)
+        is_banded and not is_dead and not differs
+      })
+  })
+}
+
+fn model_counts(events: [Event], deaths: [HalfYear?], season: Size) -> Counts {
+  var seen = 0, resighted = 0, released = 0, seen_again = 0, missed = 0
+  for bird in 0..5 {
+    row = List.filled_by(4, at => model_was_seen(events, deaths, bird, at))
+    (before, now, after) = (row[..season].has(true), row[season], row[season + 1..].has(true))
+    if now { seen += 1 }
+    if now and before { resighted += 1 }
+    if now and deaths[bird] != 2 * season { released += 1 }
+    if now and after { seen_again += 1 }
+    if before and not now and after { missed += 1 }
+  }
+
+  Counts { seen, resighted, released, seen_again, missed }
+}
+
+test "the counts agree with a plain model, whatever the records' order or repeats" (
+  events: List<Event>,
+  reported: [HalfYear?; 5],
+) {
+  // The service refuses a death that comes before a capture.
+  deaths = List.filled_by(5, bird => {
+    death = try reported[bird]
+    if events.any(event => event is :caught(who, time) and who == bird and time > death) {
+      none
+    } else {
+      some(death)
+    }
+  })
+
+  expected = List.filled_by(4, season => model_counts(events, deaths, season))
+  for posted in [events, events.reversed(), events + events] {
+    expect season_results(record(posted, deaths).study(), 1).map(found => found.counts) == expected
+  }
+}
+
+// A different combination for each number.
+fn combination(number: Size) -> Bands {
+  colors = Band.all.filter(band => band is not :bare)
+  arrays.map([0, 1, 2, 3], place => colors[number / colors.size.pow(place) % colors.size])
+}
+
+// Eight seasons on an island that always has 2,000 finches, of which 70% survive each year. Each
+// season, any bird may be caught, and any banded bird may be sighted, a fifth of the time partly.
+fn island_results(seed: u64, percent_caught: Int, percent_sighted: Int) -> List<SeasonResult> {
+  var state = with_seasons(8), rng = random.new(seed)
+  var living = List.filled_by(2_000, number => number), hatched = 2_000
+  for year in 2020..2028 {
+    for edit number in living {
+      bands = combination(number)
+      if rng.below(100) < percent_caught {
+        state.add_capture("{number}", bands, day("{year}-02-01"))
+      }
+
+      if state.birds.has("{number}") and rng.below(100) < percent_sighted {
+        var reading = read_fully(bands)
+        if rng.below(5) == 0 { reading[rng.below(4)] = none }
+        state.add_sighting(reading, day("{year}-03-01"))
+      }
+
+      if rng.below(100) >= 70 {
+        number = hatched
+        hatched += 1
+      }
+    }
+  }
+
+  season_results(state.study(), 10)
+}
+
+// One island's mean population has a standard error of about 3%, so this pools ten, for about 1%.
+fn pooled_results(percent_caught: Int, percent_sighted: Int) -> List<SeasonResult> {
+  var pooled = List<SeasonResult>()
+  for seed in 0..10 {
+    pooled += island_results(u64(seed), percent_caught, percent_sighted)
+  }
+
+  pooled
+}
+
+fn mean(values: [Int]) -> Int { values.sum() / values.size }
+
+test "the estimates find a simulated island's truth, though most of its birds are missed" {
+  results = pooled_results(percent_caught: 30, percent_sighted: 0)
+  expect results.count(found => found.status is :estimated) == 60
+  expect results.all(found => found.counts.seen < 700)
+  expect 1_940 <= mean(results.filter_map(found => found.population)) <= 2_060
+  expect 680 <= mean(results.filter_map(found => found.survival_from_previous?.units)) <= 720
+}
+
+test "sightings, which reach only banded birds, don't bias survival" {
+  results = pooled_results(percent_caught: 20, percent_sighted: 60)
+  expect 680 <= mean(results.filter_map(found => found.survival_from_previous?.units)) <= 720
+}
+
+test "after a season with no fieldwork, the next has a population and says why it has no survival" {
+  var state = with_seasons(4)
+  for year in [2020, 2022, 2023] { state.add_capture("A1", combination(0), day("{year}-02-01")) }
+
+  results = season_results(state.study(), 1)
+  expect results[1].status is :too_few_resightings and results[1].counts.missed == 1
+  expect results[2] is SeasonResult {
+    status: :population_only,
+    population: some(1),
+    survival_from_previous: none,
+    reason: some(_),
+    ..,
+  }
+
+  expect results[3].reason
+    == "too few of this season's birds were seen in a later season (the minimum is 1)"
+}
