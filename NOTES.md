@@ -1,11 +1,12 @@
 # Notes
 
 ## Open questions for the owner
-1. **Is an unbanded bird as likely to be recorded as a banded one?** Jolly-Seber assumes so. But a
-   banded bird can be caught or sighted, and an unbanded one can only be caught. The more that
-   sightings outnumber captures, the further the population estimate falls short of the whole
-   population, toward the number of banded birds. Survival isn't affected. The service uses the
-   method as SPEC.md names it, on histories that count captures and sightings alike.
+1. **Which population should be the headline?** Jolly-Seber assumes that an unbanded bird is as
+   likely to be recorded as a banded one, but only banded birds can be sighted. So `population`, the
+   method as SPEC.md names it, runs low: about half the truth on a simulated island where 20% of
+   birds are caught and 60% of banded ones are sighted. Survival isn't affected. The service also
+   gives `population_from_captures`, which finds the truth there, but needs banders to post every
+   recapture.
 2. **How few resightings are too few?** Taken as fewer than 10, a common rule of thumb. It's a
    setting.
 3. **Which birds "could have been alive"?** Taken as those that had been banded by that day, hadn't

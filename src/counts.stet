@@ -2,14 +2,16 @@
 import json { Json }
 import ./histories { History }
 
-// The comments give each count's usual letter.
+// The letters are those of the formulas in jolly_seber.stet.
 pub data Counts {
   seen: Size,        // n: birds caught or sighted in this season
   resighted: Size,   // m: those of them that were seen in an earlier season
   released: Size,    // R: those of them that weren't reported dead in this season
   seen_again: Size,  // r: the released birds that were seen in a later season
   missed: Size,      // z: birds seen both earlier and later, but not in this season
-} where resighted <= seen, seen_again <= released <= seen
+  caught: Size,      // c: birds caught in this season
+  recaught: Size,    // k: the caught birds that were seen in an earlier season
+} where resighted <= seen, recaught <= caught, seen_again <= released <= seen
 
 pub Counts is Json
 
@@ -35,5 +37,7 @@ pub fn count(histories: [History], season: Size) -> Counts {
         and bird.is_seen_before(season)
         and bird.is_seen_after(season)
     ),
+    caught: histories.count(bird => bird.is_caught(season)),
+    recaught: histories.count(bird => bird.is_caught(season) and bird.is_seen_before(season)),
   }
 }

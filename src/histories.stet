@@ -5,9 +5,14 @@ import ./roster { Roster, Sighting, could_only_be }
 import ./seasons { Season }
 
 // A season is named by its position in the study's seasons, earliest first.
-pub data History { seen_in: List<Size>, died_in: Size? = none }
+pub data History {
+  seen_in: List<Size>,
+  caught_in: List<Size> = [],  // those of `seen_in` in which it was caught, and not only sighted
+  died_in: Size? = none,
+}
 
 pub fn History.is_seen(self, season: Size) -> Bool { @seen_in.has(season) }
+pub fn History.is_caught(self, season: Size) -> Bool { @caught_in.has(season) }
 pub fn History.is_seen_before(self, season: Size) -> Bool { @seen_in.any(other => other < season) }
 pub fn History.is_seen_after(self, season: Size) -> Bool { @seen_in.any(other => other > season) }
 pub fn History.is_released(self, season: Size) -> Bool { @is_seen(season) and @died_in != season }
@@ -75,14 +80,23 @@ fn history_of(bird: Bird, sighted_on: [Date], seasons: [Season]) -> History {
         or sighted_on.any(day => seasons[at].includes(day)))
   }
 
-  var seen_in = List<Size>()
-  for at, season in seasons {
-    if bird.caught_on.any(day => season.includes(day))
-        or sighted_on.any(day => season.includes(day)) {
-      seen_in.push(at)
-    }
+  History {
+    seen_in: seasons_of(bird.caught_on + sighted_on, seasons),
+    caught_in: seasons_of(bird.caught_on, seasons),
+    died_in: seasons.find_where(season => bird.died_on is some(day) and season.includes(day)),
+  }
+}
+
+// The positions of the seasons that include any of these days.
+fn seasons_of(days: [Date], seasons: [Season]) -> List<Size> {
+  claim every at: Size {
+    result.has(at) == (at < seasons.size and days.any(day => seasons[at].includes(day)))
   }
 
-  died_in = seasons.find_where(season => bird.died_on is some(day) and season.includes(day))
-  History { seen_in, died_in }
+  var found = List<Size>()
+  for at, season in seasons {
+    if days.any(day => season.includes(day)) { found.push(at) }
+  }
+
+  found
 }

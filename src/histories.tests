@@ -20,7 +20,8 @@ fn digits_of(birds: List<Bird>, sightings: [Sighting]) -> List<Text> {
 test "a bird is in a season once, however often it's seen" {
   dates = ["2022-04-30", "2020-02-01", "2022-01-01", "2022-01-01"]
   sightings = dates.map(date => sighting_of(:green, date))
-  expect histories_of([banded(:green, "2020-02-01")], sightings) == [History { seen_in: [0, 2] }]
+  expect histories_of([banded(:green, "2020-02-01")], sightings)
+    == [History { seen_in: [0, 2], caught_in: [0] }]
 }
 
 test "an ambiguous sighting is in no history, even if one candidate was seen that day" {
@@ -39,5 +40,5 @@ test "a record between seasons counts in none, but its bird is still a candidate
 test "being found dead isn't being seen" {
   var bird = banded(:green, "2020-02-01")
   bird.set_death(day("2021-02-01"))
-  expect histories_of([bird], []) == [History { seen_in: [0], died_in: 1 }]
+  expect histories_of([bird], []) == [History { seen_in: [0], caught_in: [0], died_in: 1 }]
 }

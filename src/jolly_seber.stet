@@ -2,6 +2,7 @@
 //
 //     banded birds alive     M = m + R z / r
 //     population             N = n M / m
+//     from captures          c M / k
 //     survival               M / (M' - m' + R'), where ' is the season before
 //
 // Seber's small-sample version, which adds 1 to several counts, isn't used, because it can give a
@@ -17,7 +18,7 @@ pub type Survival = Decimal(3)
 // A season has the survival that leads into it, and not out of it. Both of its estimates then rest
 // on its own M, so a season with too few resightings has neither.
 pub type Outcome = estimated(Estimate) | too_few(Shortage)
-pub data Estimate { population: Int, survival: Survival? }
+pub data Estimate { population: Int, survival: Survival?, population_from_captures: Int? = none }
 
 // The count that's below the minimum.
 pub type Shortage = resighted | seen_again
@@ -28,8 +29,15 @@ pub fn estimate(previous: Counts?, counts: Counts, minimum: Minimum) -> Outcome 
     (found.survival is not none) == (previous is some(earlier) and earlier.seen_again >= minimum)
   }
 
+  claim if result is :estimated(found) {
+    (found.population_from_captures is not none) == (counts.recaught >= minimum)
+  }
+
   // The population is never less than the birds known to be alive.
   claim if result is :estimated(found) { found.population >= counts.seen + counts.missed }
+  claim if result is :estimated(found) and found.population_from_captures is some(birds) {
+    birds >= counts.seen + counts.missed
+  }
 
   // No birds are invented when none is known to have been missed.
   claim if result is :estimated(found) and counts.missed == 0 { found.population == counts.seen }
@@ -39,6 +47,11 @@ pub fn estimate(previous: Counts?, counts: Counts, minimum: Minimum) -> Outcome 
 
   :estimated(Estimate {
     population: population(counts),
+    population_from_captures: if counts.recaught >= minimum {
+      population_from_captures(counts)
+    } else {
+      none
+    },
     survival: if previous is some(earlier) and earlier.seen_again >= minimum {
       survival(earlier, counts)
     } else {
@@ -72,6 +85,20 @@ fn population(counts: Counts) -> Int {
   claim if counts.missed == 0 { result == counts.seen }
 
   nearest(counts.seen * banded_times_seen_again(counts), i128(counts.resighted) * counts.seen_again)
+}
+
+// N takes m / n as the banded share of the population. But only banded birds are sighted, so
+// sightings overstate that share, and N comes out low. A net catches both kinds alike, so this
+// takes the share from captures alone. It can fall short of the birds known to be alive, as when
+// many were banded between seasons, and then their number is the better estimate.
+fn population_from_captures(counts: Counts) -> Int {
+  require counts.recaught > 0, counts.seen_again > 0
+
+  scaled_up = nearest(
+    counts.caught * banded_times_seen_again(counts),
+    i128(counts.recaught) * counts.seen_again,
+  )
+  max(scaled_up, counts.seen + counts.missed)
 }
 
 // Sampling error can put this above 1. It isn't capped, since that would bias an average of

@@ -1,6 +1,6 @@
 // Takes n, m, R, r and z.
 fn counts(seen: Size, resighted: Size, released: Size, seen_again: Size, missed: Size) -> Counts {
-  Counts { seen, resighted, released, seen_again, missed }
+  Counts { seen, resighted, released, seen_again, missed, caught: 0, recaught: 0 }
 }
 
 fn estimated(population: Int, survival: Survival?) -> Outcome {
@@ -44,4 +44,18 @@ test "a billion birds don't overflow" {
   billion = 1_000_000_000
   huge = counts(billion, billion, billion, billion, billion)
   expect estimate(huge, huge, 10) == estimated(2 * billion, 1)
+}
+
+test "the population from captures needs enough recaptures, and covers the birds known alive" {
+  // M is 50 + 100 * 20 / 40, which is 100.
+  sighted = counts(100, 50, 100, 40, 20)
+  cases: List<(Size, Size, Int?)> = [(60, 10, 600), (59, 9, none), (100, 50, 200), (10, 10, 120)]
+  for (caught, recaught, expected) in cases {
+    outcome = estimate(none, Counts { ..sighted, caught, recaught }, 10)
+    expect outcome == :estimated(Estimate {
+      population: 200,
+      survival: none,
+      population_from_captures: expected,
+    })
+  }
 }

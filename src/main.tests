@@ -293,6 +293,9 @@ test "a bird that's missed and then reappears raises the estimates" {
     // M is 2 + 3 * 1 / 1, so N is 3 * 5 / 2, and survival is 5 / 4.
     expect middle.int_at("population") == 8
     expect middle.json_at("survival_from_previous") == "1.250"
+
+    // One of the two birds caught was already banded, so this is twice M.
+    expect middle.int_at("population_from_captures") == 10
   })
 }
 
@@ -302,11 +305,16 @@ test "a season with too few resightings says so, and gives only its counts" {
     expected = json.object()
       .put("season", "2021")
       .put("status", "too_few_resightings")
-      .put("counts", Counts { seen: 3, resighted: 2, released: 3, seen_again: 1, missed: 1 })
-      .put(
-        "reason",
-        "too few of this season's birds were seen in an earlier season (the minimum is 10)",
-      )
+      .put("counts", Counts {
+        seen: 3,
+        resighted: 2,
+        released: 3,
+        seen_again: 1,
+        missed: 1,
+        caught: 2,
+        recaught: 1,
+      })
+      .put("reason", "too few of this season's birds were seen earlier (the minimum is 10)")
     expect rosemary.get("/estimates").json_at("seasons.1") == expected.finish()
   })
 }

@@ -53,12 +53,14 @@ pub data Analysis { min_resightings: Minimum }
 
 type Status = estimated | population_only | too_few_resightings
 
-// An estimate that's withheld is left out of the JSON, and `reason` says why.
+// An estimate that's withheld is left out of the JSON. `reason` explains any status but
+// `estimated`.
 data SeasonResult is Json {
   season: Text,
   status: Status,
   counts: Counts,
   population: Int? = none,
+  population_from_captures: Int? = none,
   survival_from_previous: Survival? = none,
   reason: Text? = none,
 }
@@ -68,36 +70,40 @@ fn describe(season: Str, counts: Counts, outcome: Outcome, minimum: Minimum) -> 
   claim result.counts == counts
   claim (result.status is :too_few_resightings) == (outcome is :too_few(_))
   claim match outcome {
-    :too_few(_) => result.population is none and result.survival_from_previous is none
-    :estimated(found) =>
-      result.population == found.population and result.survival_from_previous == found.survival
+    :too_few(_) => result.population is none
+      and result.population_from_captures is none
+      and result.survival_from_previous is none
+    :estimated(found) => result.population == found.population
+      and result.population_from_captures == found.population_from_captures
+      and result.survival_from_previous == found.survival
   }
 
   match outcome {
     :too_few(shortage) => {
-      when = match shortage {
-        :resighted => "an earlier"
-        :seen_again => "a later"
-      }
-
       reason =
-        "too few of this season's birds were seen in {when} season (the minimum is {minimum})"
+        "too few of this season's birds were {shortage_words(shortage)} (the minimum is {minimum})"
       SeasonResult { season, status: :too_few_resightings, counts, reason }
     }
-    :estimated(jolly_seber.Estimate { population, survival: none }) => {
-      reason = "too few of the previous season's birds were seen again (the minimum is {minimum})"
-      SeasonResult { season, status: :population_only, counts, population, reason }
-    }
-    :estimated(jolly_seber.Estimate { population, survival }) => {
-      SeasonResult {
+    :estimated(found) => {
+      estimated = SeasonResult {
         season,
         status: :estimated,
         counts,
-        population,
-        survival_from_previous: survival,
+        population: found.population,
+        population_from_captures: found.population_from_captures,
+        survival_from_previous: found.survival,
       }
+
+      if found.survival is not none { return estimated }
+      reason = "too few of the previous season's birds were seen again (the minimum is {minimum})"
+      SeasonResult { ..estimated, status: :population_only, reason }
     }
   }
+}
+
+table shortage_words(shortage: jolly_seber.Shortage) -> Str {
+  :resighted  => "seen earlier"
+  :seen_again => "seen again"
 }
 
 fn season_results(study: Study, minimum: Minimum) -> List<SeasonResult> {

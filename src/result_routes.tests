@@ -80,7 +80,7 @@ fn model_was_seen(events: [Event], deaths: [HalfYear?], bird: BirdNumber, season
 }
 
 fn model_counts(events: [Event], deaths: [HalfYear?], season: Size) -> Counts {
-  var seen = 0, resighted = 0, released = 0, seen_again = 0, missed = 0
+  var seen = 0, resighted = 0, released = 0, seen_again = 0, missed = 0, caught = 0, recaught = 0
   for bird in 0..5 {
     row = List.filled_by(4, at => model_was_seen(events, deaths, bird, at))
     (before, now, after) = (row[..season].has(true), row[season], row[season + 1..].has(true))
@@ -89,9 +89,13 @@ fn model_counts(events: [Event], deaths: [HalfYear?], season: Size) -> Counts {
     if now and deaths[bird] != 2 * season { released += 1 }
     if now and after { seen_again += 1 }
     if before and not now and after { missed += 1 }
+    if events.has(:caught(bird, 2 * season)) {
+      caught += 1
+      if before { recaught += 1 }
+    }
   }
 
-  Counts { seen, resighted, released, seen_again, missed }
+  Counts { seen, resighted, released, seen_again, missed, caught, recaught }
 }
 
 test "the counts agree with a plain model, whatever the records' order or repeats" (
@@ -168,8 +172,10 @@ test "the estimates find a simulated island's truth, though most of its birds ar
   expect 680 <= mean(results.filter_map(found => found.survival_from_previous?.units)) <= 720
 }
 
-test "sightings, which reach only banded birds, don't bias survival" {
+test "sightings, which reach only banded birds, bias only the plain population" {
   results = pooled_results(percent_caught: 20, percent_sighted: 60)
+  expect mean(results.filter_map(found => found.population)) < 1_100
+  expect 1_940 <= mean(results.filter_map(found => found.population_from_captures)) <= 2_060
   expect 680 <= mean(results.filter_map(found => found.survival_from_previous?.units)) <= 720
 }
 
@@ -187,6 +193,5 @@ test "after a season with no fieldwork, the next has a population and says why i
     ..,
   }
 
-  expect results[3].reason
-    == "too few of this season's birds were seen in a later season (the minimum is 1)"
+  expect results[3].reason == "too few of this season's birds were seen again (the minimum is 1)"
 }
