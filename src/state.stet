@@ -2,7 +2,7 @@
 import server/saved_state { Tx }
 import server/store
 import ./access { acts_as, may_withdraw }
-import ./bands { Reading, fits }
+import ./bands { Reading, possible_readings }
 import ./birds { Bird }
 import ./histories { History }
 import ./roster { Roster, Sighting }
@@ -10,10 +10,23 @@ import ./seasons { Season }
 
 pub data Report { observer_id: Text, sighting: Sighting }
 
+// Other writers wait for a change, so one that posts a record mustn't have to scan every bird.
+data BirdIndexes { reading: store.Index<Text> }
+
+BirdIndexes is store.Indexes<Text, Bird> {
+  fn add_keys(edit self, _id: Text, bird: Bird) {
+    for reading in possible_readings(bird.bands) { @reading.add(index_key(reading)) }
+  }
+}
+
+fn index_key(reading: Reading) -> Text { reading.map(band => band?.name else "?").join(" ") }
+
+// A season's key is its name, and a bird's is the banders' id. Sightings' keys are in posting
+// order.
 pub type State {
-  pub seasons: store.Table<Text, Season> = store.Table(),    // by name
-  pub birds: store.Table<Text, Bird> = store.Table(),        // by the banders' id
-  pub sightings: store.Table<Text, Report> = store.Table(),  // in the order posted
+  pub seasons: store.Table<Text, Season> = store.Table(),
+  pub birds: store.Table<Text, Bird, store.InMemory, BirdIndexes> = store.Table(),
+  pub sightings: store.Table<Text, Report> = store.Table(),
 }
 
 pub State is store.Tables
@@ -39,15 +52,8 @@ pub fn State.all_birds(self) -> Flock {
 
 // The birds whose bands fit the reading, living or dead.
 pub fn State.birds_fitting(self, reading: Reading) -> Flock {
-  var ids = List<Text>(), fitting = List<Bird>()
-  @birds.with_prefix("", (id, bird) => {
-    if fits(reading, bird.bands) {
-      ids.push(id)
-      fitting.push(bird)
-    }
-  })
-
-  Flock { ids, roster: Roster(fitting) }
+  rows = @birds.all_with_key(it => it.reading, index_key(reading)).to_list()
+  Flock { ids: rows.map(((id, _)) => id), roster: Roster(rows.map(((_, bird)) => bird)) }
 }
 
 // Everything that's been recorded, boiled down. Each history is at the same position as its bird's

@@ -1,17 +1,109 @@
-// Runs the built server on real sockets and files.
+// Posts a long study to the built server, kills it, and checks what it serves after a restart.
+//
+// Each of 40 seasons bands 500 birds. Three fifths of them are never seen again. The rest are
+// sighted two seasons later, and half of those in the season between as well, three times in each.
 import exec
+import json { Json }
 import settings
+import tasks
+import web
+
+const first_year = 1980
+const season_count = 40
+const birds_per_season = 500
+const password = "a long password"
+
+const colors: List<Text> = [
+  "black", "blue", "brown", "gray", "green", "orange", "pink", "purple", "red", "white", "yellow",
+  "metal",
+]
 
 // Starts the server, and waits until it says that it's ready.
 fn start() -> exec.Child {
   program = settings.program("PROGRAM") else panic("PROGRAM isn't set")
-  options = exec.Start { output: :pipe, error: :inherit, overrides: exec.any_environment() }
+  options = exec.Start {
+    output: :pipe,
+    overrides: exec.any_environment(),
+    settings: [
+      exec.EnvVar { name: "COORDINATOR_NAME", value: "rosemary" },
+      exec.EnvVar { name: "COORDINATOR_PASSWORD", value: password },
+    ],
+  }
+
   :started(server) = exec.start(program, options) else panic("the server didn't start")
   if Exec.stream(server, :output)?.next() is none { panic("the server didn't start") }
   server
 }
 
+data Session is Json { token: Text }
+
+fn log_in() -> web.Client {
+  url = settings.url("URL") else panic("URL isn't set")
+  var api = web.Client { site: web.site(url) }
+  login = json.object().put("name", "rosemary").put("password", password).finish()
+  token = api.post_json<Session>("/login", login).token
+  api.auth = web.bearer_from_secret(copy token, url)
+  api
+}
+
+fn post_season(api: web.Client, year: Int) {
+  days = json.object().put("first_day", "{year}-01-01").put("last_day", "{year}-04-30").finish()
+  _ = api.request("/seasons/{year}", web.Request { method: "PUT", body: :json(days) })
+}
+
+fn post_bird(api: web.Client, number: Int) {
+  year = first_year + number / birds_per_season
+  bands = List.filled_by(4, place => colors[number / colors.size.pow(place) % colors.size])
+  capture = json.object().put("bird", "{number}").put("date", "{year}-02-01").put("bands", bands)
+  _ = api.post("/captures", :json(capture.finish()))
+
+  years_sighted: List<Int> = match number % 5 {
+    0 => [year + 1, year + 2]
+    1 => [year + 2]
+    else => []
+  }
+
+  for later in years_sighted {
+    sighting = json.object().put("date", "{later}-03-01").put("bands", bands).finish()
+    for _ in 0..3 { _ = api.post("/sightings", :json(sighting)) }
+  }
+}
+
+type Survival = Decimal(3)
+data SeasonResult is Json { population: Int, survival_from_previous: Survival }
+data HistoryRow { id: Text, history: Text }
+data HistoryTable is Json { birds: List<HistoryRow> }
+
+fn check_results(api: web.Client) {
+  // n and R are 800, m and r are 300, and z is 100, so M is 566.7.
+  expected = SeasonResult { population: 1_511, survival_from_previous: 0.531 }
+  if api.get_json<SeasonResult>("/estimates/2000") != expected { panic("an estimate is wrong") }
+
+  rows = api.get_json<HistoryTable>("/histories").birds
+  if rows.size != season_count * birds_per_season { panic("a bird is lost") }
+  if rows[1].history != "101".pad_end(season_count, '0') { panic("a history is wrong") }
+
+  // Each of these fails unless it's answered within the server's limits on time and memory.
+  _ = api.get("/estimates")
+  _ = api.get("/histories/1")
+  _ = api.get("/birds?limit=1000")
+  _ = api.get("/sightings?limit=1000")
+  _ = api.get("/sightings?status=unmatched")
+}
+
 fn main() {
+  var server = start()
+  api = log_in()
+  for season in 0..season_count { post_season(api, first_year + season) }
+
+  _ = tasks.map_index(
+    season_count * birds_per_season,
+    max_tasks: 32,
+    number => post_bird(api, number),
+  )
+
+  _ = exec.stop(server, :kill, 0s)
   server = start()
+  check_results(api)
   if exec.stop(server, :term, 10s) is not :exited(0) { panic("the server didn't stop cleanly") }
 }
