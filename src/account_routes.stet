@@ -1,6 +1,7 @@
 // Signing up, logging in and out, and giving people their roles.
 import error
 import json { Json }
+import server/account
 import server/http { Anyone, NoLimit, Request, Response, SignedIn }
 import server/members
 import server/verbs { Verbs }
@@ -21,6 +22,10 @@ pub fn add_routes(edit router: http.Router<Text>) {
 
 // server/members limits the rate of these two itself.
 fn join(_: Anyone<NoLimit>, request: Request) -> Response {
+  // This service sends no mail, so an address would stay unconfirmed, and `set_role` wouldn't find
+  // it.
+  name = account.text_in(request, "name")
+  error.check(not name.has('@'), "a name can't have an @", code: "bad_name")
   members.sign_up_by_name(request, database)
 }
 

@@ -104,6 +104,13 @@ test "the study is open only to those whom a coordinator has given a role" {
   })
 }
 
+test "nobody joins under an email address, which couldn't be given a role" {
+  with_server(() => {
+    joined = anonymous().post("/join", `{"name":"ann@example.org","password":"a long password"}`)
+    expect joined.status() == 400 and joined.text_at("error") == "bad_name"
+  })
+}
+
 test "a bird is made by its first capture, and goes with its last" {
   with_server(() => {
     ben = recruit("ben", :bander)
@@ -382,5 +389,6 @@ test "each route refuses the roles that it isn't for" {
 }
 
 test "no sequence of requests breaks a rule or causes a panic" (seed: request_search.Seed) {
+  set_time_limit(120s)
   request_search.run(with_server, seed, set_up_team)
 }
