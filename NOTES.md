@@ -22,3 +22,20 @@
 5. The estimates are Jolly-Seber's, and a population is never less than the birds known to be alive.
 6. The results depend on what was recorded, and not on the order in which it was posted.
 7. A record that was acknowledged is never lost, and only someone with the right role changes it.
+
+## Other rules
+- A season is a range of days, and no day is in two.
+- A record from a day outside every season is kept, and counts in none. A bird banded then is still a
+  candidate for sightings, and counts as new in the first season that it's seen.
+- A capture, sighting or death can't be dated after today in UTC.
+- A bird's id has 1 to 32 capital letters, digits and hyphens. Its earliest capture is its banding.
+- A second capture of a bird on one day adds nothing. Withdrawing its only capture removes the bird.
+- Two birds may wear one combination. The capture's reply lists the others in `same_bands_as`, and
+  while both could be alive, even a full sighting is credited to neither.
+- A capture or a sighting has to name at least one band. Up to three places may be unreadable.
+- A sighting that fits no bird is kept, since its bird's capture may be posted later.
+- A bird can be seen on the day that it's banded and on the day that it dies. Being found dead isn't
+  being seen. Of a death and a later capture, whichever is posted second is refused.
+- Estimates for past seasons change as missed birds reappear.
+- A coordinator can't change their own role or another coordinator's.
+- A name that someone joins under can't have an @, since the service can't confirm an address.

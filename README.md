@@ -1,4 +1,106 @@
 # Finch sightings and survival
 
 An HTTP service that builds histories of color-banded finches from captures and sightings, and
-estimates population and survival by the Jolly-Seber method.
+estimates each season's population and survival by the Jolly-Seber method. It stores only what people
+report, and works out the rest on each read, so a late or corrected record counts at once.
+
+## Running it
+
+    stet build
+    COORDINATOR_NAME=rosemary COORDINATOR_PASSWORD='a long password' tmp/main
+
+Those two settings make the first coordinator. The others are `HOST` (127.0.0.1), `PORT` (8080),
+`HOSTS` (the names that it answers to), `DATA` (its folder, data/) and `MIN_RESIGHTINGS` (10).
+
+    TOKEN=$(curl -s 127.0.0.1:8080/login --json '{"name": "rosemary", "password": "a long password"}' |
+      sed 's/.*"token":"\([^"]*\)".*/\1/')
+    api() { curl -s -w '\n' -H "Authorization: Bearer $TOKEN" "127.0.0.1:8080$@"; }
+
+    api /seasons/2025 -X PUT --json '{"first_day": "2025-01-01", "last_day": "2025-04-30"}'
+    api /seasons/2026 -X PUT --json '{"first_day": "2026-01-01", "last_day": "2026-04-30"}'
+    api /captures --json '{"bird": "5110", "date": "2025-02-10", "bands": ["red", "blue", "metal", "green"]}'
+    api /sightings --json '{"date": "2026-03-02", "bands": ["red", null, "metal", "green"]}'
+    api /histories
+    api /estimates
+
+## The API
+
+`bands` lists four places: upper left, lower left, upper right and lower right. Each is black, blue,
+brown, gray, green, orange, pink, purple, red, white, yellow, metal, or `bare` for no band. In a
+sighting, `null` is a place that couldn't be read.
+
+Anyone may join, and is a `visitor`, with no access, until a coordinator makes them an `observer`, a
+`bander` or a `coordinator`. Each role includes the ones before it.
+
+| Route | Role | What it does |
+|-|-|-|
+| `POST /join`, `POST /login` | | Takes `name` and `password`, and returns a `token` |
+| `POST /logout` | visitor | Ends the session |
+| `GET /team`, `PUT /team/:name` | coordinator | Lists the team, or sets someone's `role` |
+| `GET /seasons` | observer | Lists the seasons, earliest first |
+| `PUT`, `DELETE /seasons/:name` | coordinator | Sets a season's `first_day` and `last_day`, or removes it |
+| `POST /captures` | bander | Records a banding or a recapture: `bird`, `date` and `bands` |
+| `DELETE /birds/:id/captures/:date` | bander | Withdraws a capture |
+| `PUT`, `DELETE /birds/:id/death` | bander | Records the `date` of a death, or withdraws it |
+| `GET /birds`, `GET /birds/:id` | observer | Shows bands, captures and deaths |
+| `POST /sightings` | observer | Records a `date` and `bands`, and replies as the next route does |
+| `GET /sightings/:id` | observer | Shows its `status` (`credited`, `ambiguous` or `unmatched`), its `bird` and its `candidates` |
+| `GET /sightings` | observer | Lists them, last posted first. `?status=` filters them |
+| `DELETE /sightings/:id` | observer | Withdraws your own. A coordinator may withdraw anyone's |
+| `GET /histories`, `GET /histories/:id` | observer | Shows every bird's history, such as `"1011"`, or one bird's by season |
+| `GET /estimates`, `GET /estimates/:season` | observer | Shows the counts and estimates |
+| `GET /healthz` | | Says that the service is up |
+
+`/birds` and `/sightings` come in pages: pass `?limit=` (up to 1,000), and a reply's `next` as
+`?from=`. A record's write is safe to retry under an `Idempotency-Key` header. An error is
+`{"error": code, "message": text}`.
+
+## The estimates
+
+Every season has `counts`, in which "seen" means caught or sighted:
+
+| Count | | Birds that were |
+|-|-|-|
+| `seen` | n | seen in this season |
+| `resighted` | m | seen in this season and an earlier one |
+| `released` | R | seen in this season, and not reported dead in it |
+| `seen_again` | r | seen in this season and a later one |
+| `missed` | z | seen earlier and later, but not in this season |
+| `caught` | c | caught in this season |
+| `recaught` | k | caught in this season, and seen in an earlier one |
+
+If m or r is under `MIN_RESIGHTINGS`, as it always is in the first season and the latest, the `status`
+is `too_few_resightings`, with a `reason` and no estimates. Otherwise it's `estimated`. With
+M = m + Rz/r for the banded birds alive, it then has:
+
+- **`population`**, nM/m. It runs low when many records are sightings, since those reach only
+  banded birds.
+- **`population_from_captures`**, cM/k, or n + z if that's more. Sightings don't bias it, so prefer
+  it if banders post every recapture. It's left out if k is under the minimum.
+- **`survival_from_previous`**, M/(M′ − m′ + R′), where ′ is the season before. It covers the whole
+  gap between the two, counts a bird that left for good as dead, and can pass 1 by chance. If r′ is
+  under the minimum, it's left out, and the `status` is `population_only`, with a `reason`.
+
+## What's checked
+
+**Proved:**
+- A sighting is credited to a bird exactly when that bird, and no other, fits its bands and could
+  have been alive.
+- No bird is a candidate before its banding or after its death, and none is ruled out between two of
+  its captures. No capture comes after a death.
+- A history has a season exactly when the bird was caught in it, or credited with a sighting in it.
+- A season's `seen` counts each such history once, and `missed` counts the other birds known to be
+  alive.
+- A season's result says `too_few_resightings`, and has no estimates, exactly when m or r is under the
+  minimum.
+- Given the counts, `population` and the survival are the formulas above, to the nearest bird and
+  thousandth. Neither population is ever less than the birds known to be alive.
+
+**Checked on every change:** that its author has the role for it, and that no seasons overlap.
+
+**Only tested:** fetching the stored records for those proved steps, passing each step's answer to
+the next, and the JSON; the 20-year limit and the edges of a season; the other counts, and that the
+order of posting doesn't matter (against a plain model); the formula of `population_from_captures`;
+that the estimates find the truth on simulated islands; who may call each route; and that
+acknowledged records survive crashes and disk faults. test/run.stet takes 40 seasons and 20,000
+birds through the built server.
