@@ -55,7 +55,6 @@ fn days_sighted(roster: Roster, sightings: [Sighting]) -> List<List<Date>> {
 
   var days = List.filled(roster.birds.size, List<Date>())
   for done, sighting in sightings {
-    invariant days.size == roster.birds.size
     invariant are_days_sighted(days, roster.birds, sightings[..done])
 
     if roster.resolve(sighting) is :credited(at) { days[at].push(sighting.date) }

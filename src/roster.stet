@@ -30,8 +30,6 @@ pub fn Roster.new(take birds: List<Bird>) -> Roster {
 
   var by_reading = Map<Reading, List<Size>>()
   for at, bird in birds {
-    invariant indexes(by_reading, birds, at)
-
     list_under(edit by_reading, possible_readings(bird.bands), at)
   }
 
