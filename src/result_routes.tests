@@ -1,5 +1,4 @@
 // These tests go all the way from stored records to each season's result.
-import arrays
 import random
 import time { Date }
 import ./bands { Band, Bands, Reading, read_fully }
@@ -121,7 +120,12 @@ test "the counts agree with a plain model, whatever the records' order or repeat
 // A different combination for each number.
 fn combination(number: Size) -> Bands {
   colors = Band.all.filter(band => band is not :bare)
-  arrays.map([0, 1, 2, 3], place => colors[number / colors.size.pow(place) % colors.size])
+  var bands: Bands = [:bare; 4]
+  for place in 0..4 {
+    bands[place] = colors[number / colors.size.pow(place) % colors.size]
+  }
+
+  bands
 }
 
 // Eight seasons on an island that always has 2,000 finches, of which 70% survive each year. Each
