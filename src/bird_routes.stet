@@ -67,13 +67,12 @@ fn add_capture(bander: Bander, request: Request, new: NewCapture) -> Response {
   })
 }
 
-// A bird is known only by its captures, so it goes with the last of them.
 fn delete_capture(bander: Bander, request: Request, id: Str, date: Date) -> Response {
   database.write(request, bander.caller, (state, _) => {
     var bird = error.found(state.birds.get(id))
     if not bird.caught_on.has(date) { fail error.not_found() }
     bird.remove_capture(date)
-    if bird.caught_on.is_empty() { state.birds.remove(id) } else { state.birds.put(id, bird) }
+    state.save_bird(id, bird)
     http.empty(204)
   })
 }
@@ -92,7 +91,9 @@ fn set_death(bander: Bander, request: Request, id: Str, death: Death) -> Respons
 
 fn delete_death(bander: Bander, request: Request, id: Str) -> Response {
   database.write(request, bander.caller, (state, _) => {
-    if not state.birds.update(id, bird => bird.clear_death()) { fail error.not_found() }
+    var bird = error.found(state.birds.get(id))
+    bird.clear_death()
+    state.save_bird(id, bird)
     http.empty(204)
   })
 }

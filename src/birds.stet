@@ -31,14 +31,17 @@ pub type Contradiction = other_bands | caught_after_death
 
 pub fn Bird.new(bands: Bands, banded_on: Date) -> Bird { Bird { bands, caught_on: [banded_on] } }
 
-// A second capture on the same day adds nothing.
+// A second capture on the same day adds nothing. Only a capture says what a bird wears, so once
+// they've all been withdrawn, the next may name other bands.
 pub fn Bird.add_capture(edit self, bands: Bands, day: Date) {
-  claim fails == (bands != @bands or (@died_on is some(death) and death < day))
+  spec has_other_bands = not (old @caught_on).is_empty() and bands != old @bands
+  claim fails == (has_other_bands or (@died_on is some(death) and death < day))
   claim if succeeds { @caught_on.has(day) }
   claim every earlier in old @caught_on { @caught_on.has(earlier) }
 
-  if bands != @bands { fail Contradiction.other_bands }
+  if not @caught_on.is_empty() and bands != @bands { fail Contradiction.other_bands }
   if @was_dead_before(day) { fail Contradiction.caught_after_death }
+  @bands = bands
   @caught_on.push_unique(day)
 }
 
@@ -50,6 +53,8 @@ pub fn Bird.set_death(edit self, day: Date) {
 }
 
 pub fn Bird.clear_death(edit self) { @died_on = none }
+
+pub fn Bird.has_records(self) -> Bool { not @caught_on.is_empty() or @died_on is not none }
 
 fn Bird.was_dead_before(self, day: Date) -> Bool { @died_on is some(death) and death < day }
 

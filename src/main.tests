@@ -165,6 +165,35 @@ test "a dead bird can't be caught until its death is withdrawn" {
   })
 }
 
+test "a death outlasts the correction of its bird's only capture" {
+  with_server(() => {
+    ben = recruit("ben", :bander)
+    _ = capture(ben, "5110", "2025-02-10", "red blue metal green")
+    _ = report_death(ben, "5110", "2025-06-01")
+    expect ben.delete("/birds/5110/captures/2025-02-10").status() == 204
+    expect sight(ben, "2025-03-01", "red blue metal green").text_at("status") == "unmatched"
+
+    // The mistake may have been in the bands as well as the date.
+    bands = each("red blue metal green", "red blue metal white")
+    expect capture(ben, "5110", "2025-02-11", bands).json_at("bird.died_on") == `"2025-06-01"`
+    expect sight(ben, "2025-03-01", bands).text_at("bird") == "5110"
+    expect sight(ben, "2026-03-01", bands).text_at("status") == "unmatched"
+  })
+}
+
+test "a bird with only a death on record goes when that's withdrawn" {
+  with_server(() => {
+    ben = recruit("ben", :bander)
+    _ = capture(ben, "5110", "2025-02-10", "red blue metal green")
+    _ = report_death(ben, "5110", "2025-06-01")
+    _ = ben.delete("/birds/5110/captures/2025-02-10")
+    expect ben.get("/birds/5110").json_at("caught_on") == "[]"
+    expect capture(ben, "5110", "2025-06-02", "red blue metal green").status() == 409
+    expect ben.delete("/birds/5110/death").status() == 204
+    expect ben.get("/birds/5110").status() == 404
+  })
+}
+
 test "captures of one bird that are posted at once are all kept" {
   with_server(() => {
     ben = recruit("ben", :bander)
