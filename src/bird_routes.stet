@@ -6,6 +6,7 @@ import server/http { Created, Reply, Request, Response }
 import server/verbs { Verbs }
 import ./access { Bander, Observer }
 import ./bands { Bands, read_fully }
+import ./bird_records { Capture }
 import ./birds { Bird, BirdId, Contradiction }
 import ./inputs { PageQuery }
 import ./state { database }
@@ -58,9 +59,8 @@ fn add_capture(bander: Bander, request: Request, new: NewCapture) -> Response {
 
   database.write(request, bander.caller, (state, tx) => {
     inputs.check_not_future(new.date, tx.now)
-    var bird = state.birds.get(new.bird) else Bird(new.bands, new.date)
-    bird.add_capture(new.bands, new.date) catch e { fail refusal(e) }
-    state.birds.put(new.bird, bird)
+    capture = Capture { bird: new.bird, date: new.date, bands: new.bands }
+    bird = bird_records.add_capture(edit state, capture) catch e { fail refusal(e) }
 
     same_bands_as = state.birds_fitting(read_fully(new.bands)).ids.filter(id => id != new.bird)
     Created(CaptureReply { bird: describe(new.bird, bird), same_bands_as }).respond()
@@ -69,10 +69,7 @@ fn add_capture(bander: Bander, request: Request, new: NewCapture) -> Response {
 
 fn delete_capture(bander: Bander, request: Request, id: Str, date: Date) -> Response {
   database.write(request, bander.caller, (state, _) => {
-    var bird = error.found(state.birds.get(id))
-    if not bird.caught_on.has(date) { fail error.not_found() }
-    bird.remove_capture(date)
-    state.save_bird(id, bird)
+    if not bird_records.withdraw_capture(edit state, id, date) { fail error.not_found() }
     http.empty(204)
   })
 }
@@ -82,18 +79,14 @@ data Death is Json { date: Date }
 fn set_death(bander: Bander, request: Request, id: Str, death: Death) -> Response {
   database.write(request, bander.caller, (state, tx) => {
     inputs.check_not_future(death.date, tx.now)
-    var bird = error.found(state.birds.get(id))
-    bird.set_death(death.date) catch e { fail refusal(e) }
-    state.birds.put(id, bird)
-    http.json_of(200, describe(id, bird))
+    bird = bird_records.set_death(edit state, id, death.date) catch e { fail refusal(e) }
+    http.json_of(200, describe(id, error.found(bird)))
   })
 }
 
 fn delete_death(bander: Bander, request: Request, id: Str) -> Response {
   database.write(request, bander.caller, (state, _) => {
-    var bird = error.found(state.birds.get(id))
-    bird.clear_death()
-    state.save_bird(id, bird)
+    if not bird_records.withdraw_death(edit state, id) { fail error.not_found() }
     http.empty(204)
   })
 }

@@ -31,11 +31,15 @@ pub type Contradiction = other_bands | caught_after_death
 
 pub fn Bird.new(bands: Bands, banded_on: Date) -> Bird { Bird { bands, caught_on: [banded_on] } }
 
-// A second capture on the same day adds nothing. Only a capture says what a bird wears, so once
-// they've all been withdrawn, the next may name other bands.
+// Only a capture says what a bird wears, so once they've all been withdrawn, the next may name
+// other bands.
+pub spec fn Bird.rules_out_capture(self, bands: Bands, day: Date) -> Bool {
+  (@caught_on.size > 0 and bands != @bands) or (@died_on is some(death) and death < day)
+}
+
+// A second capture on the same day adds nothing.
 pub fn Bird.add_capture(edit self, bands: Bands, day: Date) {
-  spec has_other_bands = not (old @caught_on).is_empty() and bands != old @bands
-  claim fails == (has_other_bands or (@died_on is some(death) and death < day))
+  claim fails == (old self).rules_out_capture(bands, day)
   claim if succeeds { @caught_on.has(day) }
   claim every earlier in old @caught_on { @caught_on.has(earlier) }
 

@@ -43,11 +43,6 @@ pub fn State.has_overlap(self, name: Str, season: Season) -> Bool {
   @seasons.all().any(row => row.key() != name and row.value().overlaps(season))
 }
 
-// A bird is known only by its captures and its death, so it goes with the last of them.
-pub fn State.save_bird(edit self, id: Str, take bird: Bird) {
-  if bird.has_records() { @birds.put(id, bird) } else { @birds.remove(id) }
-}
-
 // Some birds, each at the same position as its id.
 pub data Flock { ids: List<Text>, roster: Roster }
 

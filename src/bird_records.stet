@@ -1,0 +1,97 @@
+// Posts and withdraws captures and deaths. A bird's records share a row, so each function here
+// claims that it changes the record that it names, and no other.
+import time { Date }
+import ./bands { Bands }
+import ./birds { Bird }
+import ./state { State }
+
+pub data Capture { bird: Text, date: Date, bands: Bands }
+
+spec fn has_capture(state: State, capture: Capture) -> Bool {
+  state.birds.row(capture.bird) is some(bird)
+    and bird.bands == capture.bands
+    and bird.caught_on.has(capture.date)
+}
+
+spec fn death_of(state: State, id: Str) -> Date? { state.birds.row(id)?.died_on }
+
+spec fn differs_only_in_bird(before: State, after: State, id: Str) -> Bool {
+  after.birds.differs_only_at(before.birds, id)
+    and identical(after, State { ..before, birds: after.birds })
+}
+
+// Returns the bird as it now is.
+pub fn add_capture(edit state: State, capture: Capture) -> Bird {
+  claim differs_only_in_bird(old state, state, capture.bird)
+  claim every other: Capture {
+    has_capture(state, other) == (has_capture(old state, other) or (succeeds and other == capture))
+  }
+
+  claim death_of(state, capture.bird) == death_of(old state, capture.bird)
+  claim fails
+    == ((old state).birds.row(capture.bird) is some(bird)
+      and bird.rules_out_capture(capture.bands, capture.date))
+
+  var bird = state.birds.get(capture.bird) else Bird(capture.bands, capture.date)
+  bird.add_capture(capture.bands, capture.date)
+  state.birds.put(capture.bird, bird)
+  bird
+}
+
+// Returns false if there's no such capture.
+pub fn withdraw_capture(edit state: State, id: Str, date: Date) -> Bool {
+  claim differs_only_in_bird(old state, state, id)
+  claim every other: Capture {
+    has_capture(state, other)
+      == (has_capture(old state, other) and not (other.bird == id and other.date == date))
+  }
+
+  claim death_of(state, id) == death_of(old state, id)
+  claim result == ((old state).birds.row(id) is some(bird) and bird.caught_on.has(date))
+
+  var bird = state.birds.get(id) else return false
+  if not bird.caught_on.has(date) { return false }
+  bird.remove_capture(date)
+  save(edit state, id, bird)
+  true
+}
+
+// Returns the bird as it now is, or none if there's no such bird.
+pub fn set_death(edit state: State, id: Str, date: Date) -> Bird? {
+  claim differs_only_in_bird(old state, state, id)
+  claim every capture: Capture {
+    has_capture(state, capture) == has_capture(old state, capture)
+  }
+
+  claim death_of(state, id)
+    == if succeeds and result is not none { some(date) } else { death_of(old state, id) }
+  claim if succeeds { (result is none) == ((old state).birds.row(id) is none) }
+  claim fails
+    == ((old state).birds.row(id) is some(bird) and any caught in bird.caught_on { date < caught })
+
+  var bird = try state.birds.get(id)
+  bird.set_death(date)
+  state.birds.put(id, bird)
+  bird
+}
+
+// Returns false if there's no such bird.
+pub fn withdraw_death(edit state: State, id: Str) -> Bool {
+  claim differs_only_in_bird(old state, state, id)
+  claim every capture: Capture {
+    has_capture(state, capture) == has_capture(old state, capture)
+  }
+
+  claim death_of(state, id) is none
+  claim result == ((old state).birds.row(id) is not none)
+
+  var bird = state.birds.get(id) else return false
+  bird.clear_death()
+  save(edit state, id, bird)
+  true
+}
+
+// A bird is known only by its captures and its death, so it goes with the last of them.
+fn save(edit state: State, id: Str, take bird: Bird) {
+  if bird.has_records() { state.birds.put(id, bird) } else { state.birds.remove(id) }
+}
