@@ -205,6 +205,41 @@ test "captures of one bird that are posted at once are all kept" {
   })
 }
 
+test "of a death and a later capture that are posted at once, just one is kept" {
+  with_server(() => {
+    ben = recruit("ben", :bander)
+    _ = capture(ben, "A1", "2020-02-01", "red blue metal bare")
+    statuses = simulate(only: [], () => tasks.map_index(2, i => {
+      if i == 0 { return report_death(ben, "A1", "2020-06-01").status() }
+      capture(ben, "A1", "2021-02-01", "red blue metal bare").status()
+    }))
+
+    bird = ben.get("/birds/A1")
+    kept = (bird.json_at("died_on"), bird.int_at("caught_on.size"))
+    if statuses == [200, 409] {
+      expect kept == (`"2020-06-01"`, 1)
+    } else {
+      expect statuses == [409, 201] and kept == ("null", 2)
+    }
+  })
+}
+
+test "a capture that races with its bander's demotion is kept or refused" {
+  with_server(() => {
+    (rosemary, ben) = (log_in("rosemary"), recruit("ben", :bander))
+    statuses = simulate(only: [], () => tasks.map_index(2, i => {
+      if i == 0 {
+        return rosemary.put("/team/ben", role_body(:observer)).status()
+      }
+
+      capture(ben, "A1", "2020-02-01", "red blue metal bare").status()
+    }))
+
+    is_kept = rosemary.get("/birds/A1").status() == 200
+    expect statuses == [200, if is_kept { 201 } else { 403 }]
+  })
+}
+
 test "a partial sighting follows the captures and deaths that are posted after it" {
   with_server(() => {
     (ben, olga) = (recruit("ben", :bander), recruit("olga", :observer))

@@ -6,7 +6,12 @@ pub type SeasonName = Text where 1 <= it.size <= 64
 // Both days are part of the season.
 pub data Season { first_day: Date, last_day: Date } where first_day <= last_day
 
-pub fn Season.includes(self, day: Date) -> Bool { @first_day <= day <= @last_day }
+pub fn Season.includes(self, day: Date) -> Bool {
+  // Other claims call this, so only its own would notice a slip at either end.
+  claim result == not (day < @first_day or day > @last_day)
+
+  @first_day <= day <= @last_day
+}
 
 pub fn Season.overlaps(self, other: Season) -> Bool {
   claim result == any day: Date { @includes(day) and other.includes(day) }

@@ -40,6 +40,10 @@ pub fn State.calendar(self) -> List<(Text, Season)> {
 
 // Returns whether `season` shares a day with one that has another name.
 pub fn State.has_overlap(self, name: Str, season: Season) -> Bool {
+  claim result == any other_name: Text {
+    other_name != name and @seasons.row(other_name) is some(other) and other.overlaps(season)
+  }
+
   @seasons.all().any(row => row.key() != name and row.value().overlaps(season))
 }
 
@@ -71,6 +75,17 @@ pub fn State.study(self) -> Study {
   }
 }
 
+// A capture is lost if its bands change, and a death if its date does.
+fn loses_one_record_at_most(before: Bird?, after: Bird?) -> Bool {
+  was = before else return true
+  lost_days = was.caught_on.filter(day => {
+    not (after is some(now) and now.bands == was.bands and now.caught_on.has(day))
+  })
+
+  loses_death = was.died_on is not none and after?.died_on != was.died_on
+  if loses_death { lost_days.is_empty() } else { lost_days.all(day => day == lost_days[0]) }
+}
+
 pub State is saved_state.Stored {
   keeps_members = true
 
@@ -85,10 +100,21 @@ pub State is saved_state.Stored {
       not (saved is some(season) and after.has_overlap(name, season))
     })
 
-    tx.guard_rule("no day is in two seasons", are_apart)
+    kept_apart = tx.keeps_rule("no day is in two seasons", are_apart)
+    proved require kept_apart
 
     by_bander = birds.all_changes(before.birds, (_, _, _) => acts_as(tx, :bander))
     tx.guard_rule("only a bander changes a bird", by_bander)
+
+    one_at_a_time =
+      birds.all_changes(before.birds, (_, was, now) => loses_one_record_at_most(was, now))
+    kept_other_records = tx.keeps_rule("a bird's record never takes another with it", one_at_a_time)
+    proved require kept_other_records
+
+    are_unedited =
+      sightings.all_changes(before.sightings, (_, was, now) => was is none or now is none)
+    kept_unedited = tx.keeps_rule("a sighting is never edited or overwritten", are_unedited)
+    proved require kept_unedited
 
     by_observer = sightings.all_changes(before.sightings, (_, _, saved) => {
       acts_as(tx, :observer) and (saved is none or saved?.observer_id == tx.user_id)
@@ -98,6 +124,19 @@ pub State is saved_state.Stored {
 
     by_owner =
       sightings.all_old_rows(before.sightings, report => may_withdraw(tx, report.observer_id))
-    tx.guard_rule("only its observer or a coordinator withdraws a sighting", by_owner)
+    kept_by_owner =
+      tx.keeps_rule("only its observer or a coordinator withdraws a sighting", by_owner)
+    proved require kept_by_owner
+
+    unchanged = [
+      seasons.all_changes(before.seasons, (_, _, _) => false),
+      birds.all_changes(before.birds, (_, _, _) => false),
+      sightings.all_changes(before.sightings, (_, _, _) => false),
+    ]
+    kept_other_tables = tx.keeps_rule(
+      "a change to one table leaves the others alone",
+      unchanged.count(is_same => not is_same) <= 1,
+    )
+    proved require kept_other_tables
   }
 }

@@ -1,6 +1,7 @@
 // These tests break each rule in `State.rules` on purpose. The routes never do, so nothing else
 // would notice if a rule were weakened or removed.
 import ./access { Role }
+import ./bands { Bands }
 import ./samples { day, wet_season }
 
 fn report_by(observer_id: Str) -> Report {
@@ -8,11 +9,28 @@ fn report_by(observer_id: Str) -> Report {
   Report { observer_id, sighting }
 }
 
+const worn: Bands = [:red, :blue, :metal, :green]
+
+// A bird that was caught in each of these years.
+fn bird_of(years: [Int], died_in: Int? = none, bands: Bands = worn) -> Bird {
+  var bird = Bird(bands, day("{years[0]}-02-01"))
+  for year in years {
+    bird.add_capture(bands, day("{year}-02-01")) catch _ { panic("it's alive") }
+  }
+
+  if died_in is some(year) {
+    bird.set_death(day("{year}-06-01")) catch _ { panic("that's too early") }
+  }
+
+  bird
+}
+
 // Returns whether the rules let Rosemary make this edit, if she has that role.
 fn is_allowed(role: Role, make_edit: fn(edit State)) -> Bool {
   var before = State {}
   before.seasons.put("2020", wet_season(2020))
   before.birds.put("A1", Bird([:red, :red, :red, :red], day("2020-02-01")))
+  before.birds.put("B1", bird_of([2020, 2021, 2022], died_in: 2023))
   for name in ["rosemary", "olga"] { before.sightings.put("by {name}", report_by(name)) }
   var after = copy before, tx = saved_state.fake_tx("rosemary", Moment.epoch(), role.rank)
   make_edit(edit after)
@@ -45,4 +63,35 @@ test "only its observer or a coordinator withdraws a sighting" {
   expect is_allowed(:observer, state => state.sightings.remove("by rosemary"))
   expect is_allowed(:coordinator, state => state.sightings.remove("by olga"))
   expect not is_allowed(:bander, state => state.sightings.remove("by olga"))
+}
+
+test "a bird's record never takes another with it" {
+  cases: List<(Bird, Bool)> = [
+    (bird_of([2020, 2021], died_in: 2023), true),
+    (bird_of([2020, 2021, 2022]), true),
+    (bird_of([2020, 2021, 2022], died_in: 2024), true),
+    (bird_of([2020], died_in: 2023), false),
+    (bird_of([2020, 2021]), false),
+    (bird_of([2020, 2021], died_in: 2024), false),
+    (bird_of([2020, 2021, 2022], died_in: 2023, bands: [:pink; 4]), false),
+  ]
+  for (bird, expected) in cases {
+    expect is_allowed(:bander, state => state.birds.put("B1", bird)) == expected
+  }
+
+  expect not is_allowed(:bander, state => state.birds.remove("B1"))
+}
+
+test "a sighting is never edited or overwritten" {
+  expect not is_allowed(
+    :coordinator,
+    state => state.sightings.put("by olga", report_by("rosemary")),
+  )
+}
+
+test "a change to one table leaves the others alone" {
+  expect not is_allowed(:coordinator, state => {
+    state.sightings.remove("by olga")
+    if each(true, false) { state.seasons.remove("2020") } else { state.birds.remove("A1") }
+  })
 }
