@@ -72,6 +72,14 @@ pub fn Bird.could_be_alive(self, day: Date) -> Bool {
     result
   }
 
+  // Unless it's known to be dead, a bird is a candidate for 20 calendar years after each capture,
+  // and no longer after its last. The limit is written out, so that a slip in the constant shows.
+  claim every caught in @caught_on {
+    if caught <= day and day.year <= caught.year + 20 and day <= (@died_on else day) { result }
+  }
+
+  claim if every caught in @caught_on { day.year > caught.year + 20 } { not result }
+
   was_banded = @caught_on.any(caught => caught <= day)
   is_young_enough = @caught_on.any(caught => day.year - caught.year <= max_years_since_capture)
   was_banded and is_young_enough and not @was_dead_before(day)
