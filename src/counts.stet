@@ -20,12 +20,39 @@ pub spec fn is_known_alive(history: History, season: Int) -> Bool {
   history.seen_in.any(other => other <= season) and history.seen_in.any(other => other >= season)
 }
 
+// The claims don't call History's methods, so that a slip in one of those fails their proofs.
+pub spec fn has_earlier(history: History, season: Int) -> Bool {
+  any other in history.seen_in { other < season }
+}
+
+pub spec fn has_later(history: History, season: Int) -> Bool {
+  any other in history.seen_in { other > season }
+}
+
 pub fn count(histories: [History], season: Size) -> Counts {
   // A bird counts once per season, however often it's seen.
   claim result.seen == histories.count(history => history.seen_in.has(season))
 
   // Each bird that must have been alive is either seen or missed, and not both.
   claim result.seen + result.missed == histories.count(history => is_known_alive(history, season))
+
+  claim result.resighted
+    == histories.count(history => history.seen_in.has(season) and has_earlier(history, season))
+  claim result.released
+    == histories.count(history => history.seen_in.has(season) and history.died_in != season)
+  claim result.seen_again == histories.count(
+    history => history.seen_in.has(season)
+      and history.died_in != season
+      and has_later(history, season)
+  )
+  claim result.missed == histories.count(
+    history => not history.seen_in.has(season)
+      and has_earlier(history, season)
+      and has_later(history, season)
+  )
+  claim result.caught == histories.count(history => history.caught_in.has(season))
+  claim result.recaught
+    == histories.count(history => history.caught_in.has(season) and has_earlier(history, season))
 
   Counts {
     seen: histories.count(bird => bird.is_seen(season)),

@@ -2,7 +2,7 @@
 import time { Date }
 import ./birds { Bird }
 import ./roster { Roster, Sighting, could_only_be }
-import ./seasons { Season }
+import ./seasons { Season, are_apart }
 
 // A season is named by its position in the study's seasons, earliest first.
 pub data History {
@@ -35,6 +35,16 @@ pub spec fn was_seen(birds: [Bird], at: Int, season: Season, sightings: [Sightin
     }
 }
 
+// The history has just the seasons of the bird's captures, and that of its death.
+pub spec fn has_banders_records(history: History, bird: Bird, seasons: [Season]) -> Bool {
+  every at in 0..seasons.size {
+    history.caught_in.has(at) == any day in bird.caught_on { seasons[at].includes(day) }
+      and if are_apart(seasons) {
+        (history.died_in == at) == (bird.died_on is some(day) and seasons[at].includes(day))
+      }
+  }
+}
+
 // Returns a history for each of the roster's birds, in the same order.
 pub fn build(seasons: [Season], roster: Roster, sightings: [Sighting]) -> List<History> {
   claim result.size == roster.birds.size
@@ -43,6 +53,12 @@ pub fn build(seasons: [Season], roster: Roster, sightings: [Sighting]) -> List<H
       result[at].seen_in.has(season) == was_seen(roster.birds, at, seasons[season], sightings)
     }
   }
+
+  claim every history in result {
+    every season in history.seen_in { season < seasons.size }
+  }
+
+  claim every at in 0..result.size { has_banders_records(result[at], roster.birds[at], seasons) }
 
   sighted_on = days_sighted(roster, sightings)
   List.filled_by(roster.birds.size, at => history_of(roster.birds[at], sighted_on[at], seasons))
@@ -78,6 +94,9 @@ fn history_of(bird: Bird, sighted_on: [Date], seasons: [Season]) -> History {
       == (bird.caught_on.any(day => seasons[at].includes(day))
         or sighted_on.any(day => seasons[at].includes(day)))
   }
+
+  claim every season in result.seen_in { season < seasons.size }
+  claim has_banders_records(result, bird, seasons)
 
   History {
     seen_in: seasons_of(bird.caught_on + sighted_on, seasons),

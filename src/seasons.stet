@@ -18,3 +18,10 @@ pub fn Season.overlaps(self, other: Season) -> Bool {
 
   @includes(other.first_day) or other.includes(@first_day)
 }
+
+// No day is in two of the seasons.
+pub spec fn are_apart(seasons: [Season]) -> Bool {
+  every later in 0..seasons.size {
+    every earlier in 0..later { not seasons[earlier].overlaps(seasons[later]) }
+  }
+}
