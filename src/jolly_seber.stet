@@ -26,11 +26,9 @@ pub type Shortage = resighted | seen_again
 pub fn estimate(previous: Counts?, counts: Counts, minimum: Minimum) -> Outcome {
   claim (result is :too_few(_)) == (counts.resighted < minimum or counts.seen_again < minimum)
   claim if result is :estimated(found) {
-    (found.survival is not none) == (previous is some(earlier) and earlier.seen_again >= minimum)
-  }
-
-  claim if result is :estimated(found) {
-    (found.population_from_captures is not none) == (counts.recaught >= minimum)
+    is_population(found.population, counts)
+      and is_population_from_captures(found.population_from_captures, counts, minimum)
+      and is_survival(found.survival, previous, counts, minimum)
   }
 
   // The population is never less than the birds known to be alive.
@@ -69,6 +67,39 @@ spec fn exact_banded_times_seen_again(counts: Counts) -> Int {
   counts.resighted * counts.seen_again + counts.released * counts.missed
 }
 
+// N is n M / m, to the nearest bird.
+pub spec fn is_population(birds: Int, counts: Counts) -> Bool {
+  is_nearest(
+    birds,
+    counts.seen * exact_banded_times_seen_again(counts),
+    counts.resighted * counts.seen_again,
+  )
+}
+
+// It's given just if k reaches the minimum. It's then c M / k, or n + z if that's more.
+pub spec fn is_population_from_captures(given: Int?, counts: Counts, minimum: Int) -> Bool {
+  birds = given else return counts.recaught < minimum
+  denominator = counts.recaught * counts.seen_again
+  scaled_up = counts.caught * exact_banded_times_seen_again(counts)
+  known_alive = (counts.seen + counts.missed) * denominator
+  counts.recaught >= minimum and is_nearest(birds, max(scaled_up, known_alive), denominator)
+}
+
+// It's given just if r' reaches the minimum. It's then M / (M' - m' + R'), to the nearest
+// thousandth.
+pub spec fn is_survival(given: Survival?, previous: Counts?, counts: Counts, minimum: Int) -> Bool {
+  earlier = previous else return given is none
+  share = given else return earlier.seen_again < minimum
+  at_risk_times_seen_again = exact_banded_times_seen_again(earlier)
+    + (earlier.released - earlier.resighted) * earlier.seen_again
+  earlier.seen_again >= minimum
+    and is_nearest(
+      share.units,
+      1_000 * exact_banded_times_seen_again(counts) * earlier.seen_again,
+      at_risk_times_seen_again * counts.seen_again,
+    )
+}
+
 // M r, which unlike M is a whole number.
 fn banded_times_seen_again(counts: Counts) -> i128 {
   i128(counts.resighted) * counts.seen_again + i128(counts.released) * counts.missed
@@ -76,11 +107,7 @@ fn banded_times_seen_again(counts: Counts) -> i128 {
 
 fn population(counts: Counts) -> Int {
   require counts.resighted > 0, counts.seen_again > 0
-  claim is_nearest(
-    result,
-    counts.seen * exact_banded_times_seen_again(counts),
-    counts.resighted * counts.seen_again,
-  )
+  claim is_population(result, counts)
   claim result >= counts.seen + counts.missed
   claim if counts.missed == 0 { result == counts.seen }
 
@@ -93,6 +120,7 @@ fn population(counts: Counts) -> Int {
 // many were banded between seasons, and then their number is the better estimate.
 fn population_from_captures(counts: Counts) -> Int {
   require counts.recaught > 0, counts.seen_again > 0
+  claim is_population_from_captures(result, counts, minimum: 1)
 
   scaled_up = nearest(
     counts.caught * banded_times_seen_again(counts),
@@ -105,14 +133,7 @@ fn population_from_captures(counts: Counts) -> Int {
 // seasons.
 fn survival(earlier: Counts, later: Counts) -> Survival {
   require earlier.seen_again > 0, later.seen_again > 0
-  claim is_nearest(
-    result.units,
-    1_000 * exact_banded_times_seen_again(later) * earlier.seen_again,
-    (
-      exact_banded_times_seen_again(earlier)
-        + (earlier.released - earlier.resighted) * earlier.seen_again
-    ) * later.seen_again,
-  )
+  claim is_survival(result, earlier, later, minimum: 1)
 
   // M' - m' + R' is R' (z' + r') / r'.
   at_risk_times_seen_again = i128(earlier.released) * (earlier.missed + earlier.seen_again)
