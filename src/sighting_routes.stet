@@ -10,7 +10,7 @@ import ./access { Observer }
 import ./bands { Reading }
 import ./inputs { PageSize }
 import ./roster { Sighting }
-import ./state { database, Flock, Report }
+import ./state { database, flock_stands_for_state, Flock, Report, State }
 
 pub fn add_routes(edit router: http.Router<Text>) {
   router.write("POST /sightings", add)
@@ -33,8 +33,25 @@ data SightingReply {
 
 SightingReply is Json { writes_null = true }
 
+// The reply shows the sighting, and what all of the stored birds make of it.
+spec fn shows(reply: SightingReply, sighting: Sighting, state: State) -> Bool {
+  reply.date == sighting.date
+    and reply.bands == sighting.bands
+    and every id: Text { reply.candidates.has(id) == state.is_candidate(id, sighting) }
+    and every id: Text { (reply.bird == id) == state.is_credited(id, sighting) }
+    and (reply.status is :credited) == (reply.bird is not none)
+    and (reply.status is :unmatched) == (reply.candidates.size == 0)
+}
+
 // `flock` has to include every bird that the sighting's bands fit.
 fn describe(id: Str, report: Report, flock: Flock, team: Members) -> SightingReply {
+  claim result.id == id
+  claim every state: State {
+    if flock.covers(state, report.sighting.bands) { shows(result, report.sighting, state) }
+  } by {
+    flock_stands_for_state(flock, state, report.sighting)
+  }
+
   Report { observer_id, sighting } = report
   resolution = flock.roster.resolve(sighting)
   SightingReply {
@@ -46,6 +63,16 @@ fn describe(id: Str, report: Report, flock: Flock, team: Members) -> SightingRep
     bird: if resolution is :credited(at) { flock.ids[at] } else { none },
     candidates: flock.roster.candidates(sighting).map(at => flock.ids[at]),
   }
+}
+
+fn describe_one(state: State, id: Str, team: Members) -> SightingReply? {
+  claim (result is none) == (state.sightings.row(id) is none)
+  claim if result is some(reply) and state.sightings.row(id) is some(report) {
+    reply.id == id and shows(reply, report.sighting, state)
+  }
+
+  report = try state.sightings.get(id)
+  describe(id, report, state.birds_fitting(report.sighting.bands), team)
 }
 
 table status_of(resolution: roster.Resolution) -> Status {
@@ -65,16 +92,13 @@ fn add(observer: Observer, request: Request, new: NewSighting) -> Response {
     sighting = Sighting { date: new.date, bands: new.bands }
     report = Report { observer_id: tx.user_id, sighting }
     state.sightings.insert(id, report)
-    Created(describe(id, report, state.birds_fitting(new.bands), tx.members)).respond()
+    Created(describe_one(state, id, tx.members) else panic("it was just saved")).respond()
   })
 }
 
 fn show(_: Observer, request: Request, id: Str) -> SightingReply {
   team = database.members()
-  database.read(request, state => {
-    report = error.found(state.sightings.get(id))
-    describe(id, report, state.birds_fitting(report.sighting.bands), team)
-  })
+  database.read(request, state => error.found(describe_one(state, id, team)))
 }
 
 data Search is http.Query { status: Status?, from: Text = "", limit: PageSize = 100 }
@@ -84,16 +108,21 @@ SightingPage is Json { writes_null = true }
 
 fn list(_: Observer, request: Request, search: Search) -> SightingPage {
   team = database.members()
-  database.read(request, state => {
-    flock = state.all_birds()
-    page = state.sightings.all().reversed().page(search.from, search.limit, (id, report) => {
-      status = status_of(flock.roster.resolve(report.sighting))
-      if search.status is some(wanted) and status != wanted { return none }
-      describe(id, report, flock, team)
-    })
+  database.read(request, state => find_page(state, search, team))
+}
 
-    SightingPage { sightings: page.items, next: page.next }
+fn find_page(state: State, search: Search, team: Members) -> SightingPage {
+  // With the claim on `describe`, this makes a list agree with a sighting that's read by itself.
+  claim before describe(_, report, birds, _) { birds.covers(state, report.sighting.bands) }
+
+  flock = state.all_birds()
+  page = state.sightings.all().reversed().page(search.from, search.limit, (id, report) => {
+    status = status_of(flock.roster.resolve(report.sighting))
+    if search.status is some(wanted) and status != wanted { return none }
+    describe(id, report, flock, team)
   })
+
+  SightingPage { sightings: page.items, next: page.next }
 }
 
 fn delete(observer: Observer, request: Request, id: Str) -> Response {

@@ -1,11 +1,13 @@
 // The stored data, and the rules that every change to it has to pass.
+part flock
+
 import server/saved_state { Tx }
 import server/store
 import ./access { acts_as, may_withdraw }
-import ./bands { Reading, possible_readings }
+import ./bands { Reading, fits, possible_readings }
 import ./birds { Bird }
 import ./histories { History }
-import ./roster { Roster, Sighting }
+import ./roster { Roster, Sighting, could_be, could_only_be }
 import ./seasons { Season }
 
 pub data Report { observer_id: Text, sighting: Sighting }
@@ -15,7 +17,17 @@ data BirdIndexes { reading: store.Index<Text> }
 
 BirdIndexes is store.Indexes<Text, Bird> {
   fn add_keys(edit self, _id: Text, bird: Bird) {
-    for reading in possible_readings(bird.bands) { @reading.add(index_key(reading)) }
+    claim every reading in possible_readings(bird.bands) { @reading.has(index_key(reading)) }
+
+    spec var done = 0
+    for reading in possible_readings(bird.bands) {
+      invariant every earlier in possible_readings(bird.bands)[..done] {
+        @reading.has(index_key(earlier))
+      }
+
+      @reading.add(index_key(reading))
+      spec done += 1
+    }
   }
 }
 
@@ -45,19 +57,6 @@ pub fn State.has_overlap(self, name: Str, season: Season) -> Bool {
   }
 
   @seasons.all().any(row => row.key() != name and row.value().overlaps(season))
-}
-
-// Some birds, each at the same position as its id.
-pub data Flock { ids: List<Text>, roster: Roster }
-
-pub fn State.all_birds(self) -> Flock {
-  Flock { ids: @birds.all().keys(), roster: Roster(@birds.all().values()) }
-}
-
-// The birds whose bands fit the reading, living or dead.
-pub fn State.birds_fitting(self, reading: Reading) -> Flock {
-  rows = @birds.all_with_key(it => it.reading, index_key(reading)).to_list()
-  Flock { ids: rows.map(((id, _)) => id), roster: Roster(rows.map(((_, bird)) => bird)) }
 }
 
 // Everything that's been recorded, boiled down. Each history is at the same position as its bird's

@@ -1,7 +1,7 @@
-// These tests break each rule in `State.rules` on purpose. The routes never do, so nothing else
-// would notice if a rule were weakened or removed.
+// Most of these tests break a rule in `State.rules` on purpose. The routes never do, so nothing
+// else would notice if a rule were weakened or removed.
 import ./access { Role }
-import ./bands { Bands }
+import ./bands { Band, Bands, read_fully }
 import ./samples { day, wet_season }
 
 fn report_by(observer_id: Str) -> Report {
@@ -94,4 +94,37 @@ test "a change to one table leaves the others alone" {
     state.sightings.remove("by olga")
     if each(true, false) { state.seasons.remove("2020") } else { state.birds.remove("A1") }
   })
+}
+
+// The proofs show that the index misses no bird. These two show that it adds none.
+test "the index finds just the birds that a scan does" (
+  posted: List<([Bool; 3], Bands?)>,
+  unread: [Bool; 4],
+) {
+  var state = State {}
+  for (id, bands) in posted {
+    key = id.map(bit => if bit { "1" } else { "0" }).join("")
+    if bands is some(colors) {
+      state.birds.put(key, bird_of([2020], bands: colors))
+    } else {
+      state.birds.remove(key)
+    }
+  }
+
+  for bands in posted.filter_map(((_, bands)) => bands) {
+    var reading = read_fully(bands)
+    for place in 0..4 {
+      if unread[place] { reading[place] = none }
+    }
+
+    fitting = state.birds.all().to_list().filter(((_, bird)) => fits(reading, bird.bands))
+    expect state.birds_fitting(reading).ids == fitting.map(((id, _)) => id)
+  }
+}
+
+test "no two readings share an index key" {
+  places: List<Band?> = Band.all.map(band => some(band)) + [none]
+  legs = places.flat_map(upper => places.map(lower => (upper, lower)))
+  keys = legs.flat_map(left => legs.map(right => index_key([left.0, left.1, right.0, right.1])))
+  expect Set.of(keys).size == places.size.pow(4)
 }

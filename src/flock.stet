@@ -1,0 +1,60 @@
+// Fetches the stored birds that sightings are resolved against.
+part of state
+
+// The sighting could be of the bird that's stored under this id.
+pub spec fn State.is_candidate(self, id: Str, sighting: Sighting) -> Bool {
+  @birds.row(id) is some(bird) and could_be(bird, sighting)
+}
+
+// The sighting could be of that bird, and of no other that's stored.
+pub spec fn State.is_credited(self, id: Str, sighting: Sighting) -> Bool {
+  @is_candidate(id, sighting)
+    and every other: Text { other == id or not @is_candidate(other, sighting) }
+}
+
+// Some birds, each at the same position as its id.
+pub data Flock { ids: List<Text>, roster: Roster }
+
+// The flock has only stored birds, none of them twice, and it has each one that fits the reading.
+pub spec fn Flock.covers(self, state: State, reading: Reading) -> Bool {
+  @ids.size == @roster.birds.size
+    and every at, id in @ids { identical(state.birds.row(id), some(@roster.birds[at])) }
+    and every at, id in @ids {
+      every earlier in 0..at { @ids[earlier] != id }
+    }
+    and every id: Text {
+      if state.birds.row(id) is some(bird) and fits(reading, bird.bands) { @ids.has(id) }
+    }
+}
+
+// So it makes no difference which of the two flocks below a sighting is resolved against.
+pub proof fn flock_stands_for_state(flock: Flock, state: State, sighting: Sighting) {
+  require flock.covers(state, sighting.bands)
+  claim every at, id in flock.ids {
+    could_only_be(flock.roster.birds, at, sighting) == state.is_credited(id, sighting)
+  }
+}
+
+pub fn State.all_birds(self) -> Flock {
+  claim every reading: Reading { result.covers(self, reading) }
+
+  (ids, birds) = (@birds.all().keys(), @birds.all().values())
+  spec rows = @birds.entries()
+  prove ids.size == rows.size and birds.size == rows.size
+  prove every at in 0..ids.size { ids[at] == rows[at].0 and identical(birds[at], rows[at].1) }
+  prove every at, id in ids { identical(@birds.row(id), some(birds[at])) }
+  prove every at, id in ids {
+    every earlier in 0..at { ids[earlier] != id }
+  }
+
+  prove every id: Text { @birds.row(id) is none or ids.has(id) }
+  Flock { ids, roster: Roster(birds) }
+}
+
+// The birds whose bands fit the reading, living or dead.
+pub fn State.birds_fitting(self, reading: Reading) -> Flock {
+  claim result.covers(self, reading)
+
+  rows = @birds.all_with_key(it => it.reading, index_key(reading)).to_list()
+  Flock { ids: rows.map(((id, _)) => id), roster: Roster(rows.map(((_, bird)) => bird)) }
+}
