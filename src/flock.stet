@@ -37,6 +37,7 @@ pub proof fn flock_stands_for_state(flock: Flock, state: State, sighting: Sighti
 
 pub fn State.all_birds(self) -> Flock {
   claim every reading: Reading { result.covers(self, reading) }
+  claim result.ids == @birds.entries().map(((id, _)) => id)
 
   (ids, birds) = (@birds.all().keys(), @birds.all().values())
   spec rows = @birds.entries()

@@ -1,5 +1,5 @@
 // The stored data, and the rules that every change to it has to pass.
-part flock
+part flock, study
 
 import server/saved_state { Tx }
 import server/store
@@ -8,7 +8,7 @@ import ./bands { Reading, fits, possible_readings }
 import ./birds { Bird }
 import ./histories { History }
 import ./roster { Roster, Sighting, could_be, could_only_be }
-import ./seasons { Season }
+import ./seasons { Season, are_apart }
 
 pub data Report { observer_id: Text, sighting: Sighting }
 
@@ -45,8 +45,25 @@ pub State is store.Tables
 
 pub const database = saved_state.Database<State>.new()
 
+// No day is in two seasons. That's so of a new server, and `State.rules` proves that it stays so.
+pub spec fn State.has_seasons_apart(self) -> Bool {
+  every name: Text, other_name: Text {
+    if name != other_name
+        and @seasons.row(name) is some(season)
+        and @seasons.row(other_name) is some(other) {
+      not season.overlaps(other)
+    }
+  }
+}
+
+pub proof fn new_state_has_seasons_apart() { claim State {}.has_seasons_apart() }
+
 // The seasons and their names, earliest first.
 pub fn State.calendar(self) -> List<(Text, Season)> {
+  claim is_permutation(result, @seasons.entries())
+  claim every at in 1..result.size { result[at - 1].1.first_day <= result[at].1.first_day }
+  claim if @has_seasons_apart() { are_apart(result.map(((_, season)) => season)) }
+
   @seasons.all().to_list().sorted_by(((_, season)) => season.first_day)
 }
 
@@ -57,21 +74,6 @@ pub fn State.has_overlap(self, name: Str, season: Season) -> Bool {
   }
 
   @seasons.all().any(row => row.key() != name and row.value().overlaps(season))
-}
-
-// Everything that's been recorded, boiled down. Each history is at the same position as its bird's
-// id.
-pub data Study { season_names: List<Text>, bird_ids: List<Text>, histories: List<History> }
-
-pub fn State.study(self) -> Study {
-  calendar = @calendar()
-  flock = @all_birds()
-  sightings = @sightings.all().map(row => row.value().sighting)
-  Study {
-    season_names: calendar.map(((name, _)) => name),
-    bird_ids: flock.ids,
-    histories: histories.build(calendar.map(((_, season)) => season), flock.roster, sightings),
-  }
 }
 
 // A capture is lost if its bands change, and a death if its date does.
@@ -101,6 +103,9 @@ pub State is saved_state.Stored {
 
     kept_apart = tx.keeps_rule("no day is in two seasons", are_apart)
     proved require kept_apart
+    if not tx.skips_proof {
+      proved require if before.has_seasons_apart() { after.has_seasons_apart() }
+    }
 
     by_bander = birds.all_changes(before.birds, (_, _, _) => acts_as(tx, :bander))
     tx.guard_rule("only a bander changes a bird", by_bander)
