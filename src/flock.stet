@@ -1,6 +1,8 @@
 // Fetches the stored birds that sightings are resolved against.
 part of state
 
+pub spec fn State.bird_ids(self) -> List<Text> { @birds.entries().map(((id, _)) => id) }
+
 // The sighting could be of the bird that's stored under this id.
 pub spec fn State.is_candidate(self, id: Str, sighting: Sighting) -> Bool {
   @birds.row(id) is some(bird) and could_be(bird, sighting)
@@ -37,7 +39,7 @@ pub proof fn flock_stands_for_state(flock: Flock, state: State, sighting: Sighti
 
 pub fn State.all_birds(self) -> Flock {
   claim every reading: Reading { result.covers(self, reading) }
-  claim result.ids == @birds.entries().map(((id, _)) => id)
+  claim result.ids == @bird_ids()
 
   (ids, birds) = (@birds.all().keys(), @birds.all().values())
   spec rows = @birds.entries()

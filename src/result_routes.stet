@@ -5,9 +5,10 @@ import settings
 import server/http { Request }
 import server/verbs { Verbs }
 import ./access { Observer }
+import ./census
 import ./counts { Counts, count }
 import ./jolly_seber { Minimum, Outcome, Survival }
-import ./state { database, Study }
+import ./state { database, State }
 
 pub fn add_routes(edit router: http.Router<Text>) {
   router.read("GET /histories", list_histories)
@@ -106,22 +107,66 @@ table shortage_words(shortage: jolly_seber.Shortage) -> Str {
   :seen_again => "seen again"
 }
 
-fn season_results(study: Study, minimum: Minimum) -> List<SeasonResult> {
-  var results = List<SeasonResult>(), previous: Counts? = none
-  for at, name in study.season_names {
-    counts = count(study.histories, at)
-    results.push(describe(name, counts, jolly_seber.estimate(previous, counts, minimum), minimum))
-    previous = counts
+// The result has what Jolly-Seber makes of its counts and the previous season's, or else says that
+// resightings are too few, and has no estimate.
+spec fn follows_from_counts(found: SeasonResult, previous: Counts?, minimum: Int) -> Bool {
+  counts = found.counts
+  if counts.resighted < minimum or counts.seen_again < minimum {
+    return found.status is :too_few_resightings
+      and found.reason is not none
+      and found.population is none
+      and found.population_from_captures is none
+      and found.survival_from_previous is none
   }
 
-  results
+  found.population is some(birds)
+    and jolly_seber.is_population(birds, counts)
+    and jolly_seber.is_population_from_captures(found.population_from_captures, counts, minimum)
+    and jolly_seber.is_survival(found.survival_from_previous, previous, counts, minimum)
+    and found.status
+      == if found.survival_from_previous is none { :population_only } else { :estimated }
+}
+
+fn season_result(season: Str, previous: Counts?, counts: Counts, minimum: Minimum) -> SeasonResult {
+  claim result.season == season and result.counts == counts
+  claim follows_from_counts(result, previous, minimum)
+
+  describe(season, counts, jolly_seber.estimate(previous, counts, minimum), minimum)
+}
+
+// This is what /estimates serves, so its claims go all the way from the stored rows.
+fn season_results(state: State, minimum: Minimum) -> List<SeasonResult> {
+  claim result.map(found => found.season) == state.calendar().map(((name, _)) => name)
+  claim if state.has_seasons_apart() {
+    every at, found in result {
+      census.are_counts(found.counts, state, state.bird_ids(), state.calendar(), at)
+    }
+  }
+
+  claim every at, found in result {
+    follows_from_counts(found, result.get(at - 1)?.counts, minimum)
+  }
+
+  study = state.study()
+  counts = List.filled_by(study.season_names.size, at => count(study.histories, at))
+  prove every at in 0..counts.size {
+    if state.has_seasons_apart() {
+      census.are_counts(counts[at], state, study.bird_ids, state.calendar(), at)
+    }
+  } by {
+    census.counts_match_records(state, study.bird_ids, study.histories, state.calendar(), at)
+  }
+
+  List.filled_by(counts.size, at => {
+    season_result(study.season_names[at], counts.get(at - 1), counts[at], minimum)
+  })
 }
 
 data Estimates is Json { seasons: List<SeasonResult> }
 
 fn list_estimates(_: Observer, request: Request) -> Estimates {
   minimum = settings.Given<Analysis>.get().min_resightings
-  database.read(request, state => Estimates { seasons: season_results(state.study(), minimum) })
+  database.read(request, state => Estimates { seasons: season_results(state, minimum) })
 }
 
 fn show_estimate(observer: Observer, request: Request, season: Str) -> SeasonResult {

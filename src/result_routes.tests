@@ -113,7 +113,7 @@ test "the counts agree with a plain model, whatever the records' order or repeat
 
   expected = List.filled_by(4, season => model_counts(events, deaths, season))
   for posted in [events, events.reversed(), events + events] {
-    expect season_results(record(posted, deaths).study(), 1).map(found => found.counts) == expected
+    expect season_results(record(posted, deaths), 1).map(found => found.counts) == expected
   }
 }
 
@@ -153,7 +153,7 @@ fn island_results(seed: u64, percent_caught: Int, percent_sighted: Int) -> List<
     }
   }
 
-  season_results(state.study(), 10)
+  season_results(state, 10)
 }
 
 // One island's mean population has a standard error of about 3%, so this pools ten, for about 1%.
@@ -187,7 +187,7 @@ test "after a season with no fieldwork, the next has a population and says why i
   var state = with_seasons(4)
   for year in [2020, 2022, 2023] { state.add_capture("A1", combination(0), day("{year}-02-01")) }
 
-  results = season_results(state.study(), 1)
+  results = season_results(state, 1)
   expect results[1].status is :too_few_resightings and results[1].counts.missed == 1
   expect results[2] is SeasonResult {
     status: :population_only,

@@ -97,11 +97,11 @@ pub State is saved_state.Stored {
     by_coordinator = seasons.all_changes(before.seasons, (_, _, _) => acts_as(tx, :coordinator))
     tx.guard_rule("only a coordinator changes the seasons", by_coordinator)
 
-    are_apart = seasons.all_changes(before.seasons, (name, _, saved) => {
+    no_overlap = seasons.all_changes(before.seasons, (name, _, saved) => {
       not (saved is some(season) and after.has_overlap(name, season))
     })
 
-    kept_apart = tx.keeps_rule("no day is in two seasons", are_apart)
+    kept_apart = tx.keeps_rule("no day is in two seasons", no_overlap)
     proved require kept_apart
     if not tx.skips_proof {
       proved require if before.has_seasons_apart() { after.has_seasons_apart() }

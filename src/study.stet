@@ -39,7 +39,7 @@ pub data Study { season_names: List<Text>, bird_ids: List<Text>, histories: List
 
 pub fn State.study(self) -> Study {
   claim result.season_names == @calendar().map(((name, _)) => name)
-  claim result.bird_ids == @birds.entries().map(((id, _)) => id)
+  claim result.bird_ids == @bird_ids()
   claim result.histories.size == result.bird_ids.size
   claim every at, id in result.bird_ids { @has_history(id, result.histories[at], @calendar()) }
 
