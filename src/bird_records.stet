@@ -3,6 +3,8 @@
 import time { Date }
 import ./bands { Bands }
 import ./birds { Bird }
+import ./roster { Sighting }
+import ./seasons { Season }
 import ./state { State }
 
 pub data Capture { bird: Text, date: Date, bands: Bands }
@@ -94,4 +96,42 @@ pub fn withdraw_death(edit state: State, id: Str) -> Bool {
 // A bird is known only by its captures and its death, so it goes with the last of them.
 fn save(edit state: State, id: Str, take bird: Bird) {
   if bird.has_records() { state.birds.put(id, bird) } else { state.birds.remove(id) }
+}
+
+// A history depends only on which records there are, and not on their order or their repeats.
+pub proof fn posting_order_is_ignored(a: State, b: State, id: Text, season: Season) {
+  require every capture: Capture { has_capture(a, capture) == has_capture(b, capture) }
+  require every bird: Text { death_of(a, bird) == death_of(b, bird) }
+  require every sighting: Sighting { a.has_sighting(sighting) == b.has_sighting(sighting) }
+  claim a.was_seen(id, season) == b.was_seen(id, season)
+  claim a.was_caught(id, season) == b.was_caught(id, season)
+  claim a.died_in(id, season) == b.died_in(id, season)
+
+  prove every bird: Text { has_captures_of(a, b, bird) and has_captures_of(b, a, bird) } by {
+    captures_carry_over(a, b, bird)
+    captures_carry_over(b, a, bird)
+  }
+
+  prove every bird: Text, sighting: Sighting {
+    a.is_candidate(bird, sighting) == b.is_candidate(bird, sighting)
+  }
+}
+
+// Each of the bird's captures in `a` is in `b`.
+spec fn has_captures_of(a: State, b: State, id: Str) -> Bool {
+  bird = a.birds.row(id) else return true
+  every day in bird.caught_on {
+    b.birds.row(id) is some(same) and same.bands == bird.bands and same.caught_on.has(day)
+  }
+}
+
+proof fn captures_carry_over(a: State, b: State, id: Text) {
+  require every capture: Capture { has_capture(a, capture) == has_capture(b, capture) }
+  claim has_captures_of(a, b, id)
+
+  if a.birds.row(id) is some(bird) {
+    prove every date in bird.caught_on {
+      has_capture(b, Capture { bird: id, date, bands: bird.bands })
+    }
+  }
 }

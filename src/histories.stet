@@ -19,6 +19,11 @@ pub fn History.is_released(self, season: Size) -> Bool { @is_seen(season) and @d
 
 // The history as ecologists write it, such as "01101", with a 1 for each season that it was seen.
 pub fn History.digits(self, season_count: Size) -> Text {
+  claim result.size == season_count
+  claim every at in 0..season_count {
+    result[at] == if @seen_in.has(at) { '1' } else { '0' }
+  }
+
   var digits = ""
   for season in 0..season_count {
     digits.push(if @is_seen(season) { '1' } else { '0' })

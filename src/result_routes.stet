@@ -22,32 +22,53 @@ data HistoryTable is Json { seasons: List<Text>, birds: List<HistoryRow> }
 
 // This isn't in pages, since an analysis needs every row to be from the same moment.
 fn list_histories(_: Observer, request: Request) -> HistoryTable {
-  database.read(request, state => {
-    study = state.study()
-    birds = List.filled_by(study.bird_ids.size, at => {
-      HistoryRow {
-        id: study.bird_ids[at],
-        history: study.histories[at].digits(study.season_names.size),
-      }
-    })
+  database.read(request, history_table)
+}
 
-    HistoryTable { seasons: study.season_names, birds }
+fn history_table(state: State) -> HistoryTable {
+  claim result.seasons == state.calendar().map(((name, _)) => name)
+  claim result.birds.map(row => row.id) == state.bird_ids()
+  claim every row in result.birds {
+    row.history.size == state.calendar().size and every at, (_, season) in state.calendar() {
+      row.history[at] == if state.was_seen(row.id, season) { '1' } else { '0' }
+    }
+  }
+
+  study = state.study()
+  birds = List.filled_by(study.bird_ids.size, at => {
+    HistoryRow {
+      id: study.bird_ids[at],
+      history: study.histories[at].digits(study.season_names.size),
+    }
   })
+
+  HistoryTable { seasons: study.season_names, birds }
 }
 
 data Presence { season: Text, seen: Bool }
 data BirdHistory is Json { id: Text, seasons: List<Presence> }
 
 fn show_history(_: Observer, request: Request, id: Str) -> BirdHistory {
-  database.read(request, state => {
-    study = state.study()
-    history = study.histories[error.found(study.bird_ids.find(id))]
-    seasons = List.filled_by(study.season_names.size, at => {
-      Presence { season: study.season_names[at], seen: history.seen_in.has(at) }
-    })
+  database.read(request, state => error.found(bird_history(state, id)))
+}
 
-    BirdHistory { id, seasons }
+fn bird_history(state: State, id: Str) -> BirdHistory? {
+  claim (result is none) == not state.bird_ids().has(id)
+  claim if result is some(found) {
+    found.id == id
+      and found.seasons.size == state.calendar().size
+      and every at, (name, season) in state.calendar() {
+        found.seasons[at].season == name and found.seasons[at].seen == state.was_seen(id, season)
+      }
+  }
+
+  study = state.study()
+  history = study.histories[try study.bird_ids.find(id)]
+  seasons = List.filled_by(study.season_names.size, at => {
+    Presence { season: study.season_names[at], seen: history.seen_in.has(at) }
   })
+
+  BirdHistory { id, seasons }
 }
 
 pub data Analysis { min_resightings: Minimum }

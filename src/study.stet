@@ -6,7 +6,7 @@ pub spec fn State.was_caught(self, id: Str, season: Season) -> Bool {
   @birds.row(id) is some(bird) and any day in bird.caught_on { season.includes(day) }
 }
 
-spec fn State.has_sighting(self, sighting: Sighting) -> Bool {
+pub spec fn State.has_sighting(self, sighting: Sighting) -> Bool {
   any key: Text {
     @sightings.row(key) is some(report) and report.sighting == sighting
   }
@@ -24,6 +24,14 @@ pub spec fn State.was_seen(self, id: Str, season: Season) -> Bool {
 
 pub spec fn State.died_in(self, id: Str, season: Season) -> Bool {
   @birds.row(id) is some(bird) and bird.died_on is some(day) and season.includes(day)
+}
+
+// No bird is seen in a season that ended before it was banded, or began after it died.
+pub proof fn is_only_seen_alive(state: State, id: Str, season: Season) {
+  require state.was_seen(id, season)
+  claim state.birds.row(id) is some(bird)
+    and any day in bird.caught_on { day <= season.last_day }
+    and if bird.died_on is some(death) { season.first_day <= death }
 }
 
 pub spec fn State.has_history(self, id: Str, history: History, calendar: [(Text, Season)]) -> Bool {
