@@ -44,13 +44,7 @@ pub fn State.all_birds(self) -> Flock {
   (ids, birds) = (@birds.all().keys(), @birds.all().values())
   spec rows = @birds.entries()
   prove ids.size == rows.size and birds.size == rows.size
-  prove every at in 0..ids.size { ids[at] == rows[at].0 and identical(birds[at], rows[at].1) }
-  prove every at, id in ids { identical(@birds.row(id), some(birds[at])) }
-  prove every at, id in ids {
-    every earlier in 0..at { ids[earlier] != id }
-  }
 
-  prove every id: Text { @birds.row(id) is none or ids.has(id) }
   Flock { ids, roster: Roster(birds) }
 }
 

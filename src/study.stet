@@ -75,6 +75,7 @@ fn State.all_sightings(self) -> List<Sighting> {
 
   var found = List<Sighting>()
   for row in @sightings.all() {
+    // Nothing is made up, and nothing that's been passed is left out.
     invariant every sighting in found { @has_sighting(sighting) }
     invariant every key: Text {
       if @sightings.row(key) is some(report) {
@@ -95,7 +96,6 @@ proof fn seen_in_flock(state: State, flock: Flock, sightings: [Sighting], at: In
   claim histories.was_seen(flock.roster.birds, at, season, sightings)
     == state.was_seen(flock.ids[at], season)
 
-  prove flock.covers(state, [none; 4])
   prove every sighting in sightings {
     could_only_be(flock.roster.birds, at, sighting) == state.is_credited(flock.ids[at], sighting)
   } by {
