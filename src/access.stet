@@ -28,5 +28,8 @@ pub fn acts_as(tx: saved_state.Tx, role: Role) -> Bool { tx.role >= role.rank }
 
 // Returns whether the change may remove a sighting that this observer posted.
 pub fn may_withdraw(tx: saved_state.Tx, observer_id: Str) -> Bool {
+  // The route and its rule both call this, so only this claim would notice a slip in it.
+  claim result == (tx.user_id == observer_id or tx.role >= Role.coordinator.rank)
+
   tx.user_id == observer_id or acts_as(tx, :coordinator)
 }
