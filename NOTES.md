@@ -12,6 +12,8 @@
 3. **Which birds "could have been alive"?** Taken as those that had been banded by that day, hadn't
    been reported dead before it, and were last caught no more than 20 calendar years earlier.
 4. **Do birds lose bands, or get new ones?** Taken as no. A recapture with other bands is refused.
+5. **What if a dead bird's only capture is withdrawn?** Taken as a correction, so the death is kept,
+   and the bird is listed with no captures. If the id itself was the mistake, withdraw the death too.
 
 ## Rules that must always hold
 1. A bird counts once per season, however often it's seen.
@@ -22,6 +24,7 @@
 5. The estimates are Jolly-Seber's, and a population is never less than the birds known to be alive.
 6. The results depend on what was recorded, and not on the order in which it was posted.
 7. A record that was acknowledged is never lost, and only someone with the right role changes it.
+   A change to one record leaves the others alone.
 
 ## Other rules
 - A season is a range of days, and no day is in two.

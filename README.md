@@ -40,7 +40,7 @@ Anyone may join, and is a `visitor`, with no access, until a coordinator makes t
 | `GET /seasons` | observer | Lists the seasons, earliest first |
 | `PUT`, `DELETE /seasons/:name` | coordinator | Sets a season's `first_day` and `last_day`, or removes it |
 | `POST /captures` | bander | Records a banding or a recapture: `bird`, `date` and `bands` |
-| `DELETE /birds/:id/captures/:date` | bander | Withdraws a capture |
+| `DELETE /birds/:id/captures/:date` | bander | Withdraws a capture. The bird's death, if it has one, stays |
 | `PUT`, `DELETE /birds/:id/death` | bander | Records the `date` of a death, or withdraws it |
 | `GET /birds`, `GET /birds/:id` | observer | Shows bands, captures and deaths |
 | `POST /sightings` | observer | Records a `date` and `bands`, and replies as the next route does |
@@ -64,7 +64,7 @@ Every season has `counts`, in which "seen" means caught or sighted:
 | `seen` | n | seen in this season |
 | `resighted` | m | seen in this season and an earlier one |
 | `released` | R | seen in this season, and not reported dead in it |
-| `seen_again` | r | seen in this season and a later one |
+| `seen_again` | r | released in this season, and seen in a later one |
 | `missed` | z | seen earlier and later, but not in this season |
 | `caught` | c | caught in this season |
 | `recaught` | k | caught in this season, and seen in an earlier one |
@@ -83,24 +83,47 @@ M = m + Rz/r for the banded birds alive, it then has:
 
 ## What's checked
 
-**Proved:**
-- A sighting is credited to a bird exactly when that bird, and no other, fits its bands and could
-  have been alive.
-- No bird is a candidate before its banding or after its death, and none is ruled out between two of
-  its captures. No capture comes after a death.
-- A history has a season exactly when the bird was caught in it, or credited with a sighting in it.
-- A season's `seen` counts each such history once, and `missed` counts the other birds known to be
-  alive.
+**Proved of the results,** from the stored records to the values that the replies are written from:
+- A bird could have been alive from the day that it's banded, through the day that it dies or the 20th
+  calendar year after its last capture, whichever is first, and at no other time.
+- A sighting's candidates are the stored birds that fit its bands and could have been alive. It's
+  credited to a bird exactly when that's the only one. That's so whether it's shown alone, listed, or
+  counted in a history.
+- Every stored bird has one history. It has a season exactly when the bird was caught, or credited with
+  a sighting, from that season's first day through its last.
+- No history has a season that ended before the bird's banding or began after its death, and none
+  depends on the order or the repeats of the records.
+- `/estimates` has every season, by date, and all seven counts are those of the table above. That
+  supposes that no two seasons overlap, which is proved of a new server and of every change to it.
 - A season's result says `too_few_resightings`, and has no estimates, exactly when m or r is under the
-  minimum.
-- Given the counts, `population` and the survival are the formulas above, to the nearest bird and
-  thousandth. Neither population is ever less than the birds known to be alive.
+  minimum. Otherwise the three estimates are given just when the list above says, and are its
+  formulas, to the nearest bird and thousandth. Neither population is ever less than the birds known
+  to be alive.
 
-**Checked on every change:** that its author has the role for it, and that no seasons overlap.
+**Proved of the changes:**
+- Posting or withdrawing a capture or a death changes that record and no other. Once a request's role,
+  date and bands have been checked, it's refused only if it contradicts the bird's other records, or
+  names a bird or a capture that isn't there. No capture comes after a death.
+- No route, including one that's added later, can drop two of a bird's records at once, edit a
+  sighting, change two tables (seasons, birds and sightings) at once, or let anyone but its
+  observer or a coordinator withdraw a sighting.
 
-**Only tested:** fetching the stored records for those proved steps, passing each step's answer to
-the next, and the JSON; the 20-year limit and the edges of a season; the other counts, and that the
-order of posting doesn't matter (against a plain model); the formula of `population_from_captures`;
-that the estimates find the truth on simulated islands; who may call each route; and that
-acknowledged records survive crashes and disk faults. test/run.stet takes 40 seasons and 20,000
-birds through the built server.
+The proofs take the store's word for its tables and indexes, and don't rule out a panic or a request
+that runs out of time.
+
+**Checked on every change, and not proved:** that its author has the role for it, and that a sighting
+is in its author's name.
+
+**Only tested:**
+- Reading and checking requests, passing them and `MIN_RESIGHTINGS` to the proved functions, and
+  writing the JSON.
+- That the routes for sightings and seasons save or remove just the one that was asked for.
+- `/birds`, `/seasons`, `same_bands_as`, which sightings are on a page or pass its filter, and picking
+  one season out of `/estimates`.
+- Who may call each route, requests that race, and that acknowledged records survive crashes and disk
+  faults.
+- That the estimates find the truth on simulated islands.
+
+One test posts and withdraws drawn records, moves seasons and crashes the server, and after each step
+compares what it serves with the plain model in src/notebook.tests. test/run.stet takes 40 seasons and
+20,000 birds through the built server.
