@@ -195,6 +195,18 @@ test "a bird with only a death on record goes when that's withdrawn" {
   })
 }
 
+test "a withdrawn capture's bands aren't kept by the bird's death" {
+  with_server(() => {
+    ben = recruit("ben", :bander)
+    _ = capture(ben, "5110", "2025-02-10", "red blue metal green")
+    _ = report_death(ben, "5110", "2025-06-01")
+    _ = ben.delete("/birds/5110/captures/2025-02-10")
+    true_wearer = capture(ben, "5101", "2025-02-10", "red blue metal green")
+    expect true_wearer.json_at("same_bands_as") == "[]"
+    expect ben.get("/birds/5110").json_at("bands") == "null"
+  })
+}
+
 test "captures of one bird that are posted at once are all kept" {
   with_server(() => {
     ben = recruit("ben", :bander)
