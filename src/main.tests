@@ -512,8 +512,11 @@ fn act(client: TestClient, edit model: Notebook, action: Action) {
   match action {
     :capture(finch, day) => act(client, edit model, :capture_as_lookalike(finch, finch, day))
     :capture_as_lookalike(finch, other, day) => {
-      expect capture(client, finch.id, dates[day], other.bands).status()
-        == model.capture(finch.id, dates[day], other.bands)
+      reply = capture(client, finch.id, dates[day], other.bands)
+      expect reply.status() == model.capture(finch.id, dates[day], other.bands)
+      if reply.status() == 201 {
+        expect json.decode<notebook.Captured>(reply.body) == model.captured(finch.id)
+      }
     }
     :withdraw_capture(finch, pick) => {
       choices = model.days_caught(finch.id) + [dates[0]]
@@ -593,6 +596,7 @@ fn expect_agreement_in_detail(client: TestClient, model: Notebook, minimum: Int)
 }
 
 // Drawn actions alone would seldom add up to an estimate, so they begin from a study that has two.
+// One withdrawal would leave C or D with only its death.
 const fieldwork: List<Action> = [
   :set_season(:wet, 1, 2),
   :set_season(:dry, 3, 4),
@@ -611,6 +615,8 @@ const fieldwork: List<Action> = [
   :sight(:c, [false; 4], 4),
   :sight(:c, [false; 4], 7),
   :sight(:d, [false; 4], 8),
+  :report_death(:c, 8),
+  :report_death(:d, 9),
 ]
 
 test "the server agrees with a plain model as records and seasons are corrected" (

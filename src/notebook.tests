@@ -70,17 +70,30 @@ pub fn Notebook.days_caught(self, bird: Str) -> List<Text> {
   @captures.filter(capture => capture.bird == bird).map(capture => capture.date).sorted()
 }
 
-pub data Bird is Json { id: Text, caught_on: List<Text>, died_on: Text? }
+fn Notebook.bands_of(self, bird: Str) -> List<Text>? {
+  banding = try @captures.first_where(capture => capture.bird == bird)
+  banding.bands.words().map(word => "{word}")
+}
 
-pub fn Notebook.birds(self) -> List<Bird> {
-  @bird_ids().map(id => Bird { id, caught_on: @days_caught(id), died_on: @deaths.get(id) })
+pub data Bird is Json { id: Text, bands: List<Text>?, caught_on: List<Text>, died_on: Text? }
+
+fn Notebook.bird(self, id: Str) -> Bird {
+  Bird { id, bands: @bands_of(id), caught_on: @days_caught(id), died_on: @deaths.get(id) }
+}
+
+pub fn Notebook.birds(self) -> List<Bird> { @bird_ids().map(id => @bird(id)) }
+
+pub data Captured is Json { bird: Bird, same_bands_as: List<Text> }
+
+pub fn Notebook.captured(self, id: Str) -> Captured {
+  same_bands_as = @bird_ids().filter(other => other != id and @bands_of(other) == @bands_of(id))
+  Captured { bird: @bird(id), same_bands_as }
 }
 
 fn year_of(date: Str) -> Int { date[..4].to_int() else panic("that isn't a date") }
 
 fn Notebook.could_be(self, bird: Str, sighting: Sighting) -> Bool {
-  banding = @captures.first_where(capture => capture.bird == bird) else return false
-  worn = banding.bands.words().list()
+  worn = @bands_of(bird) else return false
   for place, band in sighting.bands.words().list() {
     if band != "?" and band != worn[place] { return false }
   }
