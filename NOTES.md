@@ -33,8 +33,8 @@
 - A capture, sighting or death can't be dated after today in UTC.
 - A bird's id has 1 to 32 capital letters, digits and hyphens. Its earliest capture is its banding.
 - A second capture of a bird on one day adds nothing.
-- A bird stays until its captures and its death have all been withdrawn. While it has only a death, it
-  fits no sighting, and its next capture may name other bands.
+- A bird stays until its captures and its death have all been withdrawn. While it has only a death, its
+  `bands` are null, it fits no sighting, and its next capture may name any bands.
 - A second report of a bird's death corrects the first.
 - Two birds may wear one combination. The capture's reply lists the others in `same_bands_as`, and
   while both could be alive, even a full sighting is credited to neither.

@@ -20,11 +20,16 @@ pub fn add_routes(edit router: http.Router<Text>) {
   router.write("DELETE /birds/:id/death", delete_death)
 }
 
-data BirdReply { id: Text, bands: Bands, caught_on: List<Date>, died_on: Date? }
+data BirdReply { id: Text, bands: Bands?, caught_on: List<Date>, died_on: Date? }
 BirdReply is Json { writes_null = true }
 
 fn describe(id: Str, bird: Bird) -> BirdReply {
-  BirdReply { id, bands: bird.bands, caught_on: bird.caught_on.sorted(), died_on: bird.died_on }
+  BirdReply {
+    id,
+    bands: bird.known_bands(),
+    caught_on: bird.caught_on.sorted(),
+    died_on: bird.died_on,
+  }
 }
 
 fn refusal(contradiction: Contradiction) -> error.Error {
@@ -62,7 +67,7 @@ fn add_capture(bander: Bander, request: Request, new: NewCapture) -> Response {
     capture = Capture { bird: new.bird, date: new.date, bands: new.bands }
     bird = bird_records.add_capture(edit state, capture) catch e { fail refusal(e) }
 
-    same_bands_as = state.birds_fitting(read_fully(new.bands)).ids.filter(id => id != new.bird)
+    same_bands_as = state.wearers_of(new.bands).filter(id => id != new.bird)
     Created(CaptureReply { bird: describe(new.bird, bird), same_bands_as }).respond()
   })
 }

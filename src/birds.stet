@@ -31,8 +31,12 @@ pub type Contradiction = other_bands | caught_after_death
 
 pub fn Bird.new(bands: Bands, banded_on: Date) -> Bird { Bird { bands, caught_on: [banded_on] } }
 
-// Only a capture says what a bird wears, so once they've all been withdrawn, the next may name
-// other bands.
+// Only a capture says what a bird wears, so `bands` means nothing once they've all been withdrawn.
+pub fn Bird.known_bands(self) -> Bands? {
+  if @caught_on.is_empty() { none } else { @bands }
+}
+
+// While a bird has no captures, the next may name any bands.
 pub spec fn Bird.rules_out_capture(self, bands: Bands, day: Date) -> Bool {
   (@caught_on.size > 0 and bands != @bands) or (@died_on is some(death) and death < day)
 }

@@ -55,3 +55,9 @@ pub fn State.birds_fitting(self, reading: Reading) -> Flock {
   rows = @birds.all_with_key(it => it.reading, index_key(reading)).to_list()
   Flock { ids: rows.map(((id, _)) => id), roster: Roster(rows.map(((_, bird)) => bird)) }
 }
+
+// The ids of the birds that have been caught with these bands, living or dead.
+pub fn State.wearers_of(self, worn: Bands) -> List<Text> {
+  rows = @birds.all_with_key(it => it.reading, index_key(read_fully(worn))).to_list()
+  rows.filter(((_, bird)) => bird.known_bands() == worn).map(((id, _)) => id)
+}

@@ -4,7 +4,7 @@ part flock, study
 import server/saved_state { Tx }
 import server/store
 import ./access { acts_as, may_withdraw }
-import ./bands { Reading, fits, possible_readings }
+import ./bands { Bands, Reading, fits, possible_readings, read_fully }
 import ./birds { Bird }
 import ./histories { History }
 import ./roster { Roster, Sighting, could_be, could_only_be }
