@@ -199,3 +199,20 @@ test "after a season with no fieldwork, the next has a population and says why i
 
   expect results[3].reason == "too few of this season's birds were seen again (the minimum is 1)"
 }
+
+test "a season with too few recaptures says why it has no population from captures" {
+  var state = with_seasons(4)
+  state.add_capture("A1", combination(0), day("2020-02-01"))
+  for year in [2022, 2023] {
+    state.add_sighting(read_fully(combination(0)), day("{year}-02-01"))
+  }
+
+  no_survival = "too few of the previous season's birds were seen again (the minimum is 1)"
+  no_recaptures = "too few of the birds caught this season were seen earlier (the minimum is 1)"
+  expect season_results(state, 1)[2].reason == "{no_survival}; {no_recaptures}"
+
+  state.add_sighting(read_fully(combination(0)), day("2021-02-01"))
+  found = season_results(state, 1)[2]
+  expect found.status is :estimated and found.population_from_captures is none
+  expect found.reason == no_recaptures
+}
