@@ -148,9 +148,18 @@ spec fn follows_from_counts(found: SeasonResult, previous: Counts?, minimum: Int
       == if found.survival_from_previous is none { :population_only } else { :estimated }
 }
 
+// No estimate is withheld without a word, and a full result has nothing to explain.
+spec fn explains_what_is_withheld(found: SeasonResult) -> Bool {
+  (found.reason is not none)
+    == (found.population is none
+      or found.population_from_captures is none
+      or found.survival_from_previous is none)
+}
+
 fn season_result(season: Str, previous: Counts?, counts: Counts, minimum: Minimum) -> SeasonResult {
   claim result.season == season and result.counts == counts
   claim follows_from_counts(result, previous, minimum)
+  claim explains_what_is_withheld(result)
 
   describe(season, counts, jolly_seber.estimate(previous, counts, minimum), minimum)
 }
@@ -167,6 +176,8 @@ fn season_results(state: State, minimum: Minimum) -> List<SeasonResult> {
   claim every at, found in result {
     follows_from_counts(found, result.get(at - 1)?.counts, minimum)
   }
+
+  claim every found in result { explains_what_is_withheld(found) }
 
   study = state.study()
   counts = List.filled_by(study.season_names.size, at => count(study.histories, at))
