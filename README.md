@@ -76,7 +76,7 @@ M = m + Rz/r for the banded birds alive, it then has:
 - **`population`**, nM/m. It runs low when many records are sightings, since those reach only
   banded birds.
 - **`population_from_captures`**, cM/k, or n + z if that's more. Sightings don't bias it, so prefer
-  it if banders post every recapture. It's left out if k is under the minimum.
+  it if banders post every recapture. If k is under the minimum, it's left out, with a `reason`.
 - **`survival_from_previous`**, M/(M′ − m′ + R′), where ′ is the season before. It covers the whole
   gap between the two, counts a bird that left for good as dead, and can pass 1 by chance. If r′ is
   under the minimum, it's left out, and the `status` is `population_only`, with a `reason`.
@@ -99,6 +99,8 @@ M = m + Rz/r for the banded birds alive, it then has:
   minimum. Otherwise the three estimates are given just when the list above says, and are its
   formulas, to the nearest bird and thousandth. Neither population is ever less than the birds known
   to be alive.
+- A season's result has a `reason` exactly when it lacks one of the three estimates. The reason's words
+  are only tested.
 
 **Proved of the changes:**
 - Posting or withdrawing a capture or a death changes that record and no other. Once a request's role,

@@ -7,7 +7,7 @@ import server/verbs { Verbs }
 import ./access { Observer }
 import ./census
 import ./counts { Counts, count }
-import ./jolly_seber { Minimum, Outcome, Survival }
+import ./jolly_seber { Estimate, Minimum, Outcome, Survival }
 import ./state { database, State }
 
 pub fn add_routes(edit router: http.Router<Text>) {
@@ -75,8 +75,7 @@ pub data Analysis { min_resightings: Minimum }
 
 type Status = estimated | population_only | too_few_resightings
 
-// An estimate that's withheld is left out of the JSON. `reason` explains any status but
-// `estimated`.
+// An estimate that's withheld is left out of the JSON, and `reason` says why.
 data SeasonResult is Json {
   season: Text,
   status: Status,
@@ -106,21 +105,33 @@ fn describe(season: Str, counts: Counts, outcome: Outcome, minimum: Minimum) -> 
         "too few of this season's birds were {shortage_words(shortage)} (the minimum is {minimum})"
       SeasonResult { season, status: :too_few_resightings, counts, reason }
     }
-    :estimated(found) => {
-      estimated = SeasonResult {
-        season,
-        status: :estimated,
-        counts,
-        population: found.population,
-        population_from_captures: found.population_from_captures,
-        survival_from_previous: found.survival,
-      }
-
-      if found.survival is not none { return estimated }
-      reason = "too few of the previous season's birds were seen again (the minimum is {minimum})"
-      SeasonResult { ..estimated, status: :population_only, reason }
+    :estimated(found) => SeasonResult {
+      season,
+      status: if found.survival is none { :population_only } else { :estimated },
+      counts,
+      population: found.population,
+      population_from_captures: found.population_from_captures,
+      survival_from_previous: found.survival,
+      reason: why_incomplete(found, minimum),
     }
   }
+}
+
+fn why_incomplete(found: Estimate, minimum: Minimum) -> Text? {
+  var reasons = List<Text>()
+  if found.survival is none {
+    reasons.push(
+      "too few of the previous season's birds were seen again (the minimum is {minimum})"
+    )
+  }
+
+  if found.population_from_captures is none {
+    reasons.push(
+      "too few of the birds caught this season were seen earlier (the minimum is {minimum})"
+    )
+  }
+
+  if reasons.is_empty() { none } else { reasons.join("; ") }
 }
 
 table shortage_words(shortage: jolly_seber.Shortage) -> Str {
