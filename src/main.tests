@@ -4,7 +4,9 @@ import json
 import tasks
 import server/access_test { Customer }
 import server/request_search
-import server/scenarios { Reply, TestClient, anonymous, as_user, kill, start }
+import server/scenarios {
+  Reply, TestClient, anonymous, as_user, count_writes_containing, kill, start,
+}
 import ./counts { Counts }
 import ./notebook { Notebook }
 
@@ -434,6 +436,29 @@ test "whatever fails, an acknowledged record is kept and a retry doesn't save it
 
     expect upload_notebook(ben).all(reply => reply.status() == 201)
     expect ben.get("/sightings?status=credited").int_at("sightings.size") == 2
+  })
+}
+
+test "a record that can be retried isn't stored with a list of the birds that it fits" {
+  with_server(() => {
+    ben = recruit("ben", :bander)
+    _ = capture(ben, "LOOKALIKE", "2020-02-01", "bare bare metal bare")
+    writes_before = count_writes_containing("LOOKALIKE")
+
+    keyed = ben.with_header("idempotency-key", "line-1")
+    is_capture = each(true, false)
+    replies = List.filled_by(2, _ => {
+      if is_capture {
+        return capture(keyed, "A1", "2020-02-01", "bare bare metal bare")
+      }
+
+      sight(keyed, "2021-02-01", "? ? metal ?")
+    })
+
+    expect replies.all(reply => reply.status() == 201 and reply.contains("LOOKALIKE"))
+    expect replies[1].body == replies[0].body
+    expect replies.map(reply => reply.contains("x-already-done")) == [false, true]
+    expect count_writes_containing("LOOKALIKE") == writes_before
   })
 }
 
