@@ -13,9 +13,13 @@ import ./access { Role }
 import ./account_routes
 import ./bird_routes
 import ./result_routes
+import ./roster { Roster }
 import ./season_routes
 import ./sighting_routes
 import ./state { database }
+
+// Other writers wait for a change, and a roster can have every bird, so only a read may build one.
+claim before Roster.new(_) inside saved_state.Database.read { true }
 
 fn add_routes(edit router: http.Router<Text>) {
   account_routes.add_routes(edit router)
