@@ -52,8 +52,8 @@ Anyone may join, and is a `visitor`, with no access, until a coordinator makes t
 | `GET /healthz` | | Says that the service is up |
 
 `/birds` and `/sightings` come in pages: pass `?limit=` (up to 1,000), and a reply's `next` as
-`?from=`. A record's write is safe to retry under an `Idempotency-Key` header. An error is
-`{"error": code, "message": text}`.
+`?from=`. A record's write is safe to retry for a day under an `Idempotency-Key` header. A retry's
+reply shows the birds that the record fits by then. An error is `{"error": code, "message": text}`.
 
 ## The estimates
 
@@ -109,6 +109,8 @@ M = m + Rz/r for the banded birds alive, it then has:
 - No route, including one that's added later, can drop two of a bird's records at once, edit a
   sighting, change two tables (seasons, birds and sightings) at once, or let anyone but its
   observer or a coordinator withdraw a sighting.
+- No change builds the roster that sightings are resolved against, which would keep other writers
+  waiting. That a capture's `same_bands_as` is kept out of its change too is only tested.
 
 The proofs take the store's word for its tables and indexes, and don't rule out a panic or a request
 that runs out of time.

@@ -9,6 +9,7 @@ import ./bands { Bands, read_fully }
 import ./bird_records { Capture }
 import ./birds { Bird, BirdId, Contradiction }
 import ./inputs { PageQuery }
+import ./receipts
 import ./state { database }
 
 pub fn add_routes(edit router: http.Router<Text>) {
@@ -55,6 +56,7 @@ fn show(_: Observer, id: Str) -> BirdReply {
 }
 
 data NewCapture is Json { bird: BirdId, date: Date, bands: Bands }
+data Receipt is Json { bird: BirdReply }
 data CaptureReply is Json { bird: BirdReply, same_bands_as: List<Text> }
 
 // A combination that's already in use is reported, and not refused. The bird is wearing it either
@@ -62,14 +64,16 @@ data CaptureReply is Json { bird: BirdReply, same_bands_as: List<Text> }
 fn add_capture(bander: Bander, request: Request, new: NewCapture) -> Response {
   inputs.check_shows_a_band(read_fully(new.bands))
 
-  database.write(request, bander.caller, (state, tx) => {
+  saved = database.write(request, bander.caller, (state, tx) => {
     inputs.check_not_future(new.date, tx.now)
     capture = Capture { bird: new.bird, date: new.date, bands: new.bands }
     bird = bird_records.add_capture(edit state, capture) catch e { fail refusal(e) }
-
-    same_bands_as = state.wearers_of(new.bands).filter(id => id != new.bird)
-    Created(CaptureReply { bird: describe(new.bird, bird), same_bands_as }).respond()
+    Created(Receipt { bird: describe(new.bird, bird) }).respond()
   })
+
+  // This comes after the change, so that two banders who post at once can't both miss the other.
+  same_bands_as = database.state().wearers_of(new.bands).filter(id => id != new.bird)
+  receipts.expand(saved, (receipt: Receipt) => CaptureReply { bird: receipt.bird, same_bands_as })
 }
 
 fn delete_capture(bander: Bander, request: Request, id: Str, date: Date) -> Response {

@@ -155,6 +155,17 @@ test "a bander is told when a combination is already in use" {
   })
 }
 
+test "two birds that get one combination at once aren't both thought to be alone in it" {
+  with_server(() => {
+    ben = recruit("ben", :bander)
+    told = simulate(only: [], () => tasks.map_index(2, i => {
+      capture(ben, "A{i}", "2020-02-01", "red blue metal bare").json_at("same_bands_as")
+    }))
+
+    expect told[0] == `["A1"]` or told[1] == `["A0"]`
+  })
+}
+
 test "a dead bird can't be caught until its death is withdrawn" {
   with_server(() => {
     ben = recruit("ben", :bander)
@@ -459,6 +470,23 @@ test "a record that can be retried isn't stored with a list of the birds that it
     expect replies[1].body == replies[0].body
     expect replies.map(reply => reply.contains("x-already-done")) == [false, true]
     expect count_writes_containing("LOOKALIKE") == writes_before
+  })
+}
+
+test "a retried sighting keeps its id, and is resolved afresh" {
+  with_server(() => {
+    ben = recruit("ben", :bander)
+    keyed = ben.with_header("idempotency-key", "line-1")
+    id = sight(keyed, "2021-02-01", "red blue metal ?").text_at("id")
+    _ = capture(ben, "A1", "2020-02-01", "red blue metal green")
+    retry = sight(keyed, "2021-02-01", "red blue metal ?")
+    expect retry.text_at("bird") == "A1" and retry.body == ben.get("/sightings/{id}").body
+    expect sight(keyed, "2021-02-02", "red blue metal ?").text_at("error") == "key_reused"
+
+    // A late retry doesn't bring back a sighting that has been withdrawn.
+    _ = ben.delete("/sightings/{id}")
+    expect sight(keyed, "2021-02-01", "red blue metal ?").text_at("id") == id
+    expect ben.get("/sightings").int_at("sightings.size") == 0
   })
 }
 

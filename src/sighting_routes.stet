@@ -9,6 +9,7 @@ import server/verbs { Verbs }
 import ./access { Observer }
 import ./bands { Reading }
 import ./inputs { PageSize }
+import ./receipts
 import ./roster { Sighting }
 import ./state { database, flock_stands_for_state, Flock, Report, State }
 
@@ -82,18 +83,25 @@ table status_of(resolution: roster.Resolution) -> Status {
 }
 
 data NewSighting is Json { date: Date, bands: Reading }
+data Receipt is Json { id: Text }
 
 fn add(observer: Observer, request: Request, new: NewSighting) -> Response {
   inputs.check_shows_a_band(new.bands)
+  sighting = Sighting { date: new.date, bands: new.bands }
 
-  database.write(request, observer.caller, (state, tx) => {
-    inputs.check_not_future(new.date, tx.now)
+  // A busy server may refuse a long read, so this comes before anything is saved.
+  flock = database.read(request, state => state.birds_fitting(sighting.bands))
+
+  saved = database.write(request, observer.caller, (state, tx) => {
+    inputs.check_not_future(sighting.date, tx.now)
     id = tx.new_id()
-    sighting = Sighting { date: new.date, bands: new.bands }
-    report = Report { observer_id: tx.user_id, sighting }
-    state.sightings.insert(id, report)
-    Created(describe_one(state, id, tx.members) else panic("it was just saved")).respond()
+    state.sightings.insert(id, Report { observer_id: tx.user_id, sighting })
+    Created(Receipt { id }).respond()
   })
+
+  report = Report { observer_id: observer.caller.id, sighting }
+  team = database.members()
+  receipts.expand(saved, (receipt: Receipt) => describe(receipt.id, report, flock, team))
 }
 
 fn show(_: Observer, request: Request, id: Str) -> SightingReply {
