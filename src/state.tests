@@ -1,5 +1,6 @@
 // Most of these tests break a rule in `State.rules` on purpose. The routes never do, so nothing
 // else would notice if a rule were weakened or removed.
+import tasks
 import ./access { Role }
 import ./bands { Band, Bands, read_fully }
 import ./samples { day, wet_season }
@@ -80,6 +81,24 @@ test "a bird's record never takes another with it" {
   }
 
   expect not is_allowed(:bander, state => state.birds.remove("B1"))
+}
+
+// Other writers wait while the rules run.
+test "the rules are quick for a bird that has been caught every day for 40 years" {
+  var bird = bird_of([1980]), before = State {}
+  for days in 0..14_600 {
+    bird.add_capture(worn, day("1980-02-01").plus_days(days) else panic("that's a date"))
+  }
+
+  before.birds.put("A1", bird)
+  bird.remove_capture(day("2000-01-01"))
+  var after = copy before
+  after.birds.put("A1", bird)
+  expect tasks.isolated(limits: tasks.Limits { cpu: :total(100ms) }, () => {
+    var tx = saved_state.fake_tx("ben", Moment.epoch(), Role.bander.rank)
+    saved_state.run_rules(before, after, edit tx)
+    tx.broken_rule is none
+  })
 }
 
 test "a sighting is never edited or overwritten" {
