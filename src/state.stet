@@ -1,6 +1,7 @@
 // The stored data, and the rules that every change to it has to pass.
 part flock, study
 
+import time { Date }
 import server/saved_state { Tx }
 import server/store
 import ./access { acts_as, may_withdraw }
@@ -79,9 +80,13 @@ pub fn State.has_overlap(self, name: Str, season: Season) -> Bool {
 // A capture is lost if its bands change, and a death if its date does.
 fn loses_one_record_at_most(before: Bird?, after: Bird?) -> Bool {
   was = before else return true
-  lost_days = was.caught_on.filter(day => {
-    not (after is some(now) and now.bands == was.bands and now.caught_on.has(day))
-  })
+  kept_days = if after is some(now) and now.bands == was.bands {
+    Set.of(now.caught_on)
+  } else {
+    Set<Date>()
+  }
+
+  lost_days = was.caught_on.filter(day => not kept_days.has(day))
 
   loses_death = was.died_on is not none and after?.died_on != was.died_on
   if loses_death { lost_days.is_empty() } else { lost_days.all(day => day == lost_days[0]) }
