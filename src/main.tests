@@ -107,6 +107,17 @@ test "the study is open only to those whom a coordinator has given a role" {
   })
 }
 
+test "a coordinator can't change their own role or another coordinator's" {
+  with_server(() => {
+    peter = recruit("peter", :coordinator)
+    for name in ["peter", "rosemary"] {
+      expect peter.put("/team/{name}", role_body(:visitor)).text_at("error") == "outranked"
+    }
+
+    expect peter.get("/team").int_at("team.size") == 2
+  })
+}
+
 test "nobody joins under an email address, which couldn't be given a role" {
   with_server(() => {
     joined = anonymous().post("/join", `{"name":"ann@example.org","password":"a long password"}`)
@@ -127,6 +138,20 @@ test "a bird is made by its first capture, and goes with its last" {
     expect ben.get("/birds").json_at("birds.0.caught_on") == `["2021-02-01"]`
     expect ben.delete("/birds/A1/captures/2021-02-01").status() == 204
     expect ben.get("/birds/A1").status() == 404
+  })
+}
+
+test "birds are listed by id, in pages" {
+  with_server(() => {
+    ben = recruit("ben", :bander)
+    for id in ["C", "A", "B"] { _ = capture(ben, id, "2020-02-01", "red blue metal bare") }
+
+    first = ben.get("/birds?limit=2")
+    expect first.int_at("birds.size") == 2
+    expect first.text_at("birds.0.id") == "A" and first.text_at("birds.1.id") == "B"
+    second = ben.get("/birds?limit=2&from={first.text_at("next")}")
+    expect second.int_at("birds.size") == 1 and second.text_at("birds.0.id") == "C"
+    expect second.json_at("next") == "null"
   })
 }
 
