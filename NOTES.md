@@ -21,7 +21,8 @@
    credited to that bird.
 3. No bird is seen before it was banded, or after it died.
 4. A season with too few resightings says so, and gives only its counts.
-5. The estimates are Jolly-Seber's, and a population is never less than the birds known to be alive.
+5. The estimates are Jolly-Seber's, and a population is never less than the birds that were seen in
+   its season, or in seasons on both sides of it.
 6. The results depend on what was recorded, and not on the order in which it was posted.
 7. A record that was acknowledged is never lost, and only someone with the right role changes it.
    A change to one record leaves the others alone.

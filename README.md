@@ -78,7 +78,8 @@ M = m + Rz/r for the banded birds alive, it then has:
 - **`population_from_captures`**, cM/k, or n + z if that's more. Sightings don't bias it, so prefer
   it if banders post every recapture. If k is under the minimum, it's left out, with a `reason`.
 - **`survival_from_previous`**, M/(M′ − m′ + R′), where ′ is the season before. It covers the whole
-  gap between the two, counts a bird that left for good as dead, and can pass 1 by chance. If r′ is
+  gap between the two, counts a bird that left for good as dead, and can pass 1 by chance. It leaves
+  out the birds that were seen and then reported dead within the earlier season. If r′ is
   under the minimum, it's left out, and the `status` is `population_only`, with a `reason`.
 
 ## What's checked
@@ -97,8 +98,9 @@ M = m + Rz/r for the banded birds alive, it then has:
   supposes that no two seasons overlap, which is proved of a new server and of every change to it.
 - A season's result says `too_few_resightings`, and has no estimates, exactly when m or r is under the
   minimum. Otherwise the three estimates are given just when the list above says, and are its
-  formulas, to the nearest bird and thousandth. Neither population is ever less than the birds known
-  to be alive.
+  formulas, to the nearest bird and thousandth. Neither population is ever less than n + z, the birds
+  whose histories show that they were alive. It can be less than the birds that a later death, or a
+  record from outside every season, shows to have been alive.
 - A season's result has a `reason` exactly when it lacks one of the three estimates. The reason's words
   are only tested.
 
@@ -108,7 +110,8 @@ M = m + Rz/r for the banded birds alive, it then has:
   names a bird or a capture that isn't there. No capture comes after a death.
 - No route, including one that's added later, can drop two of a bird's records at once, edit a
   sighting, change two tables (seasons, birds and sightings) at once, or let anyone but its
-  observer or a coordinator withdraw a sighting.
+  observer or a coordinator withdraw a sighting. That doesn't stop a new route from withdrawing many
+  sightings at once, or one record from each of many birds.
 - No change builds the roster that sightings are resolved against, which would keep other writers
   waiting. That a capture's `same_bands_as` is kept out of its change too is only tested.
 

@@ -15,7 +15,7 @@ pub data Counts {
 
 pub Counts is Json
 
-// The bird must have been alive in that season, whether or not anyone saw it then.
+// The history shows that the bird was alive in that season, whether or not anyone saw it then.
 pub spec fn is_known_alive(history: History, season: Int) -> Bool {
   history.seen_in.any(other => other <= season) and history.seen_in.any(other => other >= season)
 }
@@ -33,7 +33,7 @@ pub fn count(histories: [History], season: Size) -> Counts {
   // A bird counts once per season, however often it's seen.
   claim result.seen == histories.count(history => history.seen_in.has(season))
 
-  // Each bird that must have been alive is either seen or missed, and not both.
+  // Each bird whose history shows that it was alive is either seen or missed, and not both.
   claim result.seen + result.missed == histories.count(history => is_known_alive(history, season))
 
   claim result.resighted

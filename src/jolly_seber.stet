@@ -31,7 +31,7 @@ pub fn estimate(previous: Counts?, counts: Counts, minimum: Minimum) -> Outcome 
       and is_survival(found.survival, previous, counts, minimum)
   }
 
-  // The population is never less than the birds known to be alive.
+  // The population is never less than the birds whose histories show that they were alive.
   claim if result is :estimated(found) { found.population >= counts.seen + counts.missed }
   claim if result is :estimated(found) and found.population_from_captures is some(birds) {
     birds >= counts.seen + counts.missed
