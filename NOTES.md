@@ -14,6 +14,25 @@
 4. **Do birds lose bands, or get new ones?** Taken as no. A recapture with other bands is refused.
 5. **What if a dead bird's only capture is withdrawn?** Taken as a correction, so the death is kept,
    and the bird is listed with no captures. If the id itself was the mistake, withdraw the death too.
+6. **Should a death within a season count against survival?** Taken as no: a bird that's seen and
+   then reported dead in one season is treated as Jolly-Seber treats one that died in the hand. So
+   reporting natural deaths raises survival. If 50 of 100 birds die in the season of their banding,
+   it's 0.500 with no reports and 1.000 with them. This matters most if seasons are long. The
+   alternative is to leave out only the deaths that a bander marks as caused by capture.
+7. **Should a later death, or a record between seasons, raise a population?** Taken as no, since
+   Jolly-Seber uses only what's seen in the seasons. So a population can be 50 though 100 birds are
+   known from such records to have been alive. The alternative is to show that number beside it.
+8. **Should a season that's too thin for one estimate give the others?** Taken as yes, with a `reason`
+   for what's missing. SPEC.md could also mean that it gives only its counts.
+9. **How does a coordinator lose access?** There's no way, even for the operator, so a mistaken
+   promotion or a stolen coordinator's password is for good. Nobody can change a password, either. The
+   alternative is a role above coordinator, and a route to change a password.
+10. **Should anyone's posts be limited?** Taken as no, since a coordinator chooses the team. But every
+    sighting slows `/estimates` and `/histories`, and they're withdrawn one at a time. Strangers can
+    make 600 accounts an hour from each address. The alternative is quotas, and joining by invitation.
+11. **Is there an earliest date?** Taken as no. A recapture mistyped as year 0020 becomes its bird's
+    banding, and can make earlier sightings of a lookalike ambiguous until it's withdrawn. The
+    alternative is a setting for the study's first day.
 
 ## Rules that must always hold
 1. A bird counts once per season, however often it's seen.
