@@ -55,7 +55,9 @@
 - A second capture of a bird on one day adds nothing.
 - A bird stays until its captures and its death have all been withdrawn. While it has only a death, its
   `bands` are null, it fits no sighting, and its next capture may name any bands.
-- A second report of a bird's death corrects the first.
+- A second report of a bird's death replaces both its date and its `from_capture` mark, so a report
+  with only a date clears the mark. Deaths that were stored before there were marks are unmarked.
+- A mark is the bander's word: it needs no capture on that day, and stays if a capture is withdrawn.
 - Two birds may wear one combination. The capture's reply lists the others in `same_bands_as`, and
   while both could be alive, even a full sighting is credited to neither.
 - A capture or a sighting has to name at least one band. Up to three places may be unreadable.

@@ -41,8 +41,8 @@ Anyone may join, and is a `visitor`, with no access, until a coordinator makes t
 | `PUT`, `DELETE /seasons/:name` | coordinator | Sets a season's `first_day` and `last_day`, or removes it |
 | `POST /captures` | bander | Records a banding or a recapture: `bird`, `date` and `bands` |
 | `DELETE /birds/:id/captures/:date` | bander | Withdraws a capture. The bird's death, if it has one, stays |
-| `PUT`, `DELETE /birds/:id/death` | bander | Records the `date` of a death, or withdraws it |
-| `GET /birds`, `GET /birds/:id` | observer | Shows bands, captures and deaths |
+| `PUT`, `DELETE /birds/:id/death` | bander | Records the `date` of a death, with `"from_capture": true` if handling caused it, or withdraws it |
+| `GET /birds`, `GET /birds/:id` | observer | Shows `bands`, `caught_on`, `died_on` and `died_from_capture` |
 | `POST /sightings` | observer | Records a `date` and `bands`, and replies as the next route does |
 | `GET /sightings/:id` | observer | Shows its `status` (`credited`, `ambiguous` or `unmatched`), its `bird` and its `candidates` |
 | `GET /sightings` | observer | Lists them, last posted first. `?status=` filters them |

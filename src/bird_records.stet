@@ -8,6 +8,7 @@ import ./seasons { Season }
 import ./state { State }
 
 pub data Capture { bird: Text, date: Date, bands: Bands }
+pub data Death { date: Date, from_capture: Bool }
 
 spec fn has_capture(state: State, capture: Capture) -> Bool {
   state.birds.row(capture.bird) is some(bird)
@@ -15,7 +16,10 @@ spec fn has_capture(state: State, capture: Capture) -> Bool {
     and bird.caught_on.has(capture.date)
 }
 
-spec fn death_of(state: State, id: Str) -> Date? { state.birds.row(id)?.died_on }
+spec fn death_of(state: State, id: Str) -> Death? {
+  bird = try state.birds.row(id)
+  Death { date: try bird.died_on, from_capture: bird.died_from_capture }
+}
 
 spec fn differs_only_in_bird(before: State, after: State, id: Str) -> Bool {
   after.birds.differs_only_at(before.birds, id)
@@ -59,20 +63,21 @@ pub fn withdraw_capture(edit state: State, id: Str, date: Date) -> Bool {
 }
 
 // Returns the bird as it now is, or none if there's no such bird.
-pub fn set_death(edit state: State, id: Str, date: Date) -> Bird? {
+pub fn set_death(edit state: State, id: Str, death: Death) -> Bird? {
   claim differs_only_in_bird(old state, state, id)
   claim every capture: Capture {
     has_capture(state, capture) == has_capture(old state, capture)
   }
 
   claim death_of(state, id)
-    == if succeeds and result is not none { some(date) } else { death_of(old state, id) }
+    == if succeeds and result is not none { some(death) } else { death_of(old state, id) }
   claim if succeeds { (result is none) == ((old state).birds.row(id) is none) }
   claim fails
-    == ((old state).birds.row(id) is some(bird) and any caught in bird.caught_on { date < caught })
+    == ((old state).birds.row(id) is some(bird)
+      and any caught in bird.caught_on { death.date < caught })
 
   var bird = try state.birds.get(id)
-  bird.set_death(date)
+  bird.set_death(death.date, death.from_capture)
   state.birds.put(id, bird)
   bird
 }

@@ -6,7 +6,7 @@ import server/http { Created, Reply, Request, Response }
 import server/verbs { Verbs }
 import ./access { Bander, Observer }
 import ./bands { Bands, read_fully }
-import ./bird_records { Capture }
+import ./bird_records { Capture, Death }
 import ./birds { Bird, BirdId, Contradiction }
 import ./inputs { PageQuery }
 import ./receipts
@@ -21,7 +21,14 @@ pub fn add_routes(edit router: http.Router<Text>) {
   router.write("DELETE /birds/:id/death", delete_death)
 }
 
-data BirdReply { id: Text, bands: Bands?, caught_on: List<Date>, died_on: Date? }
+data BirdReply {
+  id: Text,
+  bands: Bands?,
+  caught_on: List<Date>,
+  died_on: Date?,
+  died_from_capture: Bool = false,  // A receipt that an earlier release stored doesn't have this.
+}
+
 BirdReply is Json { writes_null = true }
 
 fn describe(id: Str, bird: Bird) -> BirdReply {
@@ -30,6 +37,7 @@ fn describe(id: Str, bird: Bird) -> BirdReply {
     bands: bird.known_bands(),
     caught_on: bird.caught_on.sorted(),
     died_on: bird.died_on,
+    died_from_capture: bird.died_from_capture,
   }
 }
 
@@ -83,12 +91,13 @@ fn delete_capture(bander: Bander, request: Request, id: Str, date: Date) -> Resp
   })
 }
 
-data Death is Json { date: Date }
+data NewDeath is Json { date: Date, from_capture: Bool = false }
 
-fn set_death(bander: Bander, request: Request, id: Str, death: Death) -> Response {
+fn set_death(bander: Bander, request: Request, id: Str, new: NewDeath) -> Response {
   database.write(request, bander.caller, (state, tx) => {
-    inputs.check_not_future(death.date, tx.now)
-    bird = bird_records.set_death(edit state, id, death.date) catch e { fail refusal(e) }
+    inputs.check_not_future(new.date, tx.now)
+    death = Death { date: new.date, from_capture: new.from_capture }
+    bird = bird_records.set_death(edit state, id, death) catch e { fail refusal(e) }
     http.json_of(200, describe(id, error.found(bird)))
   })
 }

@@ -17,11 +17,15 @@ pub type Bird {
   pub readonly bands: Bands,
   pub readonly caught_on: List<Date>,  // in the order that they were posted
   pub readonly died_on: Date? = none,
+  pub readonly died_from_capture: Bool = false,
 }
   // No bird is caught after its death.
   claim if @died_on is some(death) {
     every day in @caught_on { day <= death }
   }
+
+  // Only a death is marked.
+  claim if @died_from_capture { @died_on is not none }
 
 pub Bird is store.Row
 pub Bird is Equal
@@ -55,12 +59,16 @@ pub fn Bird.add_capture(edit self, bands: Bands, day: Date) {
 
 pub fn Bird.remove_capture(edit self, day: Date) { @caught_on.retain(caught => caught != day) }
 
-pub fn Bird.set_death(edit self, day: Date) {
+pub fn Bird.set_death(edit self, day: Date, from_capture: Bool = false) {
   if @caught_on.any(caught => caught > day) { fail Contradiction.caught_after_death }
   @died_on = day
+  @died_from_capture = from_capture
 }
 
-pub fn Bird.clear_death(edit self) { @died_on = none }
+pub fn Bird.clear_death(edit self) {
+  @died_on = none
+  @died_from_capture = false
+}
 
 pub fn Bird.has_records(self) -> Bool { not @caught_on.is_empty() or @died_on is not none }
 

@@ -52,8 +52,10 @@ fn sight(client: TestClient, date: Str, bands: Str) -> Reply {
   client.post("/sightings", json.object().put("date", date).put("bands", bands_in(bands)).finish())
 }
 
-fn report_death(client: TestClient, bird: Str, date: Str) -> Reply {
-  client.put("/birds/{bird}/death", json.object().put("date", date).finish())
+data DeathReport is json.Json { date: Text, from_capture: Bool? }
+
+fn report_death(client: TestClient, bird: Str, date: Str, from_capture: Bool? = none) -> Reply {
+  client.put("/birds/{bird}/death", json.encode(DeathReport { date, from_capture }))
 }
 
 test "seasons may touch, but not share a day" {
@@ -201,6 +203,30 @@ test "a dead bird can't be caught until its death is withdrawn" {
     expect capture(ben, "A1", "2021-02-01", "red blue metal bare").status() == 409
     expect ben.delete("/birds/A1/death").status() == 204
     expect capture(ben, "A1", "2021-02-01", "red blue metal bare").status() == 201
+  })
+}
+
+test "a death's mark is replaced by the next report, and withdrawn with the death" {
+  with_server(() => {
+    ben = recruit("ben", :bander)
+    banded = capture(ben, "A1", "2020-02-01", "red blue metal bare")
+    expect banded.json_at("bird.died_from_capture") == "false"
+    for mark in [none, some(true), none, some(true), some(false), some(true)] {
+      expect report_death(ben, "A1", "2020-02-01", mark).json_at("died_from_capture")
+        == "{mark else false}"
+    }
+
+    for mark in [`"yes"`, `"false"`, "0", "null"] {
+      body = `{"date":"2020-02-02","from_capture":MARK}`.replace("MARK", mark)
+      expect ben.put("/birds/A1/death", body).status() == 400
+    }
+
+    expect report_death(ben, "A1", "2020-01-31").status() == 409
+    expect capture(ben, "A1", "2020-02-02", "red blue metal bare").status() == 409
+    expect ben.get("/birds/A1").json_at("died_from_capture") == "true"
+
+    expect ben.delete("/birds/A1/death").status() == 204
+    expect ben.get("/birds/A1").json_at("died_from_capture") == "false"
   })
 }
 
@@ -576,7 +602,7 @@ type Action =
   | capture(Finch, DayNumber)
   | capture_as_lookalike(Finch, Finch, DayNumber)
   | withdraw_capture(Finch, u8)
-  | report_death(Finch, DayNumber)
+  | report_death(Finch, DayNumber, from_capture: Bool?)
   | withdraw_death(Finch)
   | sight(Finch, unread: [Bool; 4], DayNumber)
   | withdraw_sighting(u8)
@@ -602,9 +628,9 @@ fn act(client: TestClient, edit model: Notebook, action: Action) {
       expect client.delete("/birds/{finch.id}/captures/{date}").status()
         == model.withdraw_capture(finch.id, date)
     }
-    :report_death(finch, day) => {
-      expect report_death(client, finch.id, dates[day]).status()
-        == model.report_death(finch.id, dates[day])
+    :report_death(finch, day, from_capture) => {
+      expect report_death(client, finch.id, dates[day], from_capture).status()
+        == model.report_death(finch.id, dates[day], from_capture else false)
     }
     :withdraw_death(finch) => {
       expect client.delete("/birds/{finch.id}/death").status() == model.withdraw_death(finch.id)
@@ -693,8 +719,8 @@ const fieldwork: List<Action> = [
   :sight(:c, [false; 4], 4),
   :sight(:c, [false; 4], 7),
   :sight(:d, [false; 4], 8),
-  :report_death(:c, 8),
-  :report_death(:d, 9),
+  :report_death(:c, 8, none),
+  :report_death(:d, 9, true),
 ]
 
 test "the server agrees with a plain model as records and seasons are corrected" (

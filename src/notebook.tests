@@ -4,6 +4,7 @@
 import json { Json }
 
 data Capture { bird: Text, date: Text, bands: Text }
+data Death { date: Text, from_capture: Bool }
 pub data Sighting { id: Text, date: Text, bands: Text }
 pub data Season is Json { name: Text, first_day: Text, last_day: Text }
 
@@ -12,7 +13,7 @@ fn Season.has(self, date: Str) -> Bool { @first_day <= date <= @last_day }
 pub type Notebook {
   pub readonly seasons: List<Season> = [],
   captures: List<Capture> = [],
-  deaths: Map<Text, Text> = Map(),
+  deaths: Map<Text, Death> = Map(),
   pub sightings: List<Sighting> = [],
 }
 
@@ -36,7 +37,7 @@ pub fn Notebook.remove_season(edit self, name: Str) -> Int {
 
 pub fn Notebook.capture(edit self, bird: Str, date: Str, bands: Str) -> Int {
   if @captures.any(other => other.bird == bird and other.bands != bands) { return 409 }
-  if @deaths.get(bird) is some(death) and death < date { return 409 }
+  if @deaths.get(bird) is some(death) and death.date < date { return 409 }
   @captures.push_unique(Capture { bird, date, bands })
   201
 }
@@ -47,10 +48,10 @@ pub fn Notebook.withdraw_capture(edit self, bird: Str, date: Str) -> Int {
   204
 }
 
-pub fn Notebook.report_death(edit self, bird: Str, date: Str) -> Int {
+pub fn Notebook.report_death(edit self, bird: Str, date: Str, from_capture: Bool) -> Int {
   if not @bird_ids().has(bird) { return 404 }
   if @days_caught(bird).any(day => day > date) { return 409 }
-  @deaths[bird] = date
+  @deaths[bird] = Death { date, from_capture }
   200
 }
 
@@ -75,10 +76,22 @@ fn Notebook.bands_of(self, bird: Str) -> List<Text>? {
   banding.bands.words().map(word => "{word}")
 }
 
-pub data Bird is Json { id: Text, bands: List<Text>?, caught_on: List<Text>, died_on: Text? }
+pub data Bird is Json {
+  id: Text,
+  bands: List<Text>?,
+  caught_on: List<Text>,
+  died_on: Text?,
+  died_from_capture: Bool,
+}
 
 fn Notebook.bird(self, id: Str) -> Bird {
-  Bird { id, bands: @bands_of(id), caught_on: @days_caught(id), died_on: @deaths.get(id) }
+  Bird {
+    id,
+    bands: @bands_of(id),
+    caught_on: @days_caught(id),
+    died_on: @deaths.get(id)?.date,
+    died_from_capture: @deaths.get(id)?.from_capture == true,
+  }
 }
 
 pub fn Notebook.birds(self) -> List<Bird> { @bird_ids().map(id => @bird(id)) }
@@ -98,7 +111,7 @@ fn Notebook.could_be(self, bird: Str, sighting: Sighting) -> Bool {
     if band != "?" and band != worn[place] { return false }
   }
 
-  if @deaths.get(bird) is some(death) and death < sighting.date { return false }
+  if @deaths.get(bird) is some(death) and death.date < sighting.date { return false }
   days = @days_caught(bird)
   days[0] <= sighting.date and year_of(sighting.date) <= year_of(days[days.size - 1]) + 20
 }
@@ -158,7 +171,10 @@ fn Notebook.counts(self, at: Size) -> Counts {
     counts.seen += 1
     if before { counts.resighted += 1 }
     if after { counts.seen_again += 1 }
-    if not (@deaths.get(row.id) is some(death) and @seasons[at].has(death)) { counts.released += 1 }
+    if not (@deaths.get(row.id) is some(death) and @seasons[at].has(death.date)) {
+      counts.released += 1
+    }
+
     if @was_caught(row.id, @seasons[at]) {
       counts.caught += 1
       if before { counts.recaught += 1 }

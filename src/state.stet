@@ -77,7 +77,7 @@ pub fn State.has_overlap(self, name: Str, season: Season) -> Bool {
   @seasons.all().any(row => row.key() != name and row.value().overlaps(season))
 }
 
-// A capture is lost if its bands change, and a death if its date does.
+// A capture is lost if its bands change, and a death if its date or its mark does.
 fn loses_one_record_at_most(before: Bird?, after: Bird?) -> Bool {
   was = before else return true
   kept_days = if after is some(now) and now.bands == was.bands {
@@ -88,7 +88,8 @@ fn loses_one_record_at_most(before: Bird?, after: Bird?) -> Bool {
 
   lost_days = was.caught_on.filter(day => not kept_days.has(day))
 
-  loses_death = was.died_on is not none and after?.died_on != was.died_on
+  loses_death = was.died_on is not none
+    and (after?.died_on != was.died_on or after?.died_from_capture != was.died_from_capture)
   if loses_death { lost_days.is_empty() } else { lost_days.all(day => day == lost_days[0]) }
 }
 

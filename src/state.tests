@@ -83,6 +83,14 @@ test "a bird's record never takes another with it" {
   expect not is_allowed(:bander, state => state.birds.remove("B1"))
 }
 
+test "a death's mark isn't changed along with another record" {
+  for (years, expected) in [([2020, 2021, 2022], true), ([2020, 2021, 2021], false)] {
+    var bird = bird_of(years)
+    bird.set_death(day("2023-06-01"), from_capture: true)
+    expect is_allowed(:bander, state => state.birds.put("B1", bird)) == expected
+  }
+}
+
 // Other writers wait while the rules run.
 test "the rules are quick for a bird that has been caught every day for 40 years" {
   var bird = bird_of([1980]), before = State {}
