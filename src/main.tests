@@ -5,7 +5,7 @@ import tasks
 import server/access_test { Customer }
 import server/request_search
 import server/scenarios {
-  Reply, TestClient, anonymous, as_user, count_writes_containing, kill, start,
+  Reply, TestClient, anonymous, as_user, count_writes_containing, kill, start, write_file,
 }
 import ./counts { Counts }
 import ./notebook { Notebook }
@@ -411,11 +411,7 @@ test "one bird's history can be read by itself" {
 
 // Records five birds, whose histories over three seasons are 111, 101, 110, 100 and 010.
 fn post_small_study() -> TestClient {
-  rosemary = log_in("rosemary")
-  for year in 2020..=2022 {
-    _ = set_season(rosemary, "{year}", "{year}-01-01", "{year}-04-30")
-  }
-
+  rosemary = open_seasons()
   for color in ["red", "blue", "pink", "gray"] {
     _ = capture(rosemary, color.upper_ascii(), "2020-02-01", "metal white white {color}")
   }
@@ -473,6 +469,82 @@ test "a study with no seasons has no estimates" {
     expect log_in("rosemary").get("/estimates/2020").status() == 404
   })
 }
+
+// ## Studies of a hundred birds or more
+
+fn open_seasons() -> TestClient {
+  rosemary = log_in("rosemary")
+  for year in 2020..=2022 {
+    expect set_season(rosemary, "{year}", "{year}-01-01", "{year}-04-30").status() == 200
+  }
+
+  rosemary
+}
+
+fn bands_of(bird: Int) -> Text {
+  colors = ["red", "blue", "pink", "gray", "green", "white"]
+  "metal {colors[bird / 36]} {colors[bird / 6 % 6]} {colors[bird % 6]}"
+}
+
+fn capture_each(client: TestClient, first: Int, last: Int, year: Int) {
+  for bird in first..=last {
+    expect capture(client, "{bird}", "{year}-01-10", bands_of(bird)).status() == 201
+  }
+}
+
+fn report_deaths(client: TestClient, first: Int, last: Int, date: Str, from_capture: Bool? = none) {
+  for bird in first..=last {
+    expect report_death(client, "{bird}", date, from_capture).status() == 200
+  }
+}
+
+// Of 100 birds banded in 2020, half are caught in 2021 and 2022, and the rest have died naturally.
+fn expect_half_survived(client: TestClient) {
+  expect client.get("/estimates/2020").int_at("counts.released") == 100
+  middle = client.get("/estimates/2021")
+  expect middle.text_at("status") == "estimated"
+  expect middle.int_at("population") == 50 and middle.int_at("population_from_captures") == 50
+  expect middle.json_at("survival_from_previous") == "0.500"
+  bird = client.get("/birds/51")
+  expect bird.text_at("died_on") == "2020-04-01" and bird.json_at("died_from_capture") == "false"
+}
+
+test "only a death that capture caused takes a bird out of those released" {
+  with_server(() => {
+    rosemary = open_seasons()
+    capture_each(rosemary, 1, 100, 2020)
+    for year in [2021, 2022] { capture_each(rosemary, 1, 50, year) }
+    report_deaths(rosemary, 51, 100, "2020-04-01")
+    expect_half_survived(rosemary)
+
+    report_deaths(rosemary, 51, 70, "2020-01-10", from_capture: true)
+    for _ in 0..2 {
+      expect rosemary.get("/birds/51").json_at("died_from_capture") == "true"
+      expect rosemary.get("/estimates/2020").int_at("counts.released") == 80
+      expect rosemary.get("/estimates/2021").json_at("survival_from_previous") == "0.625"
+      kill()
+      start([])
+    }
+
+    report_deaths(rosemary, 51, 70, "2020-04-01")
+    expect_half_survived(rosemary)
+  })
+}
+
+// The data folder that the last release without marks wrote for that study, less its padding.
+const unmarked_deaths = embed "unmarked_deaths/"
+
+test "deaths that were stored before there were marks are unmarked" {
+  // A scene can't check the real password hash that's in the data, so this adds a coordinator.
+  david: List<Text> = ["COORDINATOR_NAME=david", "COORDINATOR_PASSWORD=david password"]
+  scenarios.run(main, autostart: false, () => {
+    for (name, bytes) in unmarked_deaths { write_file("data/{name}", bytes) }
+    start(david)
+    expect_half_survived(log_in("david"))
+  })
+}
+
+// ## Retries and faults
 
 // Posts a capture and two sightings at once, each under its own idempotency key.
 fn upload_notebook(client: TestClient) -> List<Reply> {
@@ -540,6 +612,8 @@ test "a retried sighting keeps its id, and is resolved afresh" {
     expect ben.get("/sightings").int_at("sightings.size") == 0
   })
 }
+
+// ## Every route
 
 // Makes one person in each role, and some records, for the next two tests.
 fn set_up_team(name: Str) -> Customer {

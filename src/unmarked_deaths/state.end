@@ -1,0 +1,2 @@
+
+3812055348 19803 260 2 3825
