@@ -3,6 +3,8 @@
 import time { Date }
 import ./bands { Bands }
 import ./birds { Bird }
+import ./census { are_counts }
+import ./counts { Counts }
 import ./roster { Sighting }
 import ./seasons { Season }
 import ./state { State }
@@ -120,6 +122,43 @@ pub proof fn posting_order_is_ignored(a: State, b: State, id: Text, season: Seas
   prove every bird: Text, sighting: Sighting {
     a.is_candidate(bird, sighting) == b.is_candidate(bird, sighting)
   }
+}
+
+spec fn death_from_capture_of(state: State, id: Str) -> Date? {
+  death = try death_of(state, id)
+  if death.from_capture { death.date } else { none }
+}
+
+// The two states may differ in any deaths that capture didn't cause. Unless that changes who a
+// sighting is credited to, they have the same counts, and the estimates follow from those alone.
+pub proof fn other_deaths_are_ignored(
+  a: State,
+  b: State,
+  counts: Counts,
+  ids: [Text],
+  calendar: [(Text, Season)],
+  at: Int,
+) {
+  require every capture: Capture { has_capture(a, capture) == has_capture(b, capture) }
+  require every bird: Text {
+    death_from_capture_of(a, bird) == death_from_capture_of(b, bird)
+  }
+
+  require every sighting: Sighting { a.has_sighting(sighting) == b.has_sighting(sighting) }
+  require every bird: Text, sighting: Sighting {
+    if a.has_sighting(sighting) {
+      a.is_credited(bird, sighting) == b.is_credited(bird, sighting)
+    }
+  }
+
+  claim are_counts(counts, a, ids, calendar, at) == are_counts(counts, b, ids, calendar, at)
+
+  prove every bird: Text { has_captures_of(a, b, bird) and has_captures_of(b, a, bird) } by {
+    captures_carry_over(a, b, bird)
+    captures_carry_over(b, a, bird)
+  }
+
+  census.counts_carry_over(a, b, counts, ids, calendar, at)
 }
 
 // Each of the bird's captures in `a` is in `b`.

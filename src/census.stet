@@ -41,6 +41,25 @@ pub spec fn are_counts(
     )
 }
 
+pub proof fn counts_carry_over(
+  a: State,
+  b: State,
+  counts: Counts,
+  ids: [Text],
+  calendar: [(Text, Season)],
+  at: Int,
+) {
+  require every id: Text, season: Season { a.was_caught(id, season) == b.was_caught(id, season) }
+  require every id: Text, season: Season { a.was_seen(id, season) == b.was_seen(id, season) }
+  require every id: Text, season: Season { a.died_in(id, season) == b.died_in(id, season) }
+  claim are_counts(counts, a, ids, calendar, at) == are_counts(counts, b, ids, calendar, at)
+
+  prove every id in ids {
+    was_seen_before(a, id, calendar, at) == was_seen_before(b, id, calendar, at)
+      and was_seen_after(a, id, calendar, at) == was_seen_after(b, id, calendar, at)
+  }
+}
+
 pub proof fn counts_match_records(
   state: State,
   ids: [Text],
