@@ -14,11 +14,6 @@
 4. **Do birds lose bands, or get new ones?** Taken as no. A recapture with other bands is refused.
 5. **What if a dead bird's only capture is withdrawn?** Taken as a correction, so the death is kept,
    and the bird is listed with no captures. If the id itself was the mistake, withdraw the death too.
-6. **Should a death within a season count against survival?** Taken as no: a bird that's seen and
-   then reported dead in one season is treated as Jolly-Seber treats one that died in the hand. So
-   reporting natural deaths raises survival. If 50 of 100 birds die in the season of their banding,
-   it's 0.500 with no reports and 1.000 with them. This matters most if seasons are long. The
-   alternative is to leave out only the deaths that a bander marks as caused by capture.
 7. **Should a later death, or a record between seasons, raise a population?** Taken as no, since
    Jolly-Seber uses only what's seen in the seasons. So a population can be 50 though 100 birds are
    known from such records to have been alive. The alternative is to show that number beside it.
@@ -45,6 +40,8 @@
 6. The results depend on what was recorded, and not on the order in which it was posted.
 7. A record that was acknowledged is never lost, and only someone with the right role changes it.
    A change to one record leaves the others alone.
+8. A death that capture didn't cause changes the counts and estimates only by changing which
+   sightings are credited.
 
 ## Other rules
 - A season is a range of days, and no day is in two.

@@ -63,7 +63,7 @@ Every season has `counts`, in which "seen" means caught or sighted:
 |-|-|-|
 | `seen` | n | seen in this season |
 | `resighted` | m | seen in this season and an earlier one |
-| `released` | R | seen in this season, and not reported dead in it |
+| `released` | R | seen in this season, less those with a death from capture dated in it |
 | `seen_again` | r | released in this season, and seen in a later one |
 | `missed` | z | seen earlier and later, but not in this season |
 | `caught` | c | caught in this season |
@@ -79,7 +79,7 @@ M = m + Rz/r for the banded birds alive, it then has:
   it if banders post every recapture. If k is under the minimum, it's left out, with a `reason`.
 - **`survival_from_previous`**, M/(M′ − m′ + R′), where ′ is the season before. It covers the whole
   gap between the two, counts a bird that left for good as dead, and can pass 1 by chance. It leaves
-  out the birds that were seen and then reported dead within the earlier season. If r′ is
+  out the birds that were seen in the earlier season and died from capture in it. If r′ is
   under the minimum, it's left out, and the `status` is `population_only`, with a `reason`.
 
 ## What's checked
@@ -96,6 +96,8 @@ M = m + Rz/r for the banded birds alive, it then has:
   depends on the order or the repeats of the records.
 - `/estimates` has every season, by date, and all seven counts are those of the table above. That
   supposes that no two seasons overlap, which is proved of a new server and of every change to it.
+- A death that capture didn't cause changes no count, and so no estimate, except by changing which
+  sightings are credited.
 - A season's result says `too_few_resightings`, and has no estimates, exactly when m or r is under the
   minimum. Otherwise the three estimates are given just when the list above says, and are its
   formulas, to the nearest bird and thousandth. Neither population is ever less than n + z, the birds

@@ -112,7 +112,7 @@ pub proof fn posting_order_is_ignored(a: State, b: State, id: Text, season: Seas
   require every sighting: Sighting { a.has_sighting(sighting) == b.has_sighting(sighting) }
   claim a.was_seen(id, season) == b.was_seen(id, season)
   claim a.was_caught(id, season) == b.was_caught(id, season)
-  claim a.died_in(id, season) == b.died_in(id, season)
+  claim a.was_lost(id, season) == b.was_lost(id, season)
 
   prove every bird: Text { has_captures_of(a, b, bird) and has_captures_of(b, a, bird) } by {
     captures_carry_over(a, b, bird)

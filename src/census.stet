@@ -33,10 +33,10 @@ pub spec fn are_counts(
     and counts.recaught
       == ids.count(id => state.was_caught(id, season) and was_seen_before(state, id, calendar, at))
     and counts.released
-      == ids.count(id => state.was_seen(id, season) and not state.died_in(id, season))
+      == ids.count(id => state.was_seen(id, season) and not state.was_lost(id, season))
     and counts.seen_again == ids.count(
       id => state.was_seen(id, season)
-        and not state.died_in(id, season)
+        and not state.was_lost(id, season)
         and was_seen_after(state, id, calendar, at)
     )
 }
@@ -51,7 +51,7 @@ pub proof fn counts_carry_over(
 ) {
   require every id: Text, season: Season { a.was_caught(id, season) == b.was_caught(id, season) }
   require every id: Text, season: Season { a.was_seen(id, season) == b.was_seen(id, season) }
-  require every id: Text, season: Season { a.died_in(id, season) == b.died_in(id, season) }
+  require every id: Text, season: Season { a.was_lost(id, season) == b.was_lost(id, season) }
   claim are_counts(counts, a, ids, calendar, at) == are_counts(counts, b, ids, calendar, at)
 
   prove every id in ids {
@@ -82,7 +82,7 @@ pub proof fn counts_match_records(
   prove every bird, id in ids {
     histories[bird].seen_in.has(at) == state.was_seen(id, season)
       and histories[bird].caught_in.has(at) == state.was_caught(id, season)
-      and (histories[bird].died_in == at) == state.died_in(id, season)
+      and (histories[bird].lost_in == at) == state.was_lost(id, season)
   }
 }
 

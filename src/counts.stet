@@ -6,7 +6,7 @@ import ./histories { History }
 pub data Counts {
   seen: Size,        // n: birds caught or sighted in this season
   resighted: Size,   // m: those of them that were seen in an earlier season
-  released: Size,    // R: those of them that weren't reported dead in this season
+  released: Size,    // R: those of them that didn't die from capture in this season
   seen_again: Size,  // r: the released birds that were seen in a later season
   missed: Size,      // z: birds seen both earlier and later, but not in this season
   caught: Size,      // c: birds caught in this season
@@ -39,10 +39,10 @@ pub fn count(histories: [History], season: Size) -> Counts {
   claim result.resighted
     == histories.count(history => history.seen_in.has(season) and has_earlier(history, season))
   claim result.released
-    == histories.count(history => history.seen_in.has(season) and history.died_in != season)
+    == histories.count(history => history.seen_in.has(season) and history.lost_in != season)
   claim result.seen_again == histories.count(
     history => history.seen_in.has(season)
-      and history.died_in != season
+      and history.lost_in != season
       and has_later(history, season)
   )
   claim result.missed == histories.count(

@@ -8,14 +8,14 @@ import ./seasons { Season, are_apart }
 pub data History {
   seen_in: List<Size>,
   caught_in: List<Size> = [],  // those of `seen_in` in which it was caught, and not only sighted
-  died_in: Size? = none,
+  lost_in: Size? = none,       // the season of its death, if capture caused it
 }
 
 pub fn History.is_seen(self, season: Size) -> Bool { @seen_in.has(season) }
 pub fn History.is_caught(self, season: Size) -> Bool { @caught_in.has(season) }
 pub fn History.is_seen_before(self, season: Size) -> Bool { @seen_in.any(other => other < season) }
 pub fn History.is_seen_after(self, season: Size) -> Bool { @seen_in.any(other => other > season) }
-pub fn History.is_released(self, season: Size) -> Bool { @is_seen(season) and @died_in != season }
+pub fn History.is_released(self, season: Size) -> Bool { @is_seen(season) and @lost_in != season }
 
 // The history as ecologists write it, such as "01101", with a 1 for each season that it was seen.
 pub fn History.digits(self, season_count: Size) -> Text {
@@ -40,12 +40,13 @@ pub spec fn was_seen(birds: [Bird], at: Int, season: Season, sightings: [Sightin
     }
 }
 
-// The history has just the seasons of the bird's captures, and that of its death.
+// The history has just the seasons of the bird's captures, and that of a death from capture.
 pub spec fn has_banders_records(history: History, bird: Bird, seasons: [Season]) -> Bool {
   every at in 0..seasons.size {
     history.caught_in.has(at) == any day in bird.caught_on { seasons[at].includes(day) }
       and if are_apart(seasons) {
-        (history.died_in == at) == (bird.died_on is some(day) and seasons[at].includes(day))
+        (history.lost_in == at)
+          == (bird.died_from_capture and bird.died_on is some(day) and seasons[at].includes(day))
       }
   }
 }
@@ -106,7 +107,9 @@ fn history_of(bird: Bird, sighted_on: [Date], seasons: [Season]) -> History {
   History {
     seen_in: seasons_of(bird.caught_on + sighted_on, seasons),
     caught_in: seasons_of(bird.caught_on, seasons),
-    died_in: seasons.find_where(season => bird.died_on is some(day) and season.includes(day)),
+    lost_in: seasons.find_where(
+      season => bird.died_from_capture and bird.died_on is some(day) and season.includes(day)
+    ),
   }
 }
 

@@ -37,8 +37,11 @@ test "a record between seasons counts in none, but its bird is still a candidate
   expect digits_of(birds, sightings) == ["100", "000"]
 }
 
-test "being found dead isn't being seen" {
+test "dying isn't being seen, and only a death from capture is in the history" {
   var bird = banded(:green, "2020-02-01")
   bird.set_death(day("2021-02-01"))
-  expect histories_of([bird], []) == [History { seen_in: [0], caught_in: [0], died_in: 1 }]
+  expect histories_of([bird], []) == [History { seen_in: [0], caught_in: [0] }]
+
+  bird.set_death(day("2021-02-01"), from_capture: true)
+  expect histories_of([bird], []) == [History { seen_in: [0], caught_in: [0], lost_in: 1 }]
 }

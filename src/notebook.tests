@@ -171,7 +171,9 @@ fn Notebook.counts(self, at: Size) -> Counts {
     counts.seen += 1
     if before { counts.resighted += 1 }
     if after { counts.seen_again += 1 }
-    if not (@deaths.get(row.id) is some(death) and @seasons[at].has(death.date)) {
+    if not (@deaths.get(row.id) is some(death)
+        and death.from_capture
+        and @seasons[at].has(death.date)) {
       counts.released += 1
     }
 

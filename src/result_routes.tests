@@ -40,7 +40,7 @@ fn color(is_red: Bool) -> Band {
 
 fn reds_of(bird: BirdNumber) -> (Bool, Bool) { (bird % 2 == 0, bird / 2 % 2 == 0) }
 
-fn record(events: [Event], deaths: [HalfYear?]) -> State {
+fn record(events: [Event], deaths: [HalfYear?], marks: [Bool]) -> State {
   var state = with_seasons(4)
   for event in events {
     match event {
@@ -55,7 +55,7 @@ fn record(events: [Event], deaths: [HalfYear?]) -> State {
 
   for id, death in deaths {
     if death is some(time) {
-      _ = state.birds.update("{id}", bird => bird.set_death(date_of(time)))
+      _ = state.birds.update("{id}", bird => bird.set_death(date_of(time), marks[id]))
     }
   }
 
@@ -78,14 +78,14 @@ fn model_was_seen(events: [Event], deaths: [HalfYear?], bird: BirdNumber, season
   })
 }
 
-fn model_counts(events: [Event], deaths: [HalfYear?], season: Size) -> Counts {
+fn model_counts(events: [Event], deaths: [HalfYear?], marks: [Bool], season: Size) -> Counts {
   var seen = 0, resighted = 0, released = 0, seen_again = 0, missed = 0, caught = 0, recaught = 0
   for bird in 0..5 {
     row = List.filled_by(4, at => model_was_seen(events, deaths, bird, at))
     (before, now, after) = (row[..season].has(true), row[season], row[season + 1..].has(true))
     if now { seen += 1 }
     if now and before { resighted += 1 }
-    if now and deaths[bird] != 2 * season { released += 1 }
+    if now and not (marks[bird] and deaths[bird] == 2 * season) { released += 1 }
     if now and after { seen_again += 1 }
     if before and not now and after { missed += 1 }
     if events.has(:caught(bird, 2 * season)) {
@@ -100,6 +100,7 @@ fn model_counts(events: [Event], deaths: [HalfYear?], season: Size) -> Counts {
 test "the counts agree with a plain model, whatever the records' order or repeats" (
   events: List<Event>,
   reported: [HalfYear?; 5],
+  marks: [Bool; 5],
 ) {
   // The service refuses a death that comes before a capture.
   deaths = List.filled_by(5, bird => {
@@ -111,9 +112,9 @@ test "the counts agree with a plain model, whatever the records' order or repeat
     }
   })
 
-  expected = List.filled_by(4, season => model_counts(events, deaths, season))
+  expected = List.filled_by(4, season => model_counts(events, deaths, marks, season))
   for posted in [events, events.reversed(), events + events] {
-    expect season_results(record(posted, deaths), 1).map(found => found.counts) == expected
+    expect season_results(record(posted, deaths, marks), 1).map(found => found.counts) == expected
   }
 }
 
