@@ -544,6 +544,52 @@ test "deaths that were stored before there were marks are unmarked" {
   })
 }
 
+// In 2021, the first birds of 2020's hundred are caught, others up to 60 are sighted, and 60 more
+// are banded.
+fn season_with_sightings(recaught: Int) -> Reply {
+  rosemary = open_seasons()
+  capture_each(rosemary, 1, 100, 2020)
+  capture_each(rosemary, 1, recaught, 2021)
+  for bird in recaught + 1..=60 {
+    expect sight(rosemary, "2021-03-01", bands_of(bird)).status() == 201
+  }
+
+  capture_each(rosemary, 101, 160, 2021)
+  for (first, last) in [(1, 30), (61, 75), (101, 130)] { capture_each(rosemary, first, last, 2022) }
+  rosemary.get("/estimates/2021")
+}
+
+test "the population takes the banded share from captures, and not from sightings" {
+  with_server(() => {
+    found = season_with_sightings(recaught: 20)
+    expect json.decode<Counts>(found.json_at("counts")) == Counts {
+      seen: 120,
+      resighted: 60,
+      released: 120,
+      seen_again: 60,
+      missed: 15,
+      caught: 80,
+      recaught: 20,
+    }
+
+    expect found.text_at("status") == "estimated" and not found.contains("reason")
+    expect found.int_at("population") == 360 and not found.contains("population_from_captures")
+    expect found.int_at("population_from_all_records") == 180
+    expect found.json_at("survival_from_previous") == "0.900"
+  })
+}
+
+test "with too few recaptures, a season is partly estimated, and has no population" {
+  with_server(() => {
+    found = season_with_sightings(recaught: 9)
+    expect found.int_at("counts.caught") == 69 and found.int_at("counts.recaught") == 9
+    expect not found.contains(`"population"`)
+    expect found.text_at("status") == "partly_estimated" and found.text_at("reason") != ""
+    expect found.int_at("population_from_all_records") == 180
+    expect found.json_at("survival_from_previous") == "0.900"
+  })
+}
+
 // ## Retries and faults
 
 // Posts a capture and two sightings at once, each under its own idempotency key.
