@@ -159,18 +159,32 @@ spec fn follows_from_counts(found: SeasonResult, previous: Counts?, minimum: Int
       == if found.survival_from_previous is none { :population_only } else { :estimated }
 }
 
-// No estimate is withheld without a word, and a full result has nothing to explain.
+// A result says `estimated` just when it has every estimate, and otherwise gives a reason.
 spec fn explains_what_is_withheld(found: SeasonResult) -> Bool {
-  (found.reason is not none)
-    == (found.population is none
-      or found.population_from_captures is none
-      or found.survival_from_previous is none)
+  is_full = found.population is not none
+    and found.population_from_captures is not none
+    and found.survival_from_previous is not none
+  (found.status is :estimated) == is_full and (found.reason is none) == is_full
+}
+
+// The counts are those of an island with this many birds, on which nothing fell out by chance. The
+// net caught the same share of the banded birds as of all birds, and the banded ones that were
+// missed turned up later as often as those that were released. Any number may have been sighted.
+spec fn is_fair_sample(counts: Counts, birds: Int, banded: Int) -> Bool {
+  counts.recaught * birds == counts.caught * banded
+    and counts.missed * counts.released == counts.seen_again * (banded - counts.resighted)
+    and counts.seen + counts.missed <= birds
 }
 
 fn season_result(season: Str, previous: Counts?, counts: Counts, minimum: Minimum) -> SeasonResult {
   claim result.season == season and result.counts == counts
   claim follows_from_counts(result, previous, minimum)
   claim explains_what_is_withheld(result)
+
+  // Sightings reach only banded birds, but however many there are, they don't bias the population.
+  claim every birds: Int, banded: Int {
+    if is_fair_sample(counts, birds, banded) and result.population is some(given) { given == birds }
+  }
 
   describe(season, counts, jolly_seber.estimate(previous, counts, minimum), minimum)
 }
