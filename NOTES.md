@@ -1,12 +1,6 @@
 # Notes
 
 ## Open questions for the owner
-1. **Which population should be the headline?** Jolly-Seber assumes that an unbanded bird is as
-   likely to be recorded as a banded one, but only banded birds can be sighted. So `population`, the
-   method as SPEC.md names it, runs low: about half the truth on a simulated island where 20% of
-   birds are caught and 60% of banded ones are sighted. Survival isn't affected. The service also
-   gives `population_from_captures`, which finds the truth there, but needs banders to post every
-   recapture.
 2. **How few resightings are too few?** Taken as fewer than 10, a common rule of thumb. It's a
    setting.
 3. **Which birds "could have been alive"?** Taken as those that had been banded by that day, hadn't
@@ -17,8 +11,6 @@
 7. **Should a later death, or a record between seasons, raise a population?** Taken as no, since
    Jolly-Seber uses only what's seen in the seasons. So a population can be 50 though 100 birds are
    known from such records to have been alive. The alternative is to show that number beside it.
-8. **Should a season that's too thin for one estimate give the others?** Taken as yes, with a `reason`
-   for what's missing. SPEC.md could also mean that it gives only its counts.
 9. **How does a coordinator lose access?** There's no way, even for the operator, so a mistaken
    promotion or a stolen coordinator's password is for good. Nobody can change a password, either. The
    alternative is a role above coordinator, and a route to change a password.
@@ -35,13 +27,14 @@
    credited to that bird.
 3. No bird is seen before it was banded, or after it died.
 4. A season with too few resightings says so, and gives only its counts.
-5. The estimates are Jolly-Seber's, and a population is never less than the birds that were seen in
-   its season, or in seasons on both sides of it.
+5. The estimates are Jolly-Seber's, and neither population is ever less than the birds that were seen
+   in its season, or in seasons on both sides of it (`seen` plus `missed`).
 6. The results depend on what was recorded, and not on the order in which it was posted.
 7. A record that was acknowledged is never lost, and only someone with the right role changes it.
    A change to one record leaves the others alone.
 8. A death that capture didn't cause changes the counts and estimates only by changing which
    sightings are credited.
+9. A season says `estimated` exactly when it gives all three estimates.
 
 ## Other rules
 - A season is a range of days, and no day is in two.

@@ -70,17 +70,17 @@ Every season has `counts`, in which "seen" means caught or sighted:
 | `recaught` | k | caught in this season, and seen in an earlier one |
 
 If m or r is under `MIN_RESIGHTINGS`, as it always is in the first season and the latest, the `status`
-is `too_few_resightings`, with a `reason` and no estimates. Otherwise it's `estimated`. With
-M = m + Rz/r for the banded birds alive, it then has:
+is `too_few_resightings`, with a `reason` and no estimates. Otherwise it's `estimated` if it has all
+three of these, and else `partly_estimated`, with a `reason`. M = m + Rz/r is the banded birds alive.
 
-- **`population`**, nM/m. It runs low when many records are sightings, since those reach only
-  banded birds.
-- **`population_from_captures`**, cM/k, or n + z if that's more. Sightings don't bias it, so prefer
-  it if banders post every recapture. If k is under the minimum, it's left out, with a `reason`.
+- **`population`**, cM/k, or n + z if that's more. Sightings don't bias it, but it needs banders to post
+  every recapture. If k is under the minimum, it's left out.
+- **`population_from_all_records`**, nM/m. It runs low when many records are sightings, since those
+  reach only banded birds, so it's no substitute for a `population` that's left out.
 - **`survival_from_previous`**, M/(M′ − m′ + R′), where ′ is the season before. It covers the whole
   gap between the two, counts a bird that left for good as dead, and can pass 1 by chance. It leaves
-  out the birds that were seen in the earlier season and died from capture in it. If r′ is
-  under the minimum, it's left out, and the `status` is `population_only`, with a `reason`.
+  out the birds that were seen in the earlier season and died from capture in it. If r′ is under the
+  minimum, it's left out.
 
 ## What's checked
 
@@ -103,8 +103,11 @@ M = m + Rz/r for the banded birds alive, it then has:
   formulas, to the nearest bird and thousandth. Neither population is ever less than n + z, the birds
   whose histories show that they were alive. It can be less than the birds that a later death, or a
   record from outside every season, shows to have been alive.
-- A season's result has a `reason` exactly when it lacks one of the three estimates. The reason's words
-  are only tested.
+- A season's result says `estimated` exactly when it has all three estimates, and has a `reason` exactly
+  when it doesn't. The reason's words are only tested.
+- If the net caught just the same share of the banded birds as of all birds, and the missed birds
+  reappeared at just the rate of the released ones, then any `population` is the true number, however
+  many birds were sighted.
 
 **Proved of the changes:**
 - Posting or withdrawing a capture or a death changes that record and no other. Once a request's role,

@@ -1,8 +1,8 @@
 // The estimators of Jolly (1965). With a season's counts lettered as in counts.stet:
 //
 //     banded birds alive     M = m + R z / r
-//     population             N = n M / m
-//     from captures          c M / k
+//     population             c M / k
+//     from all records       N = n M / m
 //     survival               M / (M' - m' + R'), where ' is the season before
 //
 // Seber's small-sample version, which adds 1 to several counts, isn't used, because it can give a
@@ -15,10 +15,10 @@ pub type Minimum = Int where it >= 1
 
 pub type Survival = Decimal(3)
 
-// A season has the survival that leads into it, and not out of it. Both of its estimates then rest
-// on its own M, so a season with too few resightings has neither.
+// A season has the survival that leads into it, and not out of it. All of its estimates then rest
+// on its own M, so a season with too few resightings has none.
 pub type Outcome = estimated(Estimate) | too_few(Shortage)
-pub data Estimate { population: Int, survival: Survival?, population_from_captures: Int? = none }
+pub data Estimate { population: Int?, population_from_all_records: Int, survival: Survival? }
 
 // The count that's below the minimum.
 pub type Shortage = resighted | seen_again
@@ -26,30 +26,31 @@ pub type Shortage = resighted | seen_again
 pub fn estimate(previous: Counts?, counts: Counts, minimum: Minimum) -> Outcome {
   claim (result is :too_few(_)) == (counts.resighted < minimum or counts.seen_again < minimum)
   claim if result is :estimated(found) {
-    is_population(found.population, counts)
-      and is_population_from_captures(found.population_from_captures, counts, minimum)
+    is_population_from_captures(found.population, counts, minimum)
+      and is_population_from_all_records(found.population_from_all_records, counts)
       and is_survival(found.survival, previous, counts, minimum)
   }
 
-  // The population is never less than the birds whose histories show that they were alive.
-  claim if result is :estimated(found) { found.population >= counts.seen + counts.missed }
-  claim if result is :estimated(found) and found.population_from_captures is some(birds) {
+  // Neither population is ever less than the birds whose histories show that they were alive.
+  claim if result is :estimated(found) {
+    found.population_from_all_records >= counts.seen + counts.missed
+  }
+
+  claim if result is :estimated(found) and found.population is some(birds) {
     birds >= counts.seen + counts.missed
   }
 
   // No birds are invented when none is known to have been missed.
-  claim if result is :estimated(found) and counts.missed == 0 { found.population == counts.seen }
+  claim if result is :estimated(found) and counts.missed == 0 {
+    found.population_from_all_records == counts.seen
+  }
 
   if counts.resighted < minimum { return :too_few(:resighted) }
   if counts.seen_again < minimum { return :too_few(:seen_again) }
 
   :estimated(Estimate {
-    population: population(counts),
-    population_from_captures: if counts.recaught >= minimum {
-      population_from_captures(counts)
-    } else {
-      none
-    },
+    population: if counts.recaught >= minimum { population_from_captures(counts) } else { none },
+    population_from_all_records: population_from_all_records(counts),
     survival: if previous is some(earlier) and earlier.seen_again >= minimum {
       survival(earlier, counts)
     } else {
@@ -68,7 +69,7 @@ spec fn exact_banded_times_seen_again(counts: Counts) -> Int {
 }
 
 // N is n M / m, to the nearest bird.
-pub spec fn is_population(birds: Int, counts: Counts) -> Bool {
+pub spec fn is_population_from_all_records(birds: Int, counts: Counts) -> Bool {
   is_nearest(
     birds,
     counts.seen * exact_banded_times_seen_again(counts),
@@ -105,9 +106,9 @@ fn banded_times_seen_again(counts: Counts) -> i128 {
   i128(counts.resighted) * counts.seen_again + i128(counts.released) * counts.missed
 }
 
-fn population(counts: Counts) -> Int {
+fn population_from_all_records(counts: Counts) -> Int {
   require counts.resighted > 0, counts.seen_again > 0
-  claim is_population(result, counts)
+  claim is_population_from_all_records(result, counts)
   claim result >= counts.seen + counts.missed
   claim if counts.missed == 0 { result == counts.seen }
 

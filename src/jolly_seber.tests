@@ -3,8 +3,8 @@ fn counts(seen: Size, resighted: Size, released: Size, seen_again: Size, missed:
   Counts { seen, resighted, released, seen_again, missed, caught: 0, recaught: 0 }
 }
 
-fn estimated(population: Int, survival: Survival?) -> Outcome {
-  :estimated(Estimate { population, survival })
+fn estimated(population_from_all_records: Int, survival: Survival?) -> Outcome {
+  :estimated(Estimate { population: none, population_from_all_records, survival })
 }
 
 // The expected values were worked out separately, from the textbook formulas in exact fractions.
@@ -53,9 +53,9 @@ test "the population from captures needs enough recaptures, and covers the birds
   for (caught, recaught, expected) in cases {
     outcome = estimate(none, Counts { ..sighted, caught, recaught }, 10)
     expect outcome == :estimated(Estimate {
-      population: 200,
+      population: expected,
+      population_from_all_records: 200,
       survival: none,
-      population_from_captures: expected,
     })
   }
 }

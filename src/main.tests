@@ -435,11 +435,11 @@ test "a bird that's missed and then reappears raises the estimates" {
     expect middle.text_at("status") == "estimated"
 
     // M is 2 + 3 * 1 / 1, so N is 3 * 5 / 2, and survival is 5 / 4.
-    expect middle.int_at("population") == 8
+    expect middle.int_at("population_from_all_records") == 8
     expect middle.json_at("survival_from_previous") == "1.250"
 
     // One of the two birds caught was already banded, so this is twice M.
-    expect middle.int_at("population_from_captures") == 10
+    expect middle.int_at("population") == 10
   })
 }
 
@@ -503,7 +503,7 @@ fn expect_half_survived(client: TestClient) {
   expect client.get("/estimates/2020").int_at("counts.released") == 100
   middle = client.get("/estimates/2021")
   expect middle.text_at("status") == "estimated"
-  expect middle.int_at("population") == 50 and middle.int_at("population_from_captures") == 50
+  expect middle.int_at("population") == 50 and middle.int_at("population_from_all_records") == 50
   expect middle.json_at("survival_from_previous") == "0.500"
   bird = client.get("/birds/51")
   expect bird.text_at("died_on") == "2020-04-01" and bird.json_at("died_from_capture") == "false"
@@ -853,7 +853,11 @@ test "the server agrees with a plain model as records and seasons are corrected"
     rosemary = log_in("rosemary")
     var model = Notebook.new()
     for action in fieldwork { act(rosemary, edit model, action) }
-    for at in [1, 2] { expect model.estimate(at, minimum).status == "estimated" }
+    for at in [1, 2] {
+      found = model.estimate(at, minimum)
+      expect found.survival_from_previous is not none
+      expect found.status == if is_strict { "partly_estimated" } else { "estimated" }
+    }
 
     for action in actions {
       act(rosemary, edit model, action)

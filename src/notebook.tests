@@ -202,7 +202,7 @@ pub data Estimate is Json {
   status: Text,
   counts: Counts,
   population: Int? = none,
-  population_from_captures: Int? = none,
+  population_from_all_records: Int? = none,
   survival_from_previous: Survival? = none,
 }
 
@@ -212,17 +212,17 @@ pub fn Notebook.estimate(self, at: Size, minimum: Int) -> Estimate {
   if min(counts.resighted, counts.seen_again) < minimum { return found }
 
   banded = counts.banded_alive()
-  found.status = "population_only"
-  found.population = nearest(F64(counts.seen) * banded / F64(counts.resighted))
+  found.status = "partly_estimated"
+  found.population_from_all_records = nearest(F64(counts.seen) * banded / F64(counts.resighted))
   if counts.recaught >= minimum {
     scaled_up = nearest(F64(counts.caught) * banded / F64(counts.recaught))
-    found.population_from_captures = max(scaled_up, counts.seen + counts.missed)
+    found.population = max(scaled_up, counts.seen + counts.missed)
   }
 
   previous = @counts(at - 1)
   if previous.seen_again < minimum { return found }
   at_risk = previous.banded_alive() - F64(previous.resighted) + F64(previous.released)
-  found.status = "estimated"
+  if found.population is not none { found.status = "estimated" }
   found.survival_from_previous = Survival.units(nearest(1_000.0 * banded / at_risk))
   found
 }

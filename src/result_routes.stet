@@ -73,7 +73,7 @@ fn bird_history(state: State, id: Str) -> BirdHistory? {
 
 pub data Analysis { min_resightings: Minimum }
 
-type Status = estimated | population_only | too_few_resightings
+type Status = estimated | partly_estimated | too_few_resightings
 
 // An estimate that's withheld is left out of the JSON, and `reason` says why.
 data SeasonResult is Json {
@@ -81,7 +81,7 @@ data SeasonResult is Json {
   status: Status,
   counts: Counts,
   population: Int? = none,
-  population_from_captures: Int? = none,
+  population_from_all_records: Int? = none,
   survival_from_previous: Survival? = none,
   reason: Text? = none,
 }
@@ -92,10 +92,10 @@ fn describe(season: Str, counts: Counts, outcome: Outcome, minimum: Minimum) -> 
   claim (result.status is :too_few_resightings) == (outcome is :too_few(_))
   claim match outcome {
     :too_few(_) => result.population is none
-      and result.population_from_captures is none
+      and result.population_from_all_records is none
       and result.survival_from_previous is none
     :estimated(found) => result.population == found.population
-      and result.population_from_captures == found.population_from_captures
+      and result.population_from_all_records == found.population_from_all_records
       and result.survival_from_previous == found.survival
   }
 
@@ -105,14 +105,17 @@ fn describe(season: Str, counts: Counts, outcome: Outcome, minimum: Minimum) -> 
         "too few of this season's birds were {shortage_words(shortage)} (the minimum is {minimum})"
       SeasonResult { season, status: :too_few_resightings, counts, reason }
     }
-    :estimated(found) => SeasonResult {
-      season,
-      status: if found.survival is none { :population_only } else { :estimated },
-      counts,
-      population: found.population,
-      population_from_captures: found.population_from_captures,
-      survival_from_previous: found.survival,
-      reason: why_incomplete(found, minimum),
+    :estimated(found) => {
+      reason = why_incomplete(found, minimum)
+      SeasonResult {
+        season,
+        status: if reason is none { :estimated } else { :partly_estimated },
+        counts,
+        population: found.population,
+        population_from_all_records: found.population_from_all_records,
+        survival_from_previous: found.survival,
+        reason,
+      }
     }
   }
 }
@@ -125,7 +128,7 @@ fn why_incomplete(found: Estimate, minimum: Minimum) -> Text? {
     )
   }
 
-  if found.population_from_captures is none {
+  if found.population is none {
     reasons.push(
       "too few of the birds caught this season were seen earlier (the minimum is {minimum})"
     )
@@ -147,22 +150,21 @@ spec fn follows_from_counts(found: SeasonResult, previous: Counts?, minimum: Int
     return found.status is :too_few_resightings
       and found.reason is not none
       and found.population is none
-      and found.population_from_captures is none
+      and found.population_from_all_records is none
       and found.survival_from_previous is none
   }
 
-  found.population is some(birds)
-    and jolly_seber.is_population(birds, counts)
-    and jolly_seber.is_population_from_captures(found.population_from_captures, counts, minimum)
+  found.population_from_all_records is some(birds)
+    and jolly_seber.is_population_from_all_records(birds, counts)
+    and jolly_seber.is_population_from_captures(found.population, counts, minimum)
     and jolly_seber.is_survival(found.survival_from_previous, previous, counts, minimum)
-    and found.status
-      == if found.survival_from_previous is none { :population_only } else { :estimated }
+    and found.status is not :too_few_resightings
 }
 
 // A result says `estimated` just when it has every estimate, and otherwise gives a reason.
 spec fn explains_what_is_withheld(found: SeasonResult) -> Bool {
   is_full = found.population is not none
-    and found.population_from_captures is not none
+    and found.population_from_all_records is not none
     and found.survival_from_previous is not none
   (found.status is :estimated) == is_full and (found.reason is none) == is_full
 }
@@ -180,6 +182,12 @@ fn season_result(season: Str, previous: Counts?, counts: Counts, minimum: Minimu
   claim result.season == season and result.counts == counts
   claim follows_from_counts(result, previous, minimum)
   claim explains_what_is_withheld(result)
+
+  // Neither population is ever less than the birds whose histories show that they were alive.
+  claim if result.population is some(birds) { birds >= counts.seen + counts.missed }
+  claim if result.population_from_all_records is some(birds) {
+    birds >= counts.seen + counts.missed
+  }
 
   // Sightings reach only banded birds, but however many there are, they don't bias the population.
   claim every birds: Int, banded: Int {

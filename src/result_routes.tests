@@ -174,13 +174,14 @@ test "the estimates find a simulated island's truth, though most of its birds ar
   expect results.count(found => found.status is :estimated) == 60
   expect results.all(found => found.counts.seen < 700)
   expect 1_940 <= mean(results.filter_map(found => found.population)) <= 2_060
+  expect results.all(found => found.population_from_all_records == found.population)
   expect 680 <= mean(results.filter_map(found => found.survival_from_previous?.units)) <= 720
 }
 
-test "sightings, which reach only banded birds, bias only the plain population" {
+test "sightings, which reach only banded birds, bias only the population from all records" {
   results = pooled_results(percent_caught: 20, percent_sighted: 60)
-  expect mean(results.filter_map(found => found.population)) < 1_100
-  expect 1_940 <= mean(results.filter_map(found => found.population_from_captures)) <= 2_060
+  expect mean(results.filter_map(found => found.population_from_all_records)) < 1_100
+  expect 1_940 <= mean(results.filter_map(found => found.population)) <= 2_060
   expect 680 <= mean(results.filter_map(found => found.survival_from_previous?.units)) <= 720
 }
 
@@ -191,7 +192,7 @@ test "after a season with no fieldwork, the next has a population and says why i
   results = season_results(state, 1)
   expect results[1].status is :too_few_resightings and results[1].counts.missed == 1
   expect results[2] is SeasonResult {
-    status: :population_only,
+    status: :partly_estimated,
     population: some(1),
     survival_from_previous: none,
     reason: some(_),
@@ -201,7 +202,7 @@ test "after a season with no fieldwork, the next has a population and says why i
   expect results[3].reason == "too few of this season's birds were seen again (the minimum is 1)"
 }
 
-test "a season with too few recaptures says why it has no population from captures" {
+test "a season with too few recaptures says why it has no population" {
   var state = with_seasons(4)
   state.add_capture("A1", combination(0), day("2020-02-01"))
   for year in [2022, 2023] {
@@ -214,6 +215,6 @@ test "a season with too few recaptures says why it has no population from captur
 
   state.add_sighting(read_fully(combination(0)), day("2021-02-01"))
   found = season_results(state, 1)[2]
-  expect found.status is :estimated and found.population_from_captures is none
+  expect found.status is :partly_estimated and found.population is none
   expect found.reason == no_recaptures
 }

@@ -70,13 +70,24 @@ fn post_bird(api: web.Client, number: Int) {
 }
 
 type Survival = Decimal(3)
-data SeasonResult is Json { population: Int, survival_from_previous: Survival }
+
+data SeasonResult is Json {
+  population: Int?,
+  population_from_all_records: Int,
+  survival_from_previous: Survival,
+}
+
 data HistoryRow { id: Text, history: Text }
 data HistoryTable is Json { birds: List<HistoryRow> }
 
 fn check_results(api: web.Client) {
-  // n and R are 800, m and r are 300, and z is 100, so M is 566.7.
-  expected = SeasonResult { population: 1_511, survival_from_previous: 0.531 }
+  // n and R are 800, m and r are 300, and z is 100, so M is 566.7. No bird is recaught.
+  expected = SeasonResult {
+    population: none,
+    population_from_all_records: 1_511,
+    survival_from_previous: 0.531,
+  }
+
   if api.get_json<SeasonResult>("/estimates/2000") != expected { panic("an estimate is wrong") }
 
   rows = api.get_json<HistoryTable>("/histories").birds
