@@ -5,7 +5,8 @@ import tasks
 import server/access_test { Customer }
 import server/request_search
 import server/scenarios {
-  Reply, TestClient, anonymous, as_user, count_writes_containing, kill, start, write_file,
+  Reply, TestClient, anonymous, as_user, checkpoint, count_writes_containing, kill,
+  program_is_running, start, write_file,
 }
 import ./counts { Counts }
 import ./notebook { Notebook }
@@ -656,6 +657,52 @@ test "a retried sighting keeps its id, and is resolved afresh" {
     _ = ben.delete("/sightings/{id}")
     expect sight(keyed, "2021-02-01", "red blue metal ?").text_at("id") == id
     expect ben.get("/sightings").int_at("sightings.size") == 0
+  })
+}
+
+// ## Taking access back
+
+test "the operator can remove a coordinator" {
+  with_server(() => {
+    (rosemary, peter) = (log_in("rosemary"), recruit("peter", :coordinator))
+    sighting = "/sightings/{sight(peter, "2021-03-01", "red blue metal ?").text_at("id")}"
+    expect rosemary.put("/team/peter", role_body(:observer)).status() == 403
+
+    start(["DEMOTE=peter"])
+    expect peter.get("/seasons").status() == 401
+    expect rosemary.get(sighting).text_at("observer") == "peter"
+    visitor = log_in("peter")
+    expect visitor.get("/seasons").status() == 403
+
+    start(["DEMOTE="])
+    expect peter.get("/seasons").status() == 401 and visitor.get("/seasons").status() == 403
+    expect rosemary.put("/team/peter", role_body(:observer)).status() == 200
+    expect peter.get("/seasons").status() == 401 and visitor.get("/seasons").status() == 200
+  })
+}
+
+test "the server doesn't start if there's nobody of that name to demote" {
+  with_server(() => {
+    kill()
+    since = checkpoint()
+    start(["DEMOTE=nobody"])
+    expect since.exit_codes() == [2] and since.was_logged("nobody")
+    expect not program_is_running()
+  })
+}
+
+test "the only coordinator can be removed, and replaced under a new name" {
+  with_server(() => {
+    study = post_small_study().get("/estimates").body
+    for setting in ["DEMOTE=rosemary", "DEMOTE="] {
+      start([setting])
+      expect log_in("rosemary").get("/seasons").status() == 403
+    }
+
+    start(["COORDINATOR_NAME=david", "COORDINATOR_PASSWORD=david password"])
+    david = log_in("david")
+    expect david.get("/team").json_at("team") == `[{"name":"david","role":"coordinator"}]`
+    expect david.get("/estimates").body == study
   })
 }
 
