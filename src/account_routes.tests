@@ -1,0 +1,98 @@
+// Gives and takes back access in drawn orders. After each step, every token that was ever issued
+// has to work just as a plain model says.
+import json
+import server/scenarios { Reply, TestClient, anonymous, as_user, power_loss, start }
+import ./main
+
+with scenarios
+
+// Rosemary is the first coordinator, and the others join.
+type Person = rosemary | peter | olga
+
+// A number picks one of the tokens that have been issued, whether or not it still works.
+type Step =
+  | log_in(Person)
+  | log_out(u8)
+  | set_role(u8, Person, Role)
+  | demote(Person)
+  | name_as_coordinator(Person)
+  | power_cut
+
+type Steps = List<Step> where it.size <= 16
+
+data Token { holder: Person, client: TestClient, works: Bool = true }
+data Model { roles: Map<Person, Role> = Map(), tokens: List<Token> = [] }
+
+fn Model.role_of(self, person: Person) -> Role { @roles.get(person) else :visitor }
+
+fn Model.keep_token(edit self, holder: Person, reply: Reply) {
+  @tokens.push(Token { holder, client: as_user(holder.name).with_login(reply) })
+}
+
+fn Model.end_sessions(edit self, person: Person) {
+  for edit token in @tokens {
+    if token.holder == person { token.works = false }
+  }
+}
+
+// The status of a request that needs this role.
+fn Model.status_for(self, token: Token, needed: Role) -> Int {
+  if not token.works { 401 } else if @role_of(token.holder).rank < needed.rank { 403 } else { 200 }
+}
+
+fn send_login(path: Str, person: Person, password: Str) -> Reply {
+  anonymous().post(path, json.object().put("name", person.name).put("password", password).finish())
+}
+
+const first_password = "the first password"
+
+fn take_step(edit model: Model, step: Step) {
+  match step {
+    :log_in(person) => model.keep_token(person, send_login("/login", person, first_password))
+    :log_out(pick) => {
+      edit token = model.tokens[Int(pick) % model.tokens.size]
+      expect token.client.post("/logout", "").status() == if token.works { 204 } else { 401 }
+      token.works = false
+    }
+    :set_role(pick, person, role) => {
+      token = model.tokens[Int(pick) % model.tokens.size]
+      var expected = model.status_for(token, :coordinator)
+      if expected == 200 and model.role_of(person) is :coordinator { expected = 403 }
+      body = json.object().put("role", role.name).finish()
+      expect token.client.put("/team/{person.name}", body).status() == expected
+      if expected == 200 { model.roles[person] = role }
+    }
+    :demote(person) => {
+      start(["DEMOTE={person.name}"])
+      model.roles[person] = :visitor
+      model.end_sessions(person)
+    }
+    :name_as_coordinator(person) => start(["DEMOTE=", "COORDINATOR_NAME={person.name}"])
+    :power_cut => {
+      power_loss()
+      start(["DEMOTE="])
+    }
+  }
+}
+
+test "access that has been taken back stays gone, and nobody else's goes with it" (steps: Steps) {
+  set_time_limit(120s)
+  settings: List<Text> = ["COORDINATOR_NAME=rosemary", "COORDINATOR_PASSWORD={first_password}"]
+  scenarios.run(main.main, settings: settings, () => {
+    var model = Model {}
+    model.roles[:rosemary] = :coordinator
+    take_step(edit model, :log_in(:rosemary))
+    for person in [Person.peter, Person.olga] {
+      model.keep_token(person, send_login("/join", person, first_password))
+    }
+
+    take_step(edit model, :set_role(0, :peter, :coordinator))
+    for step in steps {
+      take_step(edit model, step)
+      for token in model.tokens {
+        expect token.client.get("/seasons").status() == model.status_for(token, :observer)
+        expect token.client.get("/team").status() == model.status_for(token, :coordinator)
+      }
+    }
+  })
+}
