@@ -35,6 +35,7 @@
 8. A death that capture didn't cause changes the counts and estimates only by changing which
    sightings are credited.
 9. A season says `estimated` exactly when it gives all three estimates.
+10. Once someone is demoted by `DEMOTE`, none of their earlier tokens works, even after a restart.
 
 ## Other rules
 - A season is a range of days, and no day is in two.
@@ -55,5 +56,5 @@
 - A bird can be seen on the day that it's banded and on the day that it dies. Being found dead isn't
   being seen. Of a death and a later capture, whichever is posted second is refused.
 - Estimates for past seasons change as missed birds reappear.
-- A coordinator can't change their own role or another coordinator's.
+- `DEMOTE` takes one name, in any case. If `COORDINATOR_NAME` is the same, they end up a visitor.
 - A name that someone joins under can't have an @, since the service can't confirm an address.

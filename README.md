@@ -10,7 +10,8 @@ report, and works out the rest on each read, so a late or corrected record count
     COORDINATOR_NAME=rosemary COORDINATOR_PASSWORD='a long password' tmp/main
 
 Those two settings make the first coordinator. The others are `HOST` (127.0.0.1), `PORT` (8080),
-`HOSTS` (the names that it answers to), `DATA` (its folder, data/) and `MIN_RESIGHTINGS` (10).
+`HOSTS` (the names that it answers to), `DATA` (its folder, data/), `MIN_RESIGHTINGS` (10) and
+`DEMOTE` (below).
 
     TOKEN=$(curl -s 127.0.0.1:8080/login --json '{"name": "rosemary", "password": "a long password"}' |
       sed 's/.*"token":"\([^"]*\)".*/\1/')
@@ -22,6 +23,30 @@ Those two settings make the first coordinator. The others are `HOST` (127.0.0.1)
     api /sightings --json '{"date": "2026-03-02", "bands": ["red", null, "metal", "green"]}'
     api /histories
     api /estimates
+
+### Removing a coordinator
+
+Coordinators can't change each other's roles, or their own. To remove one, stop the service, and start
+it with their name:
+
+    DEMOTE=peter tmp/main
+
+Before it serves any request, it makes them a visitor and ends all their sessions. Their records stay,
+in their name. This works on any account, and if nobody has the name, the service says so and doesn't
+start. Then take the setting away, or every start will demote them again. They stay a visitor until a
+coordinator gives them a role. Check `GET /team` for anyone whom they promoted.
+
+Their password still logs in. So if it was stolen, leave that account a visitor until its owner has
+changed the password, or have them join under a new name.
+
+### When no coordinator is left
+
+Start the service with a name that no account has, and a password:
+
+    COORDINATOR_NAME=david COORDINATOR_PASSWORD='another long password' tmp/main
+
+That adds a coordinator, who can give the others their roles back. `COORDINATOR_NAME` never gives the
+role to an account that already exists, even the first coordinator's.
 
 ## The API
 

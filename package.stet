@@ -7,3 +7,6 @@ limits src/main.stet
   // `including` lets an operator link a subfolder to another disk, which they name in MORE_DATA.
   may edit ($DATA or data) including $MORE_DATA
   nobody may use saved_state.Tx.skip_proof
+  // No route may change an account that its caller doesn't outrank.
+  only src/demotion may use members.allowed_by_app
+  only src/main may use src/demotion.stet

@@ -12,6 +12,7 @@ import server/saved_state
 import ./access { Role }
 import ./account_routes
 import ./bird_routes
+import ./demotion
 import ./result_routes
 import ./roster { Roster }
 import ./season_routes
@@ -39,6 +40,7 @@ fn main() {
   host = settings.host("HOST") else "127.0.0.1"
   port = settings.port("PORT") else 8080
   min_resightings = settings.int("MIN_RESIGHTINGS", min: 1) else 10
+  to_demote = settings.text("DEMOTE")
   analysis = result_routes.Analysis { min_resightings }
   http_config = http.Config { max_body: 65_536, staff_role: Role.coordinator.rank }
 
@@ -51,6 +53,10 @@ fn main() {
       database,
       role: Role.coordinator.rank,
     )
+
+    // This comes second, so that it has the last word if both settings name the same person.
+    if to_demote is some(name) { demotion.demote(name) }
+
     cores.each(config.core_count(port), _ => {
       http.serve(
         host,

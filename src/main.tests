@@ -5,7 +5,7 @@ import tasks
 import server/access_test { Customer }
 import server/request_search
 import server/scenarios {
-  Reply, TestClient, anonymous, as_user, checkpoint, count_writes_containing, kill,
+  Reply, TestClient, anonymous, as_user, checkpoint, count_writes_containing, kill, power_loss,
   program_is_running, start, write_file,
 }
 import ./counts { Counts }
@@ -703,6 +703,30 @@ test "the only coordinator can be removed, and replaced under a new name" {
     david = log_in("david")
     expect david.get("/team").json_at("team") == `[{"name":"david","role":"coordinator"}]`
     expect david.get("/estimates").body == study
+  })
+}
+
+test "a demotion wins over COORDINATOR_NAME, and finds a name in any case or form" {
+  (name, typed) = each(("david", "David"), ("david@example.org", "david@example.org"))
+  with_server(() => {
+    start(["COORDINATOR_NAME={name}", "COORDINATOR_PASSWORD={name} password", "DEMOTE={typed}"])
+    expect log_in(name).get("/seasons").status() == 403
+    expect log_in("rosemary").put("/team/{name}", role_body(:observer)).status() == 200
+  })
+}
+
+test "whatever fails, a server that's told to demote someone never serves them" {
+  with_server(() => {
+    peter = recruit("peter", :coordinator)
+    reply = simulate(() => {
+      start(["DEMOTE=peter"])
+      peter.get("/team")
+    })
+
+    expect reply.end is not :status(200)
+    power_loss()
+    start(["DEMOTE="])
+    expect peter.get("/team").status() == 401 and log_in("peter").get("/team").status() == 403
   })
 }
 
