@@ -730,6 +730,37 @@ test "whatever fails, a server that's told to demote someone never serves them" 
   })
 }
 
+fn send_login(name: Str, password: Str) -> Reply {
+  anonymous().post("/login", json.object().put("name", name).put("password", password).finish())
+}
+
+fn change_password(client: TestClient, old_password: Str, new_password: Str) -> Reply {
+  body = json.object().put("old_password", old_password).put("new_password", new_password)
+  client.post("/password", body.finish())
+}
+
+test "a new password ends every session, and begins one" {
+  with_server(() => {
+    earlier = [recruit("olga", :observer), log_in("olga"), log_in("olga")]
+    expect change_password(earlier[1], "a wrong password", "a better password").status() == 403
+    expect change_password(earlier[1], "olga password", "short").status() == 400
+    expect earlier.all(client => client.get("/seasons").status() == 200)
+
+    changed = change_password(earlier[1], "olga password", "a better password")
+    expect changed.status() == 200
+    olga = as_user("olga").with_login(changed, token_at: "token")
+    for _ in 0..2 {
+      expect earlier.all(client => client.get("/seasons").status() == 401)
+      expect olga.get("/seasons").status() == 200
+      expect capture(olga, "A1", "2020-02-01", "red blue metal bare").status() == 403
+      expect send_login("olga", "olga password").status() == 401
+      expect send_login("olga", "a better password").status() == 200
+      kill()
+      start([])
+    }
+  })
+}
+
 // ## Every route
 
 // Makes one person in each role, and some records, for the next two tests.
