@@ -9,9 +9,17 @@ with scenarios
 // Rosemary is the first coordinator, and the others join.
 type Person = rosemary | peter | olga
 
+// Everyone begins with the first. /join would refuse the last.
+table Password | text: Str {
+  first        | "the first password"
+  second       | "the second password"
+  short        | "short"
+}
+
 // A number picks one of the tokens that have been issued, whether or not it still works.
 type Step =
-  | log_in(Person)
+  | log_in(Person, Password)
+  | change_password(u8, from: Password, to: Password)
   | log_out(u8)
   | set_role(u8, Person, Role)
   | demote(Person)
@@ -21,9 +29,16 @@ type Step =
 type Steps = List<Step> where it.size <= 16
 
 data Token { holder: Person, client: TestClient, works: Bool = true }
-data Model { roles: Map<Person, Role> = Map(), tokens: List<Token> = [] }
+
+data Model {
+  roles: Map<Person, Role> = Map(),
+  passwords: Map<Person, Password> = Map(),
+  tokens: List<Token> = [],
+}
 
 fn Model.role_of(self, person: Person) -> Role { @roles.get(person) else :visitor }
+
+fn Model.password_of(self, person: Person) -> Password { @passwords.get(person) else :first }
 
 fn Model.keep_token(edit self, holder: Person, reply: Reply) {
   @tokens.push(Token { holder, client: as_user(holder.name).with_login(reply) })
@@ -40,15 +55,37 @@ fn Model.status_for(self, token: Token, needed: Role) -> Int {
   if not token.works { 401 } else if @role_of(token.holder).rank < needed.rank { 403 } else { 200 }
 }
 
-fn send_login(path: Str, person: Person, password: Str) -> Reply {
-  anonymous().post(path, json.object().put("name", person.name).put("password", password).finish())
+table change_status(is_signed_in: Bool, knows_old: Bool, new: Password) -> Int {
+  false | _     | _      => 401
+  _     | _     | :short => 400
+  _     | false | _      => 403
+  _     | _     | _      => 200
 }
 
-const first_password = "the first password"
+fn send_login(path: Str, person: Person, password: Password) -> Reply {
+  body = json.object().put("name", person.name).put("password", password.text)
+  anonymous().post(path, body.finish())
+}
 
 fn take_step(edit model: Model, step: Step) {
   match step {
-    :log_in(person) => model.keep_token(person, send_login("/login", person, first_password))
+    :log_in(person, password) => {
+      reply = send_login("/login", person, password)
+      expect reply.status() == if password == model.password_of(person) { 200 } else { 401 }
+      if reply.status() == 200 { model.keep_token(person, reply) }
+    }
+    :change_password(pick, from, to) => {
+      token = model.tokens[Int(pick) % model.tokens.size]
+      body = json.object().put("old_password", from.text).put("new_password", to.text)
+      reply = token.client.post("/password", body.finish())
+      expect reply.status()
+        == change_status(token.works, from == model.password_of(token.holder), to)
+      if reply.status() == 200 {
+        model.passwords[token.holder] = to
+        model.end_sessions(token.holder)
+        model.keep_token(token.holder, reply)
+      }
+    }
     :log_out(pick) => {
       edit token = model.tokens[Int(pick) % model.tokens.size]
       expect token.client.post("/logout", "").status() == if token.works { 204 } else { 401 }
@@ -77,13 +114,13 @@ fn take_step(edit model: Model, step: Step) {
 
 test "access that has been taken back stays gone, and nobody else's goes with it" (steps: Steps) {
   set_time_limit(120s)
-  settings: List<Text> = ["COORDINATOR_NAME=rosemary", "COORDINATOR_PASSWORD={first_password}"]
+  settings: List<Text> = ["COORDINATOR_NAME=rosemary", "COORDINATOR_PASSWORD={Password.first.text}"]
   scenarios.run(main.main, settings: settings, () => {
     var model = Model {}
     model.roles[:rosemary] = :coordinator
-    take_step(edit model, :log_in(:rosemary))
+    take_step(edit model, :log_in(:rosemary, :first))
     for person in [Person.peter, Person.olga] {
-      model.keep_token(person, send_login("/join", person, first_password))
+      model.keep_token(person, send_login("/join", person, :first))
     }
 
     take_step(edit model, :set_role(0, :peter, :coordinator))
