@@ -35,7 +35,8 @@
 8. A death that capture didn't cause changes the counts and estimates only by changing which
    sightings are credited.
 9. A season says `estimated` exactly when it gives all three estimates.
-10. Once someone is demoted by `DEMOTE`, none of their earlier tokens works, even after a restart.
+10. Once someone is demoted by `DEMOTE` or changes their password, none of their earlier tokens works,
+    even after a restart.
 
 ## Other rules
 - A season is a range of days, and no day is in two.
@@ -57,4 +58,6 @@
   being seen. Of a death and a later capture, whichever is posted second is refused.
 - Estimates for past seasons change as missed birds reappear.
 - `DEMOTE` takes one name, in any case. If `COORDINATOR_NAME` is the same, they end up a visitor.
+- `POST /password` gives 403 for a wrong old password, and 400 for a new one that `/join` would refuse,
+  or if both are so. Neither changes anything. After five wrong tries, further ones wait or get 429.
 - A name that someone joins under can't have an @, since the service can't confirm an address.

@@ -61,6 +61,7 @@ Anyone may join, and is a `visitor`, with no access, until a coordinator makes t
 |-|-|-|
 | `POST /join`, `POST /login` | | Takes `name` and `password`, and returns a `token` |
 | `POST /logout` | visitor | Ends the session |
+| `POST /password` | visitor | Takes `old_password` and `new_password`, ends all your sessions, and returns a new `token` |
 | `GET /team`, `PUT /team/:name` | coordinator | Lists the team, or sets someone's `role` |
 | `GET /seasons` | observer | Lists the seasons, earliest first |
 | `PUT`, `DELETE /seasons/:name` | coordinator | Sets a season's `first_day` and `last_day`, or removes it |

@@ -761,6 +761,78 @@ test "a new password ends every session, and begins one" {
   })
 }
 
+test "a new password is refused just as it would be on joining" {
+  password = each("", "7 chars", "8 chars!", "password", "ééééééé", "olga", "xy".repeat(2_049))
+  with_server(() => {
+    olga = recruit("olga", :visitor)
+    body = json.object().put("name", "ann").put("password", password).finish()
+    expected = if password == "8 chars!" { 200 } else { 400 }
+    expect anonymous().post("/join", body).status() == expected
+    expect change_password(olga, "olga password", password).status() == expected
+  })
+}
+
+test "no password is changed without the old one" {
+  with_server(() => {
+    olga = recruit("olga", :observer)
+    wrong = each("", "short", "rosemary password", "xy".repeat(2_049))
+    expect change_password(olga, wrong, "a better password").status() == 403
+    expect olga.post("/password", `{"new_password":"a better password"}`).status() == 400
+    expect olga.get("/seasons").status() == 200
+    expect send_login("olga", "olga password").status() == 200
+  })
+}
+
+test "a thief who races with a change of password doesn't share the account afterward" {
+  with_server(() => {
+    (olga, thief) = (recruit("olga", :observer), log_in("olga"))
+    [owners, thiefs, login] = simulate(only: [], () => tasks.map_index(3, i => match i {
+      0 => change_password(olga, "olga password", "olga's new password")
+      1 => change_password(thief, "olga password", "the thief's password")
+      else => send_login("olga", "olga password")
+    })) else panic("there were three")
+
+    expect (owners.status() == 200) != (thiefs.status() == 200)
+    for (reply, password) in [(owners, "olga's new password"), (thiefs, "the thief's password")] {
+      expect (send_login("olga", password).status() == 200) == (reply.status() == 200)
+    }
+
+    expect olga.get("/seasons").status() == 401 and thief.get("/seasons").status() == 401
+    if login.status() == 200 {
+      expect as_user("olga").with_login(login).get("/seasons").status() == 401
+    }
+  })
+}
+
+test "whatever fails, a password and its sessions change together" {
+  with_server(() => {
+    olga = recruit("olga", :observer)
+    reply = simulate(() => change_password(olga, "olga password", "a better password"))
+    power_loss()
+    start([])
+
+    is_changed = send_login("olga", "a better password").status() == 200
+    expect is_changed or reply.end is not :status(200)
+    old_status = if is_changed { 401 } else { 200 }
+    expect olga.get("/seasons").status() == old_status
+    expect send_login("olga", "olga password").status() == old_status
+  })
+}
+
+test "a repeated login doesn't get past a change of password, and no secret is stored" {
+  with_server(() => {
+    olga = recruit("olga", :observer).with_header("idempotency-key", "change")
+    thief = anonymous().with_header("idempotency-key", "login")
+    login = `{"name":"olga","password":"olga password"}`
+    expect thief.post("/login", login).status() == 200
+
+    token = change_password(olga, "olga password", "a better password").text_at("token")
+    expect thief.post("/login", login).status() == 401
+    expect change_password(olga, "olga password", "a better password").status() == 401
+    for secret in [token, "a better password"] { expect count_writes_containing(secret) == 0 }
+  })
+}
+
 // ## Every route
 
 // Makes one person in each role, and some records, for the next two tests.
@@ -768,7 +840,9 @@ fn set_up_team(name: Str) -> Customer {
   rosemary = log_in("rosemary")
   bander = recruit("{name}-bander", :bander)
   observer = recruit("{name}-observer", :observer)
-  visitor = recruit("{name}-visitor", :visitor)
+  joined = recruit("{name}-visitor", :visitor)
+  visitor =
+    joined.with_login(change_password(joined, "{name}-visitor password", "a better password"))
   _ = set_season(rosemary, "2020", "2020-01-01", "2020-04-30")
   _ = capture(bander, name.upper_ascii(), "2020-02-01", "red blue metal bare")
   _ = sight(observer, "2020-03-01", "red blue metal ?")
@@ -777,8 +851,8 @@ fn set_up_team(name: Str) -> Customer {
   Customer {
     people: [rosemary, bander, observer, visitor],
     refused: [
-      (visitor, "/* except /join /login /logout /healthz"),
-      (observer, "POST PUT DELETE /* except /join /login /logout /sightings/*"),
+      (visitor, "/* except /join /login /logout /password /healthz"),
+      (observer, "POST PUT DELETE /* except /join /login /logout /password /sightings/*"),
       (observer, "/team/*"),
       (bander, "PUT DELETE /seasons/*"),
       (bander, "/team/*"),
