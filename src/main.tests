@@ -840,9 +840,11 @@ fn set_up_team(name: Str) -> Customer {
   rosemary = log_in("rosemary")
   bander = recruit("{name}-bander", :bander)
   observer = recruit("{name}-observer", :observer)
-  joined = recruit("{name}-visitor", :visitor)
-  visitor =
-    joined.with_login(change_password(joined, "{name}-visitor password", "a better password"))
+
+  // The password stays the same, so that the search can replay this request.
+  (joined, password) = (recruit("{name}-visitor", :visitor), "{name}-visitor password")
+  visitor = joined.with_login(change_password(joined, password, password))
+
   _ = set_season(rosemary, "2020", "2020-01-01", "2020-04-30")
   _ = capture(bander, name.upper_ascii(), "2020-02-01", "red blue metal bare")
   _ = sight(observer, "2020-03-01", "red blue metal ?")
