@@ -1,25 +1,7 @@
 # Notes
 
 ## Open questions for the owner
-2. **How few resightings are too few?** Taken as fewer than 10, a common rule of thumb. It's a
-   setting.
-3. **Which birds "could have been alive"?** Taken as those that had been banded by that day, hadn't
-   been reported dead before it, and were last caught no more than 20 calendar years earlier.
-4. **Do birds lose bands, or get new ones?** Taken as no. A recapture with other bands is refused.
-5. **What if a dead bird's only capture is withdrawn?** Taken as a correction, so the death is kept,
-   and the bird is listed with no captures. If the id itself was the mistake, withdraw the death too.
-7. **Should a later death, or a record between seasons, raise a population?** Taken as no, since
-   Jolly-Seber uses only what's seen in the seasons. So a population can be 50 though 100 birds are
-   known from such records to have been alive. The alternative is to show that number beside it.
-9. **How does a coordinator lose access?** There's no way, even for the operator, so a mistaken
-   promotion or a stolen coordinator's password is for good. Nobody can change a password, either. The
-   alternative is a role above coordinator, and a route to change a password.
-10. **Should anyone's posts be limited?** Taken as no, since a coordinator chooses the team. But every
-    sighting slows `/estimates` and `/histories`, and they're withdrawn one at a time. Strangers can
-    make 600 accounts an hour from each address. The alternative is quotas, and joining by invitation.
-11. **Is there an earliest date?** Taken as no. A recapture mistyped as year 0020 becomes its bird's
-    banding, and can make earlier sightings of a lookalike ambiguous until it's withdrawn. The
-    alternative is a setting for the study's first day.
+None.
 
 ## Rules that must always hold
 1. A bird counts once per season, however often it's seen.
@@ -42,8 +24,10 @@
 - A season is a range of days, and no day is in two.
 - A record from a day outside every season is kept, and counts in none. A bird banded then is still a
   candidate for sightings, and counts as new in the first season that it's seen.
-- A capture, sighting or death can't be dated after today in UTC.
+- A capture, sighting or death can't be dated after today in UTC. There's no earliest date, so a
+  recapture that's mistyped as year 0020 is its bird's banding until it's withdrawn.
 - A bird's id has 1 to 32 capital letters, digits and hyphens. Its earliest capture is its banding.
+- Birds don't lose bands or get new ones, so a recapture with other bands is refused.
 - A second capture of a bird on one day adds nothing.
 - A bird stays until its captures and its death have all been withdrawn. While it has only a death, its
   `bands` are null, it fits no sighting, and its next capture may name any bands.
@@ -60,4 +44,6 @@
 - `DEMOTE` takes one name, in any case. If `COORDINATOR_NAME` is the same, they end up a visitor.
 - `POST /password` gives 403 for a wrong old password, and 400 for a new one that `/join` would refuse,
   or if both are so. Neither changes anything. After five wrong tries, further ones wait or get 429.
+- Nobody's posts are limited, since a coordinator chooses the team. Strangers can make 600 accounts an
+  hour from each address.
 - A name that someone joins under can't have an @, since the service can't confirm an address.

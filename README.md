@@ -160,8 +160,11 @@ is in its author's name.
   one season out of `/estimates`.
 - Who may call each route, requests that race, and that acknowledged records survive crashes and disk
   faults.
+- `DEMOTE` and `POST /password`, and that no earlier token works after either. The compiler does check
+  that no route uses the operator's power over every account.
 - That the estimates find the truth on simulated islands.
 
 One test posts and withdraws drawn records, moves seasons and crashes the server, and after each step
-compares what it serves with the plain model in src/notebook.tests. test/run.stet takes 40 seasons and
-20,000 birds through the built server.
+compares what it serves with the plain model in src/notebook.tests. Another, in
+src/account_routes.tests, does the same for logins, roles, demotions and passwords. test/run.stet takes
+40 seasons and 20,000 birds through the built server.
