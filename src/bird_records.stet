@@ -116,7 +116,7 @@ pub proof fn posting_order_is_ignored(a: State, b: State, id: Text, season: Seas
 
   prove every bird: Text { has_captures_of(a, b, bird) and has_captures_of(b, a, bird) } by {
     captures_carry_over(a, b, bird)
-    captures_carry_over(b, a, bird)
+    captures_carry_over(b, a, bird)  // The same argument works the other way.
   }
 
   prove every bird: Text, sighting: Sighting {
@@ -155,7 +155,7 @@ pub proof fn other_deaths_are_ignored(
 
   prove every bird: Text { has_captures_of(a, b, bird) and has_captures_of(b, a, bird) } by {
     captures_carry_over(a, b, bird)
-    captures_carry_over(b, a, bird)
+    captures_carry_over(b, a, bird)  // The same argument works the other way.
   }
 
   census.counts_carry_over(a, b, counts, ids, calendar, at)
