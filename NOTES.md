@@ -4,14 +4,16 @@
 None.
 
 ## Rules that must always hold
-1. A bird counts once per season, however often it's seen.
+1. A bird counts once per season, however often it's seen. However often its bands change, it has one
+   history, and is never listed twice or taken for its own rival.
 2. A sighting that fits several birds is credited to none of them. One that fits just one bird is
    credited to that bird.
 3. No bird is seen before it was banded, or after it died.
 4. A season with too few resightings says so, and gives only its counts.
 5. The estimates are Jolly-Seber's, and neither population is ever less than the birds that were seen
    in its season, or in seasons on both sides of it (`seen` plus `missed`).
-6. The results depend on what was recorded, and not on the order in which it was posted.
+6. What's credited and counted depends only on the records that are stored now, and not on the order
+   in which they were posted, or on any that was withdrawn.
 7. A record that was acknowledged is never lost, and only someone with the right role changes it.
    A change to one record leaves the others alone.
 8. A death that capture didn't cause changes the counts and estimates only by changing which
@@ -19,6 +21,8 @@ None.
 9. A season says `estimated` exactly when it gives all three estimates.
 10. Once someone is demoted by `DEMOTE` or changes their password, none of their earlier tokens works,
     even after a restart.
+11. A bird is a candidate for a sighting exactly when, on that day, it could have been alive and wearing
+    a combination that the sighting fits.
 
 ## Other rules
 - A season is a range of days, and no day is in two.
@@ -27,16 +31,30 @@ None.
 - A capture, sighting or death can't be dated after today in UTC. There's no earliest date, so a
   recapture that's mistyped as year 0020 is its bird's banding until it's withdrawn.
 - A bird's id has 1 to 32 capital letters, digits and hyphens. Its earliest capture is its banding.
-- Birds don't lose bands or get new ones, so a recapture with other bands is refused.
-- A second capture of a bird on one day adds nothing.
+- A capture has the `bands` that the bird was caught in, and those that it was `released_with`, which
+  are the same if that's left out. A null for `released_with` or `bands_changed` gets 400.
+- If a bird has captures, and none names either of a new one's combinations, in either field, the new
+  one gets 409 `other_bands`, unless it has `bands_changed`. That only lets it in, and isn't stored.
+- A second capture of a bird on one day adds nothing if both its combinations are as in the first.
+  Otherwise it gets 409 `other_bands`, even with `bands_changed`.
+- A capture that has other bands and also comes after its bird's death gets `other_bands`.
+- Withdrawing a capture takes both its combinations, and is never refused for the bands that remain.
+- On a capture's day, a bird could be wearing either of its combinations. Until the next capture, it
+  could be wearing the one that it was released with, or the one that it's next caught in. After its
+  last, it wears the one that it was released with. A mixture of two doesn't count.
+- A bird's own `bands` are those that it was released with at its latest capture by date.
 - A bird stays until its captures and its death have all been withdrawn. While it has only a death, its
   `bands` are null, it fits no sighting, and its next capture may name any bands.
 - A second report of a bird's death replaces both its date and its `from_capture` mark, so a report
   with only a date clears the mark. Deaths that were stored before there were marks are unmarked.
 - A mark is the bander's word: it needs no capture on that day, and stays if a capture is withdrawn.
-- Two birds may wear one combination. The capture's reply lists the others in `same_bands_as`, and
-  while both could be alive, even a full sighting is credited to neither.
-- A capture or a sighting has to name at least one band. Up to three places may be unreadable.
+- Two birds may wear one combination, and while both could be alive and wearing it, even a full
+  sighting is credited to neither. A capture's `same_bands_as` lists the other birds, living or dead,
+  with any capture that names its `released_with`, in either field.
+- A sighting, and each of a capture's combinations, has to name at least one band. Up to three of a
+  sighting's places may be unreadable.
+- `GET /sightings?bird=ID` lists those for which that bird is a candidate, each with all its candidates.
+  An id that no bird has gets 404. An empty `bird` filters nothing, like an empty `status`.
 - A sighting that fits no bird is kept, since its bird's capture may be posted later.
 - A bird can be seen on the day that it's banded and on the day that it dies. Being found dead isn't
   being seen. Of a death and a later capture, whichever is posted second is refused.
