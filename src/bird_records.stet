@@ -1,21 +1,22 @@
 // Posts and withdraws captures and deaths. A bird's records share a row, so each function here
 // claims that it changes the record that it names, and no other.
 import time { Date }
-import ./bands { Bands }
-import ./birds { Bird }
+import ./birds { Bird, Capture }
 import ./census { are_counts }
 import ./counts { Counts }
 import ./roster { Sighting }
 import ./seasons { Season }
 import ./state { State }
 
-pub data Capture { bird: Text, date: Date, bands: Bands }
 pub data Death { date: Date, from_capture: Bool }
 
-spec fn has_capture(state: State, capture: Capture) -> Bool {
-  state.birds.row(capture.bird) is some(bird)
-    and bird.bands == capture.bands
-    and bird.caught_on.has(capture.date)
+spec fn has_capture(state: State, id: Str, capture: Capture) -> Bool {
+  state.birds.row(id) is some(bird) and bird.captures.has(capture)
+}
+
+// The two states have the same captures of every bird.
+spec fn have_same_captures(a: State, b: State) -> Bool {
+  every id: Text, capture: Capture { has_capture(a, id, capture) == has_capture(b, id, capture) }
 }
 
 spec fn death_of(state: State, id: Str) -> Death? {
@@ -29,20 +30,19 @@ spec fn differs_only_in_bird(before: State, after: State, id: Str) -> Bool {
 }
 
 // Returns the bird as it now is.
-pub fn add_capture(edit state: State, capture: Capture) -> Bird {
-  claim differs_only_in_bird(old state, state, capture.bird)
+pub fn add_capture(edit state: State, id: Str, capture: Capture) -> Bird {
+  claim differs_only_in_bird(old state, state, id)
   claim every other: Capture {
-    has_capture(state, other) == (has_capture(old state, other) or (succeeds and other == capture))
+    has_capture(state, id, other)
+      == (has_capture(old state, id, other) or (succeeds and other == capture))
   }
 
-  claim death_of(state, capture.bird) == death_of(old state, capture.bird)
-  claim fails
-    == ((old state).birds.row(capture.bird) is some(bird)
-      and bird.rules_out_capture(capture.bands, capture.date))
+  claim death_of(state, id) == death_of(old state, id)
+  claim fails == ((old state).birds.row(id) is some(bird) and bird.rules_out_capture(capture))
 
-  var bird = state.birds.get(capture.bird) else Bird(capture.bands, capture.date)
-  bird.add_capture(capture.bands, capture.date)
-  state.birds.put(capture.bird, bird)
+  var bird = state.birds.get(id) else Bird(capture)
+  bird.add_capture(capture)
+  state.birds.put(id, bird)
   bird
 }
 
@@ -50,16 +50,16 @@ pub fn add_capture(edit state: State, capture: Capture) -> Bird {
 pub fn withdraw_capture(edit state: State, id: Str, date: Date) -> Bool {
   claim differs_only_in_bird(old state, state, id)
   claim every other: Capture {
-    has_capture(state, other)
-      == (has_capture(old state, other) and not (other.bird == id and other.date == date))
+    has_capture(state, id, other) == (has_capture(old state, id, other) and other.date != date)
   }
 
   claim death_of(state, id) == death_of(old state, id)
-  claim result == ((old state).birds.row(id) is some(bird) and bird.caught_on.has(date))
+  claim result
+    == ((old state).birds.row(id) is some(bird)
+      and any caught in bird.captures { caught.date == date })
 
   var bird = state.birds.get(id) else return false
-  if not bird.caught_on.has(date) { return false }
-  bird.remove_capture(date)
+  if not bird.remove_capture(date) { return false }
   save(edit state, id, bird)
   true
 }
@@ -67,16 +67,13 @@ pub fn withdraw_capture(edit state: State, id: Str, date: Date) -> Bool {
 // Returns the bird as it now is, or none if there's no such bird.
 pub fn set_death(edit state: State, id: Str, death: Death) -> Bird? {
   claim differs_only_in_bird(old state, state, id)
-  claim every capture: Capture {
-    has_capture(state, capture) == has_capture(old state, capture)
-  }
-
+  claim have_same_captures(state, old state)
   claim death_of(state, id)
     == if succeeds and result is not none { some(death) } else { death_of(old state, id) }
   claim if succeeds { (result is none) == ((old state).birds.row(id) is none) }
   claim fails
     == ((old state).birds.row(id) is some(bird)
-      and any caught in bird.caught_on { death.date < caught })
+      and any caught in bird.captures { death.date < caught.date })
 
   var bird = try state.birds.get(id)
   bird.set_death(death.date, death.from_capture)
@@ -87,10 +84,7 @@ pub fn set_death(edit state: State, id: Str, death: Death) -> Bird? {
 // Returns false if there's no such bird.
 pub fn withdraw_death(edit state: State, id: Str) -> Bool {
   claim differs_only_in_bird(old state, state, id)
-  claim every capture: Capture {
-    has_capture(state, capture) == has_capture(old state, capture)
-  }
-
+  claim have_same_captures(state, old state)
   claim death_of(state, id) is none
   claim result == ((old state).birds.row(id) is not none)
 
@@ -107,7 +101,7 @@ fn save(edit state: State, id: Str, take bird: Bird) {
 
 // A history depends only on which records there are, and not on their order or their repeats.
 pub proof fn posting_order_is_ignored(a: State, b: State, id: Text, season: Season) {
-  require every capture: Capture { has_capture(a, capture) == has_capture(b, capture) }
+  require have_same_captures(a, b)
   require every bird: Text { death_of(a, bird) == death_of(b, bird) }
   require every sighting: Sighting { a.has_sighting(sighting) == b.has_sighting(sighting) }
   claim a.was_seen(id, season) == b.was_seen(id, season)
@@ -139,7 +133,7 @@ pub proof fn other_deaths_are_ignored(
   calendar: [(Text, Season)],
   at: Int,
 ) {
-  require every capture: Capture { has_capture(a, capture) == has_capture(b, capture) }
+  require have_same_captures(a, b)
   require every bird: Text {
     death_from_capture_of(a, bird) == death_from_capture_of(b, bird)
   }
@@ -164,18 +158,14 @@ pub proof fn other_deaths_are_ignored(
 // Each of the bird's captures in `a` is in `b`.
 spec fn has_captures_of(a: State, b: State, id: Str) -> Bool {
   bird = a.birds.row(id) else return true
-  every day in bird.caught_on {
-    b.birds.row(id) is some(same) and same.bands == bird.bands and same.caught_on.has(day)
-  }
+  every capture in bird.captures { b.birds.row(id) is some(same) and same.captures.has(capture) }
 }
 
 proof fn captures_carry_over(a: State, b: State, id: Text) {
-  require every capture: Capture { has_capture(a, capture) == has_capture(b, capture) }
+  require have_same_captures(a, b)
   claim has_captures_of(a, b, id)
 
   if a.birds.row(id) is some(bird) {
-    prove every date in bird.caught_on {
-      has_capture(b, Capture { bird: id, date, bands: bird.bands })
-    }
+    prove every capture in bird.captures { has_capture(b, id, capture) }
   }
 }

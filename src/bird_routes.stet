@@ -6,8 +6,8 @@ import server/http { Created, Reply, Request, Response }
 import server/verbs { Verbs }
 import ./access { Bander, Observer }
 import ./bands { Bands, read_fully }
-import ./bird_records { Capture, Death }
-import ./birds { Bird, BirdId, Contradiction }
+import ./bird_records { Death }
+import ./birds { Bird, BirdId, Capture, Contradiction }
 import ./inputs { PageQuery }
 import ./receipts
 import ./state { database }
@@ -26,7 +26,10 @@ data BirdReply {
   bands: Bands?,
   caught_on: List<Date>,
   died_on: Date?,
-  died_from_capture: Bool = false,  // A receipt that an earlier release stored doesn't have this.
+
+  // A receipt that an earlier release stored may not have these.
+  died_from_capture: Bool = false,
+  captures: List<Capture> = [],
 }
 
 BirdReply is Json { writes_null = true }
@@ -34,10 +37,11 @@ BirdReply is Json { writes_null = true }
 fn describe(id: Str, bird: Bird) -> BirdReply {
   BirdReply {
     id,
-    bands: bird.known_bands(),
-    caught_on: bird.caught_on.sorted(),
+    bands: bird.latest_bands(),
+    caught_on: bird.caught_on(),
     died_on: bird.died_on,
     died_from_capture: bird.died_from_capture,
+    captures: bird.captures,
   }
 }
 
@@ -67,6 +71,16 @@ data NewCapture is Json { bird: BirdId, date: Date, bands: Bands }
 data Receipt is Json { bird: BirdReply }
 data CaptureReply is Json { bird: BirdReply, same_bands_as: List<Text> }
 
+// A receipt with no `captures` was stored when a bird's bands couldn't change.
+fn Receipt.full_bird(self) -> BirdReply {
+  if @bird.captures.is_empty() and @bird.bands is some(bands) {
+    captures = @bird.caught_on.map(date => Capture { date, bands, released_with: bands })
+    return BirdReply { ..@bird, captures }
+  }
+
+  @bird
+}
+
 // A combination that's already in use is reported, and not refused. The bird is wearing it either
 // way, and if it went unrecorded, its sightings would be credited to its lookalike.
 fn add_capture(bander: Bander, request: Request, new: NewCapture) -> Response {
@@ -74,14 +88,17 @@ fn add_capture(bander: Bander, request: Request, new: NewCapture) -> Response {
 
   saved = database.write(request, bander.caller, (state, tx) => {
     inputs.check_not_future(new.date, tx.now)
-    capture = Capture { bird: new.bird, date: new.date, bands: new.bands }
-    bird = bird_records.add_capture(edit state, capture) catch e { fail refusal(e) }
+    capture = Capture { date: new.date, bands: new.bands, released_with: new.bands }
+    bird = bird_records.add_capture(edit state, new.bird, capture) catch e { fail refusal(e) }
     Created(Receipt { bird: describe(new.bird, bird) }).respond()
   })
 
   // This comes after the change, so that two banders who post at once can't both miss the other.
   same_bands_as = database.state().wearers_of(new.bands).filter(id => id != new.bird)
-  receipts.expand(saved, (receipt: Receipt) => CaptureReply { bird: receipt.bird, same_bands_as })
+  receipts.expand(saved, (receipt: Receipt) => CaptureReply {
+    bird: receipt.full_bird(),
+    same_bands_as,
+  })
 }
 
 fn delete_capture(bander: Bander, request: Request, id: Str, date: Date) -> Response {

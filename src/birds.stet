@@ -1,7 +1,8 @@
 // What banders have recorded of one bird, and when it could have been alive.
+import json { Json }
 import time { Date }
 import server/store
-import ./bands { Bands }
+import ./bands { Bands, Reading, fits, possible_readings }
 
 // Darwin's finches have been known to reach about 17. Erring high only leaves a sighting
 // uncredited, while erring low could credit it to the wrong bird.
@@ -13,54 +14,106 @@ pub type BirdId = Text
   where 1 <= it.size <= 32 and it.bytes.all(c => c is 'A'..='Z' | '0'..='9' | '-'),
     "must be 1 to 32 capital letters, digits and hyphens"
 
+// `bands` is what the bird wore when it was caught, or what was put on if it had none.
+pub data Capture { date: Date, bands: Bands, released_with: Bands }
+pub Capture is Json
+
+pub fn Capture.names(self, bands: Bands) -> Bool { bands == @bands or bands == @released_with }
+
 pub type Bird {
-  pub readonly bands: Bands,
-  pub readonly caught_on: List<Date>,  // in the order that they were posted
+  pub readonly captures: List<Capture>,
   pub readonly died_on: Date? = none,
   pub readonly died_from_capture: Bool = false,
 }
+  // The captures are earliest first, and no day has two.
+  claim every at in 1..@captures.size { @captures[at - 1].date < @captures[at].date }
+
   // No bird is caught after its death.
   claim if @died_on is some(death) {
-    every day in @caught_on { day <= death }
+    every capture in @captures { capture.date <= death }
   }
 
   // Only a death is marked.
   claim if @died_from_capture { @died_on is not none }
 
-pub Bird is store.Row
 pub Bird is Equal
+
+pub Bird is store.Row {
+  version = 2
+  fn upgrade(take old: BirdV1) -> Bird {
+    var days = old.caught_on.sorted()
+    days.dedup()
+    Bird {
+      captures: days.map(date => Capture { date, bands: old.bands, released_with: old.bands }),
+      died_on: old.died_on,
+      died_from_capture: old.died_from_capture,
+    }
+  }
+}
+
+// A bird as it was stored when its bands couldn't change.
+type BirdV1 {
+  bands: Bands,
+  caught_on: List<Date>,  // in the order that they were posted
+  died_on: Date? = none,
+  died_from_capture: Bool = false,
+}
+  claim if @died_on is some(death) {
+    every day in @caught_on { day <= death }
+  }
+
+  claim if @died_from_capture { @died_on is not none }
+
+pub BirdV1 is store.Row
 
 // Why a new record can't be true of the bird.
 pub type Contradiction = other_bands | caught_after_death
 
-pub fn Bird.new(bands: Bands, banded_on: Date) -> Bird { Bird { bands, caught_on: [banded_on] } }
+pub fn Bird.new(banding: Capture) -> Bird { Bird { captures: [banding] } }
 
-// Only a capture says what a bird wears, so `bands` means nothing once they've all been withdrawn.
-pub fn Bird.known_bands(self) -> Bands? {
-  if @caught_on.is_empty() { none } else { @bands }
+pub fn Bird.caught_on(self) -> List<Date> { @captures.map(capture => capture.date) }
+
+pub fn Bird.latest_bands(self) -> Bands? { @captures.last()?.released_with }
+
+// The position of the first capture after that day, or the end of the list if there's none.
+fn Bird.position_after(self, day: Date) -> Int {
+  @captures.partition_point(capture => capture.date <= day)
 }
 
 // While a bird has no captures, the next may name any bands.
-pub spec fn Bird.rules_out_capture(self, bands: Bands, day: Date) -> Bool {
-  (@caught_on.size > 0 and bands != @bands) or (@died_on is some(death) and death < day)
+pub spec fn Bird.rules_out_capture(self, new: Capture) -> Bool {
+  (@captures.size > 0 and every capture in @captures { not capture.names(new.bands) })
+    or any capture in @captures { capture.date == new.date and capture != new }
+    or (@died_on is some(death) and death < new.date)
 }
 
 // A second capture on the same day adds nothing.
-pub fn Bird.add_capture(edit self, bands: Bands, day: Date) {
-  claim fails == (old self).rules_out_capture(bands, day)
-  claim if succeeds { @caught_on.has(day) }
-  claim every earlier in old @caught_on { @caught_on.has(earlier) }
+pub fn Bird.add_capture(edit self, new: Capture) {
+  claim fails == (old self).rules_out_capture(new)
+  claim every capture: Capture {
+    @captures.has(capture) == ((old @captures).has(capture) or (succeeds and capture == new))
+  }
 
-  if not @caught_on.is_empty() and bands != @bands { fail Contradiction.other_bands }
-  if @was_dead_before(day) { fail Contradiction.caught_after_death }
-  @bands = bands
-  @caught_on.push_unique(day)
+  at = @position_after(new.date)
+  if @captures.get(at - 1) is some(first) and first.date == new.date {
+    if first != new { fail Contradiction.other_bands }
+    return
+  }
+
+  is_familiar = @captures.is_empty() or @captures.any(capture => capture.names(new.bands))
+  if not is_familiar { fail Contradiction.other_bands }
+  if @was_dead_before(new.date) { fail Contradiction.caught_after_death }
+  @captures.insert(at, new)
 }
 
-pub fn Bird.remove_capture(edit self, day: Date) { @caught_on.retain(caught => caught != day) }
+// Returns false if the bird wasn't caught on that day.
+pub fn Bird.remove_capture(edit self, day: Date) -> Bool {
+  _ = @captures.remove(@captures.find_where(capture => capture.date == day) else return false)
+  true
+}
 
 pub fn Bird.set_death(edit self, day: Date, from_capture: Bool = false) {
-  if @caught_on.any(caught => caught > day) { fail Contradiction.caught_after_death }
+  if @captures.any(capture => capture.date > day) { fail Contradiction.caught_after_death }
   @died_on = day
   @died_from_capture = from_capture
 }
@@ -70,29 +123,53 @@ pub fn Bird.clear_death(edit self) {
   @died_from_capture = false
 }
 
-pub fn Bird.has_records(self) -> Bool { not @caught_on.is_empty() or @died_on is not none }
+pub fn Bird.has_records(self) -> Bool { not @captures.is_empty() or @died_on is not none }
 
 fn Bird.was_dead_before(self, day: Date) -> Bool { @died_on is some(death) and death < day }
 
 pub fn Bird.could_be_alive(self, day: Date) -> Bool {
   // No bird is seen before it was banded, or after it died.
-  claim if every caught in @caught_on { day < caught } { not result }
+  claim if every caught in @captures { day < caught.date } { not result }
   claim if @died_on is some(death) and death < day { not result }
 
   // A bird that was certainly alive is never ruled out, however old it was.
-  claim if @caught_on.any(caught => caught <= day) and @caught_on.any(caught => day <= caught) {
+  claim if @captures.any(caught => caught.date <= day)
+      and @captures.any(caught => day <= caught.date) {
     result
   }
 
   // Unless it's known to be dead, a bird is a candidate for 20 calendar years after each capture,
   // and no longer after its last. The limit is written out, so that a slip in the constant shows.
-  claim every caught in @caught_on {
-    if caught <= day and day.year <= caught.year + 20 and day <= (@died_on else day) { result }
+  claim every caught in @captures {
+    if caught.date <= day and day.year <= caught.date.year + 20 and day <= (@died_on else day) {
+      result
+    }
   }
 
-  claim if every caught in @caught_on { day.year > caught.year + 20 } { not result }
+  claim if every caught in @captures { day.year > caught.date.year + 20 } { not result }
 
-  was_banded = @caught_on.any(caught => caught <= day)
-  is_young_enough = @caught_on.any(caught => day.year - caught.year <= max_years_since_capture)
+  was_banded = @captures.any(caught => caught.date <= day)
+  is_young_enough = @captures.any(caught => day.year - caught.date.year <= max_years_since_capture)
   was_banded and is_young_enough and not @was_dead_before(day)
+}
+
+// The reading fits a combination that the bird has worn at some time.
+pub spec fn Bird.ever_fits(self, reading: Reading) -> Bool {
+  any capture in @captures {
+    fits(reading, capture.bands) or fits(reading, capture.released_with)
+  }
+}
+
+// The readings that the bird is looked up by. One that fits several of its combinations is
+// repeated.
+pub fn Bird.readings(self) -> List<Reading> {
+  claim every reading: Reading { result.has(reading) == @ever_fits(reading) }
+
+  var worn = Set<Bands>()
+  for capture in @captures {
+    worn.add(capture.bands)
+    worn.add(capture.released_with)
+  }
+
+  worn.keys().flat_map(possible_readings)
 }

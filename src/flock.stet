@@ -25,7 +25,7 @@ pub spec fn Flock.covers(self, state: State, reading: Reading) -> Bool {
       every earlier in 0..at { @ids[earlier] != id }
     }
     and every id: Text {
-      if state.birds.row(id) is some(bird) and fits(reading, bird.bands) { @ids.has(id) }
+      if state.birds.row(id) is some(bird) and bird.ever_fits(reading) { @ids.has(id) }
     }
 }
 
@@ -48,7 +48,7 @@ pub fn State.all_birds(self) -> Flock {
   Flock { ids, roster: Roster(birds) }
 }
 
-// The birds whose bands fit the reading, living or dead.
+// The birds that have worn bands that fit the reading, living or dead.
 pub fn State.birds_fitting(self, reading: Reading) -> Flock {
   claim result.covers(self, reading)
 
@@ -56,8 +56,7 @@ pub fn State.birds_fitting(self, reading: Reading) -> Flock {
   Flock { ids: rows.map(((id, _)) => id), roster: Roster(rows.map(((_, bird)) => bird)) }
 }
 
-// The ids of the birds that have been caught with these bands, living or dead.
+// The ids of the birds, living or dead, with a capture that names these bands.
 pub fn State.wearers_of(self, worn: Bands) -> List<Text> {
-  rows = @birds.all_with_key(it => it.reading, index_key(read_fully(worn))).to_list()
-  rows.filter(((_, bird)) => bird.known_bands() == worn).map(((id, _)) => id)
+  @birds.all_with_key(it => it.reading, index_key(read_fully(worn))).keys()
 }

@@ -34,7 +34,7 @@ pub fn History.digits(self, season_count: Size) -> Text {
 
 // The bird was caught in that season, or was the only one to fit one of the season's sightings.
 pub spec fn was_seen(birds: [Bird], at: Int, season: Season, sightings: [Sighting]) -> Bool {
-  (birds.get(at) is some(bird) and any day in bird.caught_on { season.includes(day) })
+  (birds.get(at) is some(bird) and any caught in bird.captures { season.includes(caught.date) })
     or any sighting in sightings {
       season.includes(sighting.date) and could_only_be(birds, at, sighting)
     }
@@ -43,7 +43,7 @@ pub spec fn was_seen(birds: [Bird], at: Int, season: Season, sightings: [Sightin
 // The history has just the seasons of the bird's captures, and that of a death from capture.
 pub spec fn has_banders_records(history: History, bird: Bird, seasons: [Season]) -> Bool {
   every at in 0..seasons.size {
-    history.caught_in.has(at) == any day in bird.caught_on { seasons[at].includes(day) }
+    history.caught_in.has(at) == any caught in bird.captures { seasons[at].includes(caught.date) }
       and if are_apart(seasons) {
         (history.lost_in == at)
           == (bird.died_from_capture and bird.died_on is some(day) and seasons[at].includes(day))
@@ -97,16 +97,17 @@ spec fn are_days_sighted(days: [List<Date>], birds: [Bird], sightings: [Sighting
 fn history_of(bird: Bird, sighted_on: [Date], seasons: [Season]) -> History {
   claim every at in 0..seasons.size {
     result.seen_in.has(at)
-      == (bird.caught_on.any(day => seasons[at].includes(day))
+      == (bird.captures.any(caught => seasons[at].includes(caught.date))
         or sighted_on.any(day => seasons[at].includes(day)))
   }
 
   claim every season in result.seen_in { season < seasons.size }
   claim has_banders_records(result, bird, seasons)
 
+  caught_on = bird.caught_on()
   History {
-    seen_in: seasons_of(bird.caught_on + sighted_on, seasons),
-    caught_in: seasons_of(bird.caught_on, seasons),
+    seen_in: seasons_of(caught_on + sighted_on, seasons),
+    caught_in: seasons_of(caught_on, seasons),
     lost_in: seasons.find_where(
       season => bird.died_from_capture and bird.died_on is some(day) and season.includes(day)
     ),

@@ -1,8 +1,8 @@
 import ./bands { Band }
-import ./samples { day, wet_season }
+import ./samples { caught, day, wet_season }
 
 // The birds of these tests differ only in their last band.
-fn banded(last: Band, date: Str) -> Bird { Bird([:red, :blue, :metal, last], day(date)) }
+fn banded(last: Band, date: Str) -> Bird { Bird(caught(date, [:red, :blue, :metal, last])) }
 
 fn sighting_of(last: Band?, date: Str) -> Sighting {
   Sighting { date: day(date), bands: [:red, :blue, :metal, last] }

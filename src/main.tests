@@ -591,6 +591,60 @@ test "with too few recaptures, a season is partly estimated, and has no populati
   })
 }
 
+// ## Bands that are lost or replaced
+
+const original = "red blue metal green"
+const less_one = "bare blue metal green"
+const replaced = "white yellow metal green"
+
+// Takes each capture as its date, its bands and those that it was released with.
+fn expect_bird(client: TestClient, id: Str, bands: Str?, captures: [(Str, Str, Str)]) {
+  bird = client.get("/birds/{id}")
+  expect bird.json_at("bands") == json.encode(bands.map(bands_in))
+  expect bird.json_at("caught_on") == json.encode(captures.map(((date, _, _)) => "{date}"))
+  expect bird.int_at("captures.size") == captures.size
+  for at, (date, caught_in, released_with) in captures {
+    expected = json.object()
+      .put("date", date)
+      .put("bands", bands_in(caught_in))
+      .put("released_with", bands_in(released_with))
+    expect bird.json_at("captures.{at}") == expected.finish()
+  }
+}
+
+fn history_of(client: TestClient, id: Str) -> Text {
+  rows = listed<notebook.History>(client, "/histories", "birds").filter(row => row.id == id)
+  expect rows.size == 1
+  rows[0].history
+}
+
+// The data folder that the last release with fixed bands wrote, less its padding. A's captures were
+// posted latest first, B's only capture was withdrawn, and C died from capture.
+const fixed_bands = embed "fixed_bands/"
+
+test "captures that were stored when bands couldn't change have the bird's bands in both fields" {
+  scenarios.run(main, autostart: false, () => {
+    for (name, bytes) in fixed_bands { write_file("data/{name}", bytes) }
+    start(["COORDINATOR_NAME=david", "COORDINATOR_PASSWORD=david password"])
+    david = log_in("david")
+    expect_bird(david, "B", none, [])
+    expect david.get("/birds/B").text_at("died_on") == "2020-04-01"
+    expect capture(david, "B", "2020-01-10", less_one).status() == 201
+
+    for _ in 0..2 {
+      expect_bird(david, "A", original, [
+        ("2020-01-10", original, original),
+        ("2021-01-10", original, original),
+      ])
+      expect history_of(david, "A") == "1110"
+      expect_bird(david, "B", less_one, [("2020-01-10", less_one, less_one)])
+      expect david.get("/birds/C").json_at("died_from_capture") == "true"
+      kill()
+      start([])
+    }
+  })
+}
+
 // ## Retries and faults
 
 // Posts a capture and two sightings at once, each under its own idempotency key.

@@ -2,14 +2,15 @@
 import random
 import time { Date }
 import ./bands { Band, Bands, Reading, read_fully }
-import ./birds { Bird }
+import ./birds { Bird, Capture }
 import ./roster { Sighting }
 import ./samples { day, wet_season }
 import ./state { Report, State }
 
 fn State.add_capture(edit self, id: Str, bands: Bands, date: Date) {
-  var bird = @birds.get(id) else Bird(bands, date)
-  bird.add_capture(bands, date)
+  capture = Capture { date, bands, released_with: bands }
+  var bird = @birds.get(id) else Bird(capture)
+  bird.add_capture(capture)
   @birds.put(id, bird)
 }
 

@@ -1,6 +1,6 @@
 // Works out which bird a sighting is of.
 import time { Date }
-import ./bands { Reading, fits, possible_readings }
+import ./bands { Reading }
 import ./birds { Bird }
 
 pub data Sighting { date: Date, bands: Reading }
@@ -17,11 +17,11 @@ spec fn is_listed(by_reading: Map<Reading, List<Size>>, reading: Reading, at: Si
   by_reading.get(reading) is some(listed) and listed.has(at)
 }
 
-// Each reading lists just those of the first `count` birds that it fits.
+// Each reading lists just those of the first `count` birds that it has ever fitted.
 spec fn indexes(by_reading: Map<Reading, List<Size>>, birds: [Bird], count: Int) -> Bool {
   every reading: Reading, at: Size {
     is_listed(by_reading, reading, at)
-      == (at < count and at < birds.size and fits(reading, birds[at].bands))
+      == (at < count and at < birds.size and birds[at].ever_fits(reading))
   }
 }
 
@@ -29,9 +29,7 @@ pub fn Roster.new(take birds: List<Bird>) -> Roster {
   claim result.birds == birds
 
   var by_reading = Map<Reading, List<Size>>()
-  for at, bird in birds {
-    list_under(edit by_reading, possible_readings(bird.bands), at)
-  }
+  for at, bird in birds { list_under(edit by_reading, bird.readings(), at) }
 
   Roster { birds, by_reading }
 }
@@ -42,12 +40,15 @@ fn list_under(edit by_reading: Map<Reading, List<Size>>, readings: [Reading], ad
       == (is_listed(old by_reading, reading, at) or (at == added and readings.has(reading)))
   }
 
-  for reading in readings { by_reading.get_or_insert(reading, []).push(added) }
+  for reading in readings {
+    edit listed = by_reading.get_or_insert(reading, [])
+    if listed.last() != added { listed.push(added) }
+  }
 }
 
 // The sighting could be of this bird.
 pub spec fn could_be(bird: Bird, sighting: Sighting) -> Bool {
-  fits(sighting.bands, bird.bands) and bird.could_be_alive(sighting.date)
+  bird.ever_fits(sighting.bands) and bird.could_be_alive(sighting.date)
 }
 
 // The sighting could be of the bird at this position, and of no other.

@@ -1,10 +1,10 @@
-import ./samples { day }
+import ./samples { caught, day }
 
 // Birds 0 and 1 differ only in their last band, and were both alive from 2021-02-01 to 2022-06-01.
 fn resolve(date: Str, bands: Reading) -> Resolution {
-  var elder = Bird([:red, :blue, :metal, :green], day("2020-02-01"))
+  var elder = Bird(caught("2020-02-01", [:red, :blue, :metal, :green]))
   elder.set_death(day("2022-06-01"))
-  younger = Bird([:red, :blue, :metal, :white], day("2021-02-01"))
+  younger = Bird(caught("2021-02-01", [:red, :blue, :metal, :white]))
   Roster([elder, younger]).resolve(Sighting { date: day(date), bands })
 }
 
@@ -29,7 +29,7 @@ test "a misread band, or a dead bird's combination, matches no bird" {
 }
 
 test "even a full reading is ambiguous if two birds wear it" {
-  twin = Bird([:red, :red, :red, :red], day("2020-02-01"))
+  twin = Bird(caught("2020-02-01", [:red, :red, :red, :red]))
   sighting = Sighting { date: day("2020-02-01"), bands: [:red, :red, :red, :red] }
   expect Roster([twin, twin]).resolve(sighting) == :ambiguous
   expect Roster([]).resolve(sighting) == :unmatched

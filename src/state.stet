@@ -1,12 +1,11 @@
 // The stored data, and the rules that every change to it has to pass.
 part flock, study
 
-import time { Date }
 import server/saved_state { Tx }
 import server/store
 import ./access { acts_as, may_withdraw }
-import ./bands { Bands, Reading, fits, possible_readings, read_fully }
-import ./birds { Bird }
+import ./bands { Bands, Reading, read_fully }
+import ./birds { Bird, Capture }
 import ./histories { History }
 import ./roster { Roster, Sighting, could_be, could_only_be }
 import ./seasons { Season, are_apart }
@@ -18,16 +17,15 @@ data BirdIndexes { reading: store.Index<Text> }
 
 BirdIndexes is store.Indexes<Text, Bird> {
   fn add_keys(edit self, _id: Text, bird: Bird) {
-    claim every reading in possible_readings(bird.bands) { @reading.has(index_key(reading)) }
+    claim every reading: Reading {
+      if bird.ever_fits(reading) { @reading.has(index_key(reading)) }
+    }
 
-    spec var done = 0
-    for reading in possible_readings(bird.bands) {
-      invariant every earlier in possible_readings(bird.bands)[..done] {
-        @reading.has(index_key(earlier))
-      }
+    readings = bird.readings()
+    for done, reading in readings {
+      invariant every earlier in readings[..done] { @reading.has(index_key(earlier)) }
 
       @reading.add(index_key(reading))
-      spec done += 1
     }
   }
 }
@@ -80,17 +78,12 @@ pub fn State.has_overlap(self, name: Str, season: Season) -> Bool {
 // A capture is lost if its bands change, and a death if its date or its mark does.
 fn loses_one_record_at_most(before: Bird?, after: Bird?) -> Bool {
   was = before else return true
-  kept_days = if after is some(now) and now.bands == was.bands {
-    Set.of(now.caught_on)
-  } else {
-    Set<Date>()
-  }
-
-  lost_days = was.caught_on.filter(day => not kept_days.has(day))
+  kept = if after is some(now) { Set.of(now.captures) } else { Set<Capture>() }
+  lost = was.captures.filter(capture => not kept.has(capture))
 
   loses_death = was.died_on is not none
     and (after?.died_on != was.died_on or after?.died_from_capture != was.died_from_capture)
-  if loses_death { lost_days.is_empty() } else { lost_days.all(day => day == lost_days[0]) }
+  if loses_death { lost.is_empty() } else { lost.all(capture => capture == lost[0]) }
 }
 
 pub State is saved_state.Stored {

@@ -2,8 +2,8 @@
 // else would notice if a rule were weakened or removed.
 import tasks
 import ./access { Role }
-import ./bands { Band, Bands, read_fully }
-import ./samples { day, wet_season }
+import ./bands { Band, Bands, fits, read_fully }
+import ./samples { caught, day, wet_season }
 
 fn report_by(observer_id: Str) -> Report {
   sighting = Sighting { date: day("2020-02-01"), bands: [:red, :red, :red, none] }
@@ -14,9 +14,9 @@ const worn: Bands = [:red, :blue, :metal, :green]
 
 // A bird that was caught in each of these years.
 fn bird_of(years: [Int], died_in: Int? = none, bands: Bands = worn) -> Bird {
-  var bird = Bird(bands, day("{years[0]}-02-01"))
+  var bird = Bird(caught("{years[0]}-02-01", bands))
   for year in years {
-    bird.add_capture(bands, day("{year}-02-01")) catch _ { panic("it's alive") }
+    bird.add_capture(caught("{year}-02-01", bands)) catch _ { panic("it's alive") }
   }
 
   if died_in is some(year) {
@@ -30,7 +30,7 @@ fn bird_of(years: [Int], died_in: Int? = none, bands: Bands = worn) -> Bird {
 fn is_allowed(role: Role, make_edit: fn(edit State)) -> Bool {
   var before = State {}
   before.seasons.put("2020", wet_season(2020))
-  before.birds.put("A1", Bird([:red, :red, :red, :red], day("2020-02-01")))
+  before.birds.put("A1", Bird(caught("2020-02-01", [:red, :red, :red, :red])))
   before.birds.put("B1", bird_of([2020, 2021, 2022], died_in: 2023))
   for name in ["rosemary", "olga"] { before.sightings.put("by {name}", report_by(name)) }
   var after = copy before, tx = saved_state.fake_tx("rosemary", Moment.epoch(), role.rank)
@@ -95,11 +95,12 @@ test "a death's mark isn't changed along with another record" {
 test "the rules are quick for a bird that has been caught every day for 40 years" {
   var bird = bird_of([1980]), before = State {}
   for days in 0..14_600 {
-    bird.add_capture(worn, day("1980-02-01").plus_days(days) else panic("that's a date"))
+    date = day("1980-02-01").plus_days(days) else panic("that's a date")
+    bird.add_capture(Capture { date, bands: worn, released_with: worn })
   }
 
   before.birds.put("A1", bird)
-  bird.remove_capture(day("2000-01-01"))
+  expect bird.remove_capture(day("2000-01-01"))
   var after = copy before
   after.birds.put("A1", bird)
   expect tasks.isolated(limits: tasks.Limits { cpu: :total(100ms) }, () => {
@@ -144,7 +145,8 @@ test "the index finds just the birds that a scan does" (
       if unread[place] { reading[place] = none }
     }
 
-    fitting = state.birds.all().to_list().filter(((_, bird)) => fits(reading, bird.bands))
+    fitting =
+      state.birds.all().to_list().filter(((_, bird)) => fits(reading, bird.captures[0].bands))
     expect state.birds_fitting(reading).ids == fitting.map(((id, _)) => id)
   }
 }

@@ -3,7 +3,7 @@
 part of state
 
 pub spec fn State.was_caught(self, id: Str, season: Season) -> Bool {
-  @birds.row(id) is some(bird) and any day in bird.caught_on { season.includes(day) }
+  @birds.row(id) is some(bird) and any caught in bird.captures { season.includes(caught.date) }
 }
 
 pub spec fn State.has_sighting(self, sighting: Sighting) -> Bool {
@@ -34,7 +34,7 @@ pub spec fn State.was_lost(self, id: Str, season: Season) -> Bool {
 pub proof fn is_only_seen_alive(state: State, id: Str, season: Season) {
   require state.was_seen(id, season)
   claim state.birds.row(id) is some(bird)
-    and any day in bird.caught_on { day <= season.last_day }
+    and any caught in bird.captures { caught.date <= season.last_day }
     and if bird.died_on is some(death) { season.first_day <= death }
 }
 

@@ -1,0 +1,2 @@
+
+2999874873 5601 19 2 3898
