@@ -67,7 +67,9 @@ fn show(_: Observer, id: Str) -> BirdReply {
   describe(id, error.found(database.state().birds.get(id)))
 }
 
-data NewCapture is Json { bird: BirdId, date: Date, bands: Bands }
+data NewCapture { bird: BirdId, date: Date, bands: Bands, released_with: Bands? }
+NewCapture is Json { null_is_none = false }
+
 data Receipt is Json { bird: BirdReply }
 data CaptureReply is Json { bird: BirdReply, same_bands_as: List<Text> }
 
@@ -84,17 +86,18 @@ fn Receipt.full_bird(self) -> BirdReply {
 // A combination that's already in use is reported, and not refused. The bird is wearing it either
 // way, and if it went unrecorded, its sightings would be credited to its lookalike.
 fn add_capture(bander: Bander, request: Request, new: NewCapture) -> Response {
-  inputs.check_shows_a_band(read_fully(new.bands))
+  released_with = new.released_with else new.bands
+  for bands in [new.bands, released_with] { inputs.check_shows_a_band(read_fully(bands)) }
 
   saved = database.write(request, bander.caller, (state, tx) => {
     inputs.check_not_future(new.date, tx.now)
-    capture = Capture { date: new.date, bands: new.bands, released_with: new.bands }
+    capture = Capture { date: new.date, bands: new.bands, released_with }
     bird = bird_records.add_capture(edit state, new.bird, capture) catch e { fail refusal(e) }
     Created(Receipt { bird: describe(new.bird, bird) }).respond()
   })
 
   // This comes after the change, so that two banders who post at once can't both miss the other.
-  same_bands_as = database.state().wearers_of(new.bands).filter(id => id != new.bird)
+  same_bands_as = database.state().wearers_of(released_with).filter(id => id != new.bird)
   receipts.expand(saved, (receipt: Receipt) => CaptureReply {
     bird: receipt.full_bird(),
     same_bands_as,

@@ -18,7 +18,14 @@ pub type BirdId = Text
 pub data Capture { date: Date, bands: Bands, released_with: Bands }
 pub Capture is Json
 
-pub fn Capture.names(self, bands: Bands) -> Bool { bands == @bands or bands == @released_with }
+fn Capture.names(self, bands: Bands) -> Bool { bands == @bands or bands == @released_with }
+
+fn Capture.shares_bands(self, other: Capture) -> Bool {
+  claim result
+    == any bands in [@bands, @released_with] { [other.bands, other.released_with].has(bands) }
+
+  @names(other.bands) or @names(other.released_with)
+}
 
 pub type Bird {
   pub readonly captures: List<Capture>,
@@ -82,7 +89,7 @@ fn Bird.position_after(self, day: Date) -> Int {
 
 // While a bird has no captures, the next may name any bands.
 pub spec fn Bird.rules_out_capture(self, new: Capture) -> Bool {
-  (@captures.size > 0 and every capture in @captures { not capture.names(new.bands) })
+  (@captures.size > 0 and every capture in @captures { not capture.shares_bands(new) })
     or any capture in @captures { capture.date == new.date and capture != new }
     or (@died_on is some(death) and death < new.date)
 }
@@ -100,7 +107,7 @@ pub fn Bird.add_capture(edit self, new: Capture) {
     return
   }
 
-  is_familiar = @captures.is_empty() or @captures.any(capture => capture.names(new.bands))
+  is_familiar = @captures.is_empty() or @captures.any(capture => capture.shares_bands(new))
   if not is_familiar { fail Contradiction.other_bands }
   if @was_dead_before(new.date) { fail Contradiction.caught_after_death }
   @captures.insert(at, new)
@@ -151,6 +158,47 @@ pub fn Bird.could_be_alive(self, day: Date) -> Bool {
   was_banded = @captures.any(caught => caught.date <= day)
   is_young_enough = @captures.any(caught => day.year - caught.date.year <= max_years_since_capture)
   was_banded and is_young_enough and not @was_dead_before(day)
+}
+
+// No capture is dated strictly between these two days.
+spec fn Bird.is_uncaught_between(self, first: Date, last: Date) -> Bool {
+  every capture in @captures { capture.date <= first or last <= capture.date }
+}
+
+// The reading fits a combination that the bird could have been wearing on that day. This goes by
+// the captures' dates alone, and not by their positions.
+pub spec fn Bird.fits_on(self, reading: Reading, day: Date) -> Bool {
+  on_a_capture = any capture in @captures {
+    capture.date == day and (fits(reading, capture.bands) or fits(reading, capture.released_with))
+  }
+
+  between_two = any earlier in @captures {
+    any later in @captures {
+      earlier.date < day < later.date
+        and @is_uncaught_between(earlier.date, later.date)
+        and (fits(reading, earlier.released_with) or fits(reading, later.bands))
+    }
+  }
+
+  after_the_last = any last in @captures {
+    last.date < day
+      and every capture in @captures { capture.date <= last.date }
+      and fits(reading, last.released_with)
+  }
+
+  on_a_capture or between_two or after_the_last
+}
+
+pub fn Bird.could_show(self, reading: Reading, day: Date) -> Bool {
+  claim result == @fits_on(reading, day)
+
+  next = @position_after(day)
+  latest = @captures.get(next - 1) else return false
+  if fits(reading, latest.released_with) { return true }
+  if latest.date == day { return fits(reading, latest.bands) }
+
+  // Nobody knows when a band came off, so it may already look as it did when it was next caught.
+  @captures.get(next) is some(later) and fits(reading, later.bands)
 }
 
 // The reading fits a combination that the bird has worn at some time.

@@ -44,9 +44,28 @@ fn bands_in(words: Str) -> List<Text?> {
   words.words().map(word => if word == "?" { none } else { some("{word}") })
 }
 
-fn capture(client: TestClient, bird: Str, date: Str, bands: Str) -> Reply {
-  body = json.object().put("bird", bird).put("date", date).put("bands", bands_in(bands))
-  client.post("/captures", body.finish())
+data CaptureReport is json.Json {
+  bird: Text,
+  date: Text,
+  bands: List<Text?>,
+  released_with: List<Text?>?,
+}
+
+fn capture(
+  client: TestClient,
+  bird: Str,
+  date: Str,
+  bands: Str,
+  released_with: Str? = none,
+) -> Reply {
+  report = CaptureReport {
+    bird,
+    date,
+    bands: bands_in(bands),
+    released_with: released_with.map(bands_in),
+  }
+
+  client.post("/captures", json.encode(report))
 }
 
 fn sight(client: TestClient, date: Str, bands: Str) -> Reply {
@@ -473,9 +492,9 @@ test "a study with no seasons has no estimates" {
 
 // ## Studies of a hundred birds or more
 
-fn open_seasons() -> TestClient {
+fn open_seasons(last_year: Int = 2022) -> TestClient {
   rosemary = log_in("rosemary")
-  for year in 2020..=2022 {
+  for year in 2020..=last_year {
     expect set_season(rosemary, "{year}", "{year}-01-01", "{year}-04-30").status() == 200
   }
 
@@ -616,6 +635,146 @@ fn history_of(client: TestClient, id: Str) -> Text {
   rows = listed<notebook.History>(client, "/histories", "birds").filter(row => row.id == id)
   expect rows.size == 1
   rows[0].history
+}
+
+// Posts a sighting, and returns its candidates.
+fn candidates(client: TestClient, date: Str, bands: Str) -> List<Text> {
+  found = json.decode<notebook.Resolved>(sight(client, date, bands).body)
+  expect found.status == ["unmatched", "credited", "ambiguous"][min(found.candidates.size, 2)]
+  found.candidates
+}
+
+test "a band that's found missing may have come off on any day since the last capture" {
+  with_server(() => {
+    ben = open_seasons(last_year: 2023)
+    _ = capture(ben, "A", "2020-01-10", original)
+    posted = sight(ben, "2021-03-01", less_one)
+    expect posted.text_at("status") == "unmatched"
+
+    expect capture(ben, "A", "2022-01-10", less_one, released_with: original).status() == 201
+    expect ben.get("/sightings/{posted.text_at("id")}").text_at("bird") == "A"
+    expect history_of(ben, "A") == "1110"
+    for date in ["2020-01-11", "2022-01-10"] { expect candidates(ben, date, less_one) == ["A"] }
+    for date in ["2020-01-10", "2022-01-11"] { expect candidates(ben, date, less_one) == [] }
+    expect candidates(ben, "2021-03-01", original) == ["A"]
+    expect candidates(ben, "2021-03-01", "? blue metal green") == ["A"]
+  })
+}
+
+// Gives A a new combination in 2021, and sights it before, on and after that day.
+fn replace_bands() -> TestClient {
+  ben = open_seasons(last_year: 2023)
+  _ = capture(ben, "A", "2020-01-10", original)
+  expect capture(ben, "A", "2021-01-10", original, released_with: replaced).status() == 201
+  expect candidates(ben, "2021-01-10", original) == ["A"]
+  expect candidates(ben, "2021-01-11", original) == []
+  expect candidates(ben, "2021-01-09", replaced) == []
+  for date in ["2021-01-10", "2023-03-01"] { expect candidates(ben, date, replaced) == ["A"] }
+  expect candidates(ben, "2021-01-10", "red yellow metal green") == []
+  ben
+}
+
+test "a new combination takes the old one's place on the day that it's put on" {
+  with_server(() => {
+    ben = replace_bands()
+    expect_bird(ben, "A", replaced, [
+      ("2020-01-10", original, original),
+      ("2021-01-10", original, replaced),
+    ])
+    expect history_of(ben, "A") == "1101"
+  })
+}
+
+test "withdrawing a change of bands changes whom stored sightings are credited to" {
+  with_server(() => {
+    ben = replace_bands()
+    expect capture(ben, "B", "2022-01-10", original).json_at("same_bands_as") == `["A"]`
+    posted = sight(ben, "2022-03-01", original)
+    expect posted.text_at("bird") == "B"
+
+    expect ben.delete("/birds/A/captures/2021-01-10").status() == 204
+    expect_bird(ben, "A", original, [("2020-01-10", original, original)])
+    shared = ben.get("/sightings/{posted.text_at("id")}")
+    expect shared.text_at("status") == "ambiguous" and shared.json_at("candidates") == `["A","B"]`
+    expect sightings_at(ben, "/sightings?status=unmatched") == [
+      "2021-01-10 red yellow metal green",
+      "2023-03-01 {replaced}",
+      "2021-01-10 {replaced}",
+      "2021-01-09 {replaced}",
+    ]
+  })
+}
+
+data Sighted is json.Json { date: Text, bands: List<Text> }
+
+fn sightings_at(client: TestClient, path: Str) -> List<Text> {
+  listed<Sighted>(client, path, "sightings").map(found => "{found.date} {found.bands.join(" ")}")
+}
+
+test "a bird that lost a band becomes the rival of one that it then looked like" {
+  with_server(() => {
+    ben = open_seasons(last_year: 2023)
+    _ = capture(ben, "A", "2020-01-10", original)
+    _ = capture(ben, "B", "2020-01-10", less_one)
+    posted = sight(ben, "2021-03-01", less_one)
+    expect posted.text_at("bird") == "B" and history_of(ben, "B") == "1100"
+
+    mended = capture(ben, "A", "2022-01-10", less_one, released_with: original)
+    expect mended.json_at("same_bands_as") == "[]"
+    shared = ben.get("/sightings/{posted.text_at("id")}")
+    expect shared.text_at("status") == "ambiguous" and shared.json_at("candidates") == `["A","B"]`
+    expect history_of(ben, "A") == "1010" and history_of(ben, "B") == "1000"
+    expect capture(ben, "C", "2023-01-10", less_one).json_at("same_bands_as") == `["A","B"]`
+  })
+}
+
+test "the estimates follow birds into their new combinations" {
+  with_server(() => {
+    ben = open_seasons(last_year: 2023)
+    capture_each(ben, 1, 100, 2020)
+    for bird in 1..=40 {
+      expect capture(ben, "{bird}", "2021-01-10", bands_of(bird), bands_of(100 + bird)).status()
+        == 201
+    }
+
+    capture_each(ben, 41, 60, 2022)
+    for bird in 1..=20 {
+      expect candidates(ben, "2022-03-01", bands_of(100 + bird)) == ["{bird}"]
+    }
+
+    for bird in 21..=40 { expect candidates(ben, "2022-03-01", bands_of(bird)) == [] }
+
+    found = ben.get("/estimates/2021")
+    expect json.decode<Counts>(found.json_at("counts")) == Counts {
+      seen: 40,
+      resighted: 40,
+      released: 40,
+      seen_again: 20,
+      missed: 20,
+      caught: 40,
+      recaught: 40,
+    }
+
+    expect found.int_at("population") == 80 and found.int_at("population_from_all_records") == 80
+    expect found.json_at("survival_from_previous") == "0.800"
+  })
+}
+
+test "a bird is released with four known places, and at least one band" {
+  with_server(() => {
+    ben = recruit("ben", :bander)
+    expect capture(ben, "A", "2021-02-10", less_one, "bare bare bare bare").text_at("error")
+      == "no_bands"
+    expect capture(ben, "A", "2021-02-10", "bare bare bare bare", original).text_at("error")
+      == "no_bands"
+    for bands in ["red ? metal green", "red blue metal", "red blue metal mauve"] {
+      expect capture(ben, "A", "2021-02-10", less_one, released_with: bands).status() == 400
+    }
+
+    body = `{"bird":"A","date":"2021-02-10","bands":["red","red","red","red"],"released_with":null}`
+    expect ben.post("/captures", body).status() == 400
+    expect ben.get("/birds/A").status() == 404
+  })
 }
 
 // The data folder that the last release with fixed bands wrote, less its padding. A's captures were
@@ -953,6 +1112,7 @@ type SeasonName = wet | dry | cool | hot
 type Action =
   | capture(Finch, DayNumber)
   | capture_as_lookalike(Finch, Finch, DayNumber)
+  | change_bands(Finch, caught_as: Finch, released_as: Finch?, DayNumber)
   | withdraw_capture(Finch, u8)
   | report_death(Finch, DayNumber, from_capture: Bool?)
   | withdraw_death(Finch)
@@ -967,11 +1127,15 @@ type Actions = List<Action> where it.size <= 24
 fn act(client: TestClient, edit model: Notebook, action: Action) {
   match action {
     :capture(finch, day) => act(client, edit model, :capture_as_lookalike(finch, finch, day))
-    :capture_as_lookalike(finch, other, day) => {
-      reply = capture(client, finch.id, dates[day], other.bands)
-      expect reply.status() == model.capture(finch.id, dates[day], other.bands)
+    :capture_as_lookalike(finch, other, day) =>
+      act(client, edit model, :change_bands(finch, other, none, day))
+    :change_bands(finch, caught_as, released_as, day) => {
+      (bird, date, bands) = (finch.id, dates[day], caught_as.bands)
+      reply = capture(client, bird, date, bands, released_as?.bands)
+      new = notebook.Capture { bird, date, bands, released_with: released_as?.bands else bands }
+      expect reply.status() == model.capture(new)
       if reply.status() == 201 {
-        expect json.decode<notebook.Captured>(reply.body) == model.captured(finch.id)
+        expect json.decode<notebook.Captured>(reply.body) == model.captured(new)
       }
     }
     :withdraw_capture(finch, pick) => {

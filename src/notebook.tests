@@ -3,7 +3,7 @@
 // are texts, and bands are words, as in "red ? metal bare".
 import json { Json }
 
-data Capture { bird: Text, date: Text, bands: Text }
+pub data Capture { bird: Text, date: Text, bands: Text, released_with: Text }
 data Death { date: Text, from_capture: Bool }
 pub data Sighting { id: Text, date: Text, bands: Text }
 pub data Season is Json { name: Text, first_day: Text, last_day: Text }
@@ -35,10 +35,16 @@ pub fn Notebook.remove_season(edit self, name: Str) -> Int {
   204
 }
 
-pub fn Notebook.capture(edit self, bird: Str, date: Str, bands: Str) -> Int {
-  if @captures.any(other => other.bird == bird and other.bands != bands) { return 409 }
-  if @deaths.get(bird) is some(death) and death.date < date { return 409 }
-  @captures.push_unique(Capture { bird, date, bands })
+pub fn Notebook.capture(edit self, new: Capture) -> Int {
+  others = @captures_of(new.bird)
+  named = others.flat_map(other => [other.bands, other.released_with])
+  if others.size > 0 and not named.has(new.bands) and not named.has(new.released_with) {
+    return 409
+  }
+
+  if others.any(other => other.date == new.date and other != new) { return 409 }
+  if @deaths.get(new.bird) is some(death) and death.date < new.date { return 409 }
+  @captures.push_unique(new)
   201
 }
 
@@ -67,28 +73,39 @@ pub fn Notebook.bird_ids(self) -> List<Text> {
   Set.of(@captures.map(capture => capture.bird) + @deaths.keys()).keys().sorted()
 }
 
-pub fn Notebook.days_caught(self, bird: Str) -> List<Text> {
-  @captures.filter(capture => capture.bird == bird).map(capture => capture.date).sorted()
+fn Notebook.captures_of(self, bird: Str) -> List<Capture> {
+  @captures.filter(capture => capture.bird == bird).sorted_by(capture => capture.date)
 }
 
-fn Notebook.bands_of(self, bird: Str) -> List<Text>? {
-  banding = try @captures.first_where(capture => capture.bird == bird)
-  banding.bands.words().map(word => "{word}")
+pub fn Notebook.days_caught(self, bird: Str) -> List<Text> {
+  @captures_of(bird).map(capture => capture.date)
 }
+
+fn places(bands: Str) -> List<Text> { bands.words().map(word => "{word}") }
+
+pub data ShownCapture { date: Text, bands: List<Text>, released_with: List<Text> }
 
 pub data Bird is Json {
   id: Text,
   bands: List<Text>?,
   caught_on: List<Text>,
+  captures: List<ShownCapture>,
   died_on: Text?,
   died_from_capture: Bool,
 }
 
 fn Notebook.bird(self, id: Str) -> Bird {
+  captures = @captures_of(id).map(capture => ShownCapture {
+    date: capture.date,
+    bands: places(capture.bands),
+    released_with: places(capture.released_with),
+  })
+
   Bird {
     id,
-    bands: @bands_of(id),
+    bands: captures.last()?.released_with,
     caught_on: @days_caught(id),
+    captures,
     died_on: @deaths.get(id)?.date,
     died_from_capture: @deaths.get(id)?.from_capture == true,
   }
@@ -98,19 +115,41 @@ pub fn Notebook.birds(self) -> List<Bird> { @bird_ids().map(id => @bird(id)) }
 
 pub data Captured is Json { bird: Bird, same_bands_as: List<Text> }
 
-pub fn Notebook.captured(self, id: Str) -> Captured {
-  same_bands_as = @bird_ids().filter(other => other != id and @bands_of(other) == @bands_of(id))
-  Captured { bird: @bird(id), same_bands_as }
+pub fn Notebook.captured(self, new: Capture) -> Captured {
+  same_bands_as = @bird_ids().filter(
+    id => id != new.bird
+      and @captures_of(id)
+        .any(other => other.bands == new.released_with or other.released_with == new.released_with)
+  )
+
+  Captured { bird: @bird(new.bird), same_bands_as }
 }
 
 fn year_of(date: Str) -> Int { date[..4].to_int() else panic("that isn't a date") }
 
-fn Notebook.could_be(self, bird: Str, sighting: Sighting) -> Bool {
-  worn = @bands_of(bird) else return false
-  for place, band in sighting.bands.words().list() {
-    if band != "?" and band != worn[place] { return false }
+fn Notebook.could_wear(self, bird: Str, date: Str) -> List<Text> {
+  captures = @captures_of(bird)
+  for at, capture in captures {
+    if capture.date == date { return [capture.bands, capture.released_with] }
+    if capture.date > date { continue }
+    next = captures.get(at + 1) else return [capture.released_with]
+    if date < next.date { return [capture.released_with, next.bands] }
   }
 
+  []
+}
+
+fn is_reading_of(reading: Str, bands: Str) -> Bool {
+  for place, band in places(reading) {
+    if band != "?" and band != places(bands)[place] { return false }
+  }
+
+  true
+}
+
+fn Notebook.could_be(self, bird: Str, sighting: Sighting) -> Bool {
+  worn = @could_wear(bird, sighting.date)
+  if not worn.any(bands => is_reading_of(sighting.bands, bands)) { return false }
   if @deaths.get(bird) is some(death) and death.date < sighting.date { return false }
   days = @days_caught(bird)
   days[0] <= sighting.date and year_of(sighting.date) <= year_of(days[days.size - 1]) + 20

@@ -48,7 +48,13 @@ fn list_under(edit by_reading: Map<Reading, List<Size>>, readings: [Reading], ad
 
 // The sighting could be of this bird.
 pub spec fn could_be(bird: Bird, sighting: Sighting) -> Bool {
-  bird.ever_fits(sighting.bands) and bird.could_be_alive(sighting.date)
+  bird.fits_on(sighting.bands, sighting.date) and bird.could_be_alive(sighting.date)
+}
+
+fn is_candidate(bird: Bird, sighting: Sighting) -> Bool {
+  claim result == could_be(bird, sighting)
+
+  bird.could_be_alive(sighting.date) and bird.could_show(sighting.bands, sighting.date)
 }
 
 // The sighting could be of the bird at this position, and of no other.
@@ -65,8 +71,8 @@ pub fn Roster.resolve(self, sighting: Sighting) -> Resolution {
   claim (result is :unmatched) == every bird in @birds { not could_be(bird, sighting) }
 
   fitting = @by_reading.get(sighting.bands) else return :unmatched
-  first = fitting.first_where(at => @birds[at].could_be_alive(sighting.date)) else return :unmatched
-  has_rival = fitting.any(at => at != first and @birds[at].could_be_alive(sighting.date))
+  first = fitting.first_where(at => is_candidate(@birds[at], sighting)) else return :unmatched
+  has_rival = fitting.any(at => at != first and is_candidate(@birds[at], sighting))
   if has_rival { :ambiguous } else { :credited(first) }
 }
 
@@ -77,5 +83,5 @@ pub fn Roster.candidates(self, sighting: Sighting) -> List<Size> {
   }
 
   fitting = @by_reading.get(sighting.bands) else return []
-  fitting.filter(at => @birds[at].could_be_alive(sighting.date))
+  fitting.filter(at => is_candidate(@birds[at], sighting))
 }
