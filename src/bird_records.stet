@@ -30,7 +30,7 @@ spec fn differs_only_in_bird(before: State, after: State, id: Str) -> Bool {
 }
 
 // Returns the bird as it now is.
-pub fn add_capture(edit state: State, id: Str, capture: Capture) -> Bird {
+pub fn add_capture(edit state: State, id: Str, capture: Capture, bands_changed: Bool) -> Bird {
   claim differs_only_in_bird(old state, state, id)
   claim every other: Capture {
     has_capture(state, id, other)
@@ -38,10 +38,11 @@ pub fn add_capture(edit state: State, id: Str, capture: Capture) -> Bird {
   }
 
   claim death_of(state, id) == death_of(old state, id)
-  claim fails == ((old state).birds.row(id) is some(bird) and bird.rules_out_capture(capture))
+  claim fails
+    == ((old state).birds.row(id) is some(bird) and bird.rules_out_capture(capture, bands_changed))
 
   var bird = state.birds.get(id) else Bird(capture)
-  bird.add_capture(capture)
+  bird.add_capture(capture, bands_changed)
   state.birds.put(id, bird)
   bird
 }

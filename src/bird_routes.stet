@@ -47,7 +47,12 @@ fn describe(id: Str, bird: Bird) -> BirdReply {
 
 fn refusal(contradiction: Contradiction) -> error.Error {
   match contradiction {
-    :other_bands => error.conflict("that bird is recorded with other bands", code: "other_bands")
+    :other_bands => error.conflict(
+      "that bird is recorded with other bands, so check its id, or else send bands_changed",
+      code: "other_bands",
+    )
+    :other_bands_that_day =>
+      error.conflict("that bird has a capture with other bands on that day", code: "other_bands")
     :caught_after_death =>
       error.conflict("a bird can't be caught after its death", code: "caught_after_death")
   }
@@ -67,7 +72,14 @@ fn show(_: Observer, id: Str) -> BirdReply {
   describe(id, error.found(database.state().birds.get(id)))
 }
 
-data NewCapture { bird: BirdId, date: Date, bands: Bands, released_with: Bands? }
+data NewCapture {
+  bird: BirdId,
+  date: Date,
+  bands: Bands,
+  released_with: Bands?,
+  bands_changed: Bool = false,
+}
+
 NewCapture is Json { null_is_none = false }
 
 data Receipt is Json { bird: BirdReply }
@@ -92,7 +104,10 @@ fn add_capture(bander: Bander, request: Request, new: NewCapture) -> Response {
   saved = database.write(request, bander.caller, (state, tx) => {
     inputs.check_not_future(new.date, tx.now)
     capture = Capture { date: new.date, bands: new.bands, released_with }
-    bird = bird_records.add_capture(edit state, new.bird, capture) catch e { fail refusal(e) }
+    bird = bird_records.add_capture(edit state, new.bird, capture, new.bands_changed) catch e {
+      fail refusal(e)
+    }
+
     Created(Receipt { bird: describe(new.bird, bird) }).respond()
   })
 

@@ -74,7 +74,7 @@ type BirdV1 {
 pub BirdV1 is store.Row
 
 // Why a new record can't be true of the bird.
-pub type Contradiction = other_bands | caught_after_death
+pub type Contradiction = other_bands | other_bands_that_day | caught_after_death
 
 pub fn Bird.new(banding: Capture) -> Bird { Bird { captures: [banding] } }
 
@@ -87,28 +87,31 @@ fn Bird.position_after(self, day: Date) -> Int {
   @captures.partition_point(capture => capture.date <= day)
 }
 
-// While a bird has no captures, the next may name any bands.
-pub spec fn Bird.rules_out_capture(self, new: Capture) -> Bool {
-  (@captures.size > 0 and every capture in @captures { not capture.shares_bands(new) })
+// Bands that are all new to a bird may mean that its id was mistyped, so the bander has to confirm
+// them. While a bird has no captures, the next may name any bands.
+pub spec fn Bird.rules_out_capture(self, new: Capture, bands_changed: Bool) -> Bool {
+  (not bands_changed
+      and @captures.size > 0
+      and every capture in @captures { not capture.shares_bands(new) })
     or any capture in @captures { capture.date == new.date and capture != new }
     or (@died_on is some(death) and death < new.date)
 }
 
 // A second capture on the same day adds nothing.
-pub fn Bird.add_capture(edit self, new: Capture) {
-  claim fails == (old self).rules_out_capture(new)
+pub fn Bird.add_capture(edit self, new: Capture, bands_changed: Bool = false) {
+  claim fails == (old self).rules_out_capture(new, bands_changed)
   claim every capture: Capture {
     @captures.has(capture) == ((old @captures).has(capture) or (succeeds and capture == new))
   }
 
   at = @position_after(new.date)
   if @captures.get(at - 1) is some(first) and first.date == new.date {
-    if first != new { fail Contradiction.other_bands }
+    if first != new { fail Contradiction.other_bands_that_day }
     return
   }
 
   is_familiar = @captures.is_empty() or @captures.any(capture => capture.shares_bands(new))
-  if not is_familiar { fail Contradiction.other_bands }
+  if not is_familiar and not bands_changed { fail Contradiction.other_bands }
   if @was_dead_before(new.date) { fail Contradiction.caught_after_death }
   @captures.insert(at, new)
 }

@@ -49,6 +49,7 @@ data CaptureReport is json.Json {
   date: Text,
   bands: List<Text?>,
   released_with: List<Text?>?,
+  bands_changed: Bool?,
 }
 
 fn capture(
@@ -57,12 +58,14 @@ fn capture(
   date: Str,
   bands: Str,
   released_with: Str? = none,
+  bands_changed: Bool? = none,
 ) -> Reply {
   report = CaptureReport {
     bird,
     date,
     bands: bands_in(bands),
     released_with: released_with.map(bands_in),
+    bands_changed,
   }
 
   client.post("/captures", json.encode(report))
@@ -777,6 +780,95 @@ test "a bird is released with four known places, and at least one band" {
   })
 }
 
+test "bands that are all new to a bird have to be confirmed, which excuses nothing else" {
+  with_server(() => {
+    ben = recruit("ben", :bander)
+    _ = capture(ben, "A", "2020-01-10", original)
+    for flag in [none, some(false)] {
+      expect_conflict(capture(ben, "A", "2021-01-10", less_one, bands_changed: flag), "other_bands")
+    }
+
+    expect capture(ben, "A", "2021-01-10", less_one, bands_changed: true).status() == 201
+    expect capture(ben, "A", "2021-01-10", less_one).status() == 201
+    for (bands, released_with) in [(less_one, original), (original, less_one)] {
+      second = capture(ben, "A", "2021-01-10", bands, released_with, bands_changed: true)
+      expect_conflict(second, "other_bands")
+    }
+
+    for flag in [`"yes"`, "1", "null"] {
+      body = `{"bird":"A","date":"2021-02-10","bands":["bare","blue","metal","green"],"bands_changed":FLAG}`
+      expect ben.post("/captures", body.replace("FLAG", flag)).status() == 400
+    }
+
+    _ = report_death(ben, "A", "2021-04-01")
+    expect_conflict(capture(ben, "A", "2022-01-10", replaced), "other_bands")
+    expect_conflict(
+      capture(ben, "A", "2022-01-10", replaced, bands_changed: true),
+      "caught_after_death",
+    )
+    expect_bird(ben, "A", less_one, [
+      ("2020-01-10", original, original),
+      ("2021-01-10", less_one, less_one),
+    ])
+  })
+}
+
+fn expect_conflict(reply: Reply, code: Str) {
+  expect reply.status() == 409 and reply.text_at("error") == code
+}
+
+// The combinations in which A would be credited with a sighting on that day.
+fn credited_on(client: TestClient, date: Str) -> List<Text> {
+  all: List<Text> = [original, less_one, replaced]
+  all.filter(bands => candidates(client, date, bands) == ["A"])
+}
+
+test "changes of bands may be posted in any order, and withdrawn" {
+  order = each([0, 1, 2], [0, 2, 1], [1, 0, 2], [1, 2, 0], [2, 0, 1], [2, 1, 0])
+  captures = [
+    ("2020-01-10", original, original),
+    ("2021-01-10", less_one, replaced),
+    ("2022-01-10", replaced, replaced),
+  ]
+  with_server(() => {
+    ben = recruit("ben", :bander)
+    for at in order {
+      (date, bands, released_with) = captures[at]
+      expect capture(ben, "A", date, bands, released_with, bands_changed: true).status() == 201
+    }
+
+    for _ in 0..2 {
+      expect_bird(ben, "A", replaced, captures)
+      expect credited_on(ben, "2020-03-01") == [original, less_one]
+      expect credited_on(ben, "2021-03-01") == [replaced]
+      kill()
+      start([])
+    }
+
+    expect ben.delete("/birds/A/captures/2021-01-10").status() == 204
+    for date in ["2020-03-01", "2021-03-01"] {
+      expect credited_on(ben, date) == [original, replaced]
+    }
+
+    expect_conflict(capture(ben, "A", "2023-01-10", less_one), "other_bands")
+  })
+}
+
+test "of two captures on one day that are posted at once with other bands, just one is kept" {
+  with_server(() => {
+    ben = recruit("ben", :bander)
+    _ = capture(ben, "A", "2020-01-10", original)
+    choices = [less_one, replaced]
+    statuses = simulate(only: [], () => tasks.map_index(2, i => {
+      capture(ben, "A", "2021-01-10", original, choices[i], bands_changed: true).status()
+    }))
+
+    expect statuses.sorted() == [201, 409]
+    kept = choices[if statuses[0] == 201 { 0 } else { 1 }]
+    expect credited_on(ben, "2021-03-01") == [kept]
+  })
+}
+
 // The data folder that the last release with fixed bands wrote, less its padding. A's captures were
 // posted latest first, B's only capture was withdrawn, and C died from capture.
 const fixed_bands = embed "fixed_bands/"
@@ -1112,7 +1204,7 @@ type SeasonName = wet | dry | cool | hot
 type Action =
   | capture(Finch, DayNumber)
   | capture_as_lookalike(Finch, Finch, DayNumber)
-  | change_bands(Finch, caught_as: Finch, released_as: Finch?, DayNumber)
+  | change_bands(Finch, caught_as: Finch, released_as: Finch?, DayNumber, bands_changed: Bool?)
   | withdraw_capture(Finch, u8)
   | report_death(Finch, DayNumber, from_capture: Bool?)
   | withdraw_death(Finch)
@@ -1128,12 +1220,12 @@ fn act(client: TestClient, edit model: Notebook, action: Action) {
   match action {
     :capture(finch, day) => act(client, edit model, :capture_as_lookalike(finch, finch, day))
     :capture_as_lookalike(finch, other, day) =>
-      act(client, edit model, :change_bands(finch, other, none, day))
-    :change_bands(finch, caught_as, released_as, day) => {
+      act(client, edit model, :change_bands(finch, other, none, day, none))
+    :change_bands(finch, caught_as, released_as, day, bands_changed) => {
       (bird, date, bands) = (finch.id, dates[day], caught_as.bands)
-      reply = capture(client, bird, date, bands, released_as?.bands)
+      reply = capture(client, bird, date, bands, released_as?.bands, bands_changed)
       new = notebook.Capture { bird, date, bands, released_with: released_as?.bands else bands }
-      expect reply.status() == model.capture(new)
+      expect reply.status() == model.capture(new, bands_changed else false)
       if reply.status() == 201 {
         expect json.decode<notebook.Captured>(reply.body) == model.captured(new)
       }

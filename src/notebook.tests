@@ -35,13 +35,11 @@ pub fn Notebook.remove_season(edit self, name: Str) -> Int {
   204
 }
 
-pub fn Notebook.capture(edit self, new: Capture) -> Int {
+pub fn Notebook.capture(edit self, new: Capture, bands_changed: Bool) -> Int {
   others = @captures_of(new.bird)
   named = others.flat_map(other => [other.bands, other.released_with])
-  if others.size > 0 and not named.has(new.bands) and not named.has(new.released_with) {
-    return 409
-  }
-
+  is_known = named.has(new.bands) or named.has(new.released_with)
+  if others.size > 0 and not is_known and not bands_changed { return 409 }
   if others.any(other => other.date == new.date and other != new) { return 409 }
   if @deaths.get(new.bird) is some(death) and death.date < new.date { return 409 }
   @captures.push_unique(new)

@@ -91,6 +91,18 @@ test "a death's mark isn't changed along with another record" {
   }
 }
 
+test "the bands that a bird was released with are part of their capture" {
+  for (changed, expected) in [([2020, 2020], true), ([2020, 2021], false)] {
+    var bird = bird_of([2020, 2021, 2022], died_in: 2023)
+    for year in changed {
+      _ = bird.remove_capture(day("{year}-02-01"))
+      bird.add_capture(Capture { ..caught("{year}-02-01", worn), released_with: [:pink; 4] })
+    }
+
+    expect is_allowed(:bander, state => state.birds.put("B1", bird)) == expected
+  }
+}
+
 // Other writers wait while the rules run.
 test "the rules are quick for a bird that has been caught every day for 40 years" {
   var bird = bird_of([1980]), before = State {}
@@ -125,29 +137,33 @@ test "a change to one table leaves the others alone" {
 }
 
 // The proofs show that the index misses no bird. These two show that it adds none.
-test "the index finds just the birds that a scan does" (
-  posted: List<([Bool; 3], Bands?)>,
+test "the index finds just the birds that a scan does, each once" (
+  posted: List<([Bool; 3], (Bands, Bands)?)>,
   unread: [Bool; 4],
 ) {
   var state = State {}
-  for (id, bands) in posted {
+  for (id, combinations) in posted {
     key = id.map(bit => if bit { "1" } else { "0" }).join("")
-    if bands is some(colors) {
-      state.birds.put(key, bird_of([2020], bands: colors))
+    if combinations is some((bands, released_with)) {
+      state.birds.put(key, Bird(Capture { date: day("2020-02-01"), bands, released_with }))
     } else {
       state.birds.remove(key)
     }
   }
 
-  for bands in posted.filter_map(((_, bands)) => bands) {
-    var reading = read_fully(bands)
-    for place in 0..4 {
-      if unread[place] { reading[place] = none }
-    }
+  for (bands, released_with) in posted.filter_map(((_, combinations)) => combinations) {
+    for named in [bands, released_with] {
+      var reading = read_fully(named)
+      for place in 0..4 {
+        if unread[place] { reading[place] = none }
+      }
 
-    fitting =
-      state.birds.all().to_list().filter(((_, bird)) => fits(reading, bird.captures[0].bands))
-    expect state.birds_fitting(reading).ids == fitting.map(((id, _)) => id)
+      fitting = state.birds.all().to_list().filter(((_, bird)) => {
+        fits(reading, bird.captures[0].bands) or fits(reading, bird.captures[0].released_with)
+      })
+
+      expect state.birds_fitting(reading).ids == fitting.map(((id, _)) => id)
+    }
   }
 }
 
