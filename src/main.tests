@@ -276,6 +276,7 @@ test "a bird with only a death on record goes when that's withdrawn" {
     _ = report_death(ben, "5110", "2025-06-01")
     _ = ben.delete("/birds/5110/captures/2025-02-10")
     expect ben.get("/birds/5110").json_at("caught_on") == "[]"
+    expect ben.get("/sightings?bird=5110").json_at("sightings") == "[]"
     expect capture(ben, "5110", "2025-06-02", "red blue metal green").status() == 409
     expect ben.delete("/birds/5110/death").status() == 204
     expect ben.get("/birds/5110").status() == 404
@@ -382,6 +383,28 @@ test "sightings are listed latest first, by status and in pages" {
     expect first.text_at("sightings.0.observer") == "ben"
     second = ben.get("/sightings?status=credited&limit=1&from={first.text_at("next")}")
     expect second.text_at("sightings.0.date") == "2020-03-01" and second.json_at("next") == "null"
+  })
+}
+
+test "one bird's sightings come in full pages, whatever lies between them" {
+  with_server(() => {
+    ben = recruit("ben", :bander)
+    _ = capture(ben, "A1", "2020-02-01", "red blue metal green")
+    _ = capture(ben, "A2", "2020-02-01", "red blue metal white")
+    for day in 1..=3 {
+      for last in ["white", "green", "?", "pink"] {
+        _ = sight(ben, "2020-03-0{day}", "red blue metal {last}")
+      }
+    }
+
+    first = ben.get("/sightings?bird=A1&status=credited&limit=2")
+    expect first.text_at("sightings.0.date") == "2020-03-03"
+    expect first.text_at("sightings.1.date") == "2020-03-02"
+    second = ben.get("/sightings?bird=A1&status=credited&limit=2&from={first.text_at("next")}")
+    expect second.int_at("sightings.size") == 1 and second.json_at("next") == "null"
+    expect second.text_at("sightings.0.date") == "2020-03-01"
+    expect ben.get("/sightings?bird=A1").int_at("sightings.size") == 6
+    expect ben.get("/sightings?bird=").int_at("sightings.size") == 12
   })
 }
 
@@ -705,6 +728,12 @@ test "withdrawing a change of bands changes whom stored sightings are credited t
       "2021-01-10 {replaced}",
       "2021-01-09 {replaced}",
     ]
+
+    expect ben.get("/sightings?bird=B").json_at("sightings") == "[{shared.body}]"
+    expect sightings_at(ben, "/sightings?bird=B&status=credited") == []
+    expect sightings_at(ben, "/sightings?bird=A&status=credited")
+      == ["2021-01-11 {original}", "2021-01-10 {original}"]
+    for id in ["Z", "a"] { expect ben.get("/sightings?bird={id}").status() == 404 }
   })
 }
 
@@ -1299,6 +1328,17 @@ fn expect_agreement_in_detail(client: TestClient, model: Notebook, minimum: Int)
   for status in ["credited", "ambiguous", "unmatched"] {
     expect listed<notebook.Resolved>(client, "/sightings?status={status}", "sightings")
       == resolved.filter(sighting => sighting.status == status)
+  }
+
+  for finch in Finch.all {
+    path = "/sightings?bird={finch.id}"
+    if not model.bird_ids().has(finch.id) {
+      expect client.get(path).status() == 404
+      continue
+    }
+
+    expect listed<notebook.Resolved>(client, path, "sightings")
+      == resolved.filter(sighting => sighting.candidates.has(finch.id))
   }
 
   for at, season in model.seasons {

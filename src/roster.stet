@@ -51,7 +51,7 @@ pub spec fn could_be(bird: Bird, sighting: Sighting) -> Bool {
   bird.fits_on(sighting.bands, sighting.date) and bird.could_be_alive(sighting.date)
 }
 
-fn is_candidate(bird: Bird, sighting: Sighting) -> Bool {
+pub fn is_candidate(bird: Bird, sighting: Sighting) -> Bool {
   claim result == could_be(bird, sighting)
 
   bird.could_be_alive(sighting.date) and bird.could_show(sighting.bands, sighting.date)

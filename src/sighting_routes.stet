@@ -8,9 +8,10 @@ import server/members { Members }
 import server/verbs { Verbs }
 import ./access { Observer }
 import ./bands { Reading }
+import ./birds { Bird }
 import ./inputs { PageSize }
 import ./receipts
-import ./roster { Sighting }
+import ./roster { Sighting, is_candidate }
 import ./state { database, flock_stands_for_state, Flock, Report, State }
 
 pub fn add_routes(edit router: http.Router<Text>) {
@@ -109,22 +110,25 @@ fn show(_: Observer, request: Request, id: Str) -> SightingReply {
   database.read(request, state => error.found(describe_one(state, id, team)))
 }
 
-data Search is http.Query { status: Status?, from: Text = "", limit: PageSize = 100 }
+data Search is http.Query { status: Status?, bird: Text?, from: Text = "", limit: PageSize = 100 }
 
 data SightingPage { sightings: List<SightingReply>, next: Text? }
 SightingPage is Json { writes_null = true }
 
 fn list(_: Observer, request: Request, search: Search) -> SightingPage {
   team = database.members()
-  database.read(request, state => find_page(state, search, team))
+  database.read(request, state => error.found(find_page(state, search, team)))
 }
 
-fn find_page(state: State, search: Search, team: Members) -> SightingPage {
+// Returns none if the search names a bird that isn't there.
+fn find_page(state: State, search: Search, team: Members) -> SightingPage? {
   // With the claim on `describe`, this makes a list agree with a sighting that's read by itself.
   claim before describe(_, report, birds, _) { birds.covers(state, report.sighting.bands) }
 
+  wanted_bird: Bird? = if search.bird is some(id) { try state.birds.get(id) } else { none }
   flock = state.all_birds()
   page = state.sightings.all().reversed().page(search.from, search.limit, (id, report) => {
+    if wanted_bird is some(bird) and not is_candidate(bird, report.sighting) { return none }
     status = status_of(flock.roster.resolve(report.sighting))
     if search.status is some(wanted) and status != wanted { return none }
     describe(id, report, flock, team)
