@@ -7,8 +7,8 @@ import ./roster { Sighting }
 import ./samples { day, wet_season }
 import ./state { Report, State }
 
-fn State.add_capture(edit self, id: Str, bands: Bands, date: Date) {
-  capture = Capture { date, bands, released_with: bands }
+fn State.add_capture(edit self, id: Str, bands: Bands, date: Date, released_with: Bands? = none) {
+  capture = Capture { date, bands, released_with: released_with else bands }
   var bird = @birds.get(id) else Bird(capture)
   bird.add_capture(capture)
   @birds.put(id, bird)
@@ -132,14 +132,26 @@ fn combination(number: Size) -> Bands {
 
 // Eight seasons on an island that always has 2,000 finches, of which 70% survive each year. Each
 // season, any bird may be caught, and any banded bird may be sighted, a fifth of the time partly.
-fn island_results(seed: u64, percent_caught: Int, percent_sighted: Int) -> List<SeasonResult> {
-  var state = with_seasons(8), rng = random.new(seed)
+// Between seasons, a banded bird may lose a band, which is replaced when it's next caught.
+fn island_results(
+  seed: u64,
+  percent_caught: Int,
+  percent_sighted: Int,
+  percent_losing: Int,
+) -> List<SeasonResult> {
+  var state = with_seasons(8), rng = random.new(seed), remaining = Map<Int, Bands>()
   var living = List.filled_by(2_000, number => number), hatched = 2_000
   for year in 2020..2028 {
     for edit number in living {
-      bands = combination(number)
+      var bands = remaining.swap_remove(number) else combination(number)
       if rng.below(100) < percent_caught {
-        state.add_capture("{number}", bands, day("{year}-02-01"))
+        state.add_capture(
+          "{number}",
+          bands,
+          day("{year}-02-01"),
+          released_with: combination(number),
+        )
+        bands = combination(number)
       }
 
       if state.birds.has("{number}") and rng.below(100) < percent_sighted {
@@ -148,6 +160,11 @@ fn island_results(seed: u64, percent_caught: Int, percent_sighted: Int) -> List<
         state.add_sighting(reading, day("{year}-03-01"))
       }
 
+      if percent_losing > 0 and state.birds.has("{number}") and rng.below(100) < percent_losing {
+        bands[rng.below(4)] = :bare
+      }
+
+      remaining[number] = bands
       if rng.below(100) >= 70 {
         number = hatched
         hatched += 1
@@ -159,10 +176,14 @@ fn island_results(seed: u64, percent_caught: Int, percent_sighted: Int) -> List<
 }
 
 // One island's mean population has a standard error of about 3%, so this pools ten, for about 1%.
-fn pooled_results(percent_caught: Int, percent_sighted: Int) -> List<SeasonResult> {
+fn pooled_results(
+  percent_caught: Int,
+  percent_sighted: Int,
+  percent_losing: Int = 0,
+) -> List<SeasonResult> {
   var pooled = List<SeasonResult>()
   for seed in 0..10 {
-    pooled += island_results(u64(seed), percent_caught, percent_sighted)
+    pooled += island_results(u64(seed), percent_caught, percent_sighted, percent_losing)
   }
 
   pooled
@@ -183,6 +204,12 @@ test "sightings, which reach only banded birds, bias only the population from al
   results = pooled_results(percent_caught: 20, percent_sighted: 60)
   expect mean(results.filter_map(found => found.population_from_all_records)) < 1_100
   expect 1_940 <= mean(results.filter_map(found => found.population)) <= 2_060
+  expect 680 <= mean(results.filter_map(found => found.survival_from_previous?.units)) <= 720
+}
+
+// With sightings it's about 2% low, since a loss goes unnoticed until the bird is caught again.
+test "survival stays near the truth when 5% of banded birds lose a band each year" {
+  results = pooled_results(percent_caught: 30, percent_sighted: each(0, 60), percent_losing: 5)
   expect 680 <= mean(results.filter_map(found => found.survival_from_previous?.units)) <= 720
 }
 
