@@ -116,6 +116,18 @@ pub proof fn posting_order_is_ignored(a: State, b: State, id: Text, season: Seas
 
   prove every bird: Text, sighting: Sighting {
     a.is_candidate(bird, sighting) == b.is_candidate(bird, sighting)
+  } by {
+    candidates_carry_over(a, b, bird, sighting)
+  }
+}
+
+proof fn candidates_carry_over(a: State, b: State, id: Text, sighting: Sighting) {
+  require has_captures_of(a, b, id), has_captures_of(b, a, id)
+  require death_of(a, id) == death_of(b, id)
+  claim a.is_candidate(id, sighting) == b.is_candidate(id, sighting)
+
+  if a.birds.row(id) is some(in_a) and b.birds.row(id) is some(in_b) {
+    birds.only_records_matter(in_a, in_b, sighting.bands, sighting.date)
   }
 }
 

@@ -82,8 +82,17 @@ pub fn Bird.caught_on(self) -> List<Date> { @captures.map(capture => capture.dat
 
 pub fn Bird.latest_bands(self) -> Bands? { @captures.last()?.released_with }
 
+proof fn captures_are_in_order(bird: Bird) {
+  claim every later in 0..bird.captures.size {
+    every earlier in 0..later { bird.captures[earlier].date < bird.captures[later].date }
+  }
+}
+
 // The position of the first capture after that day, or the end of the list if there's none.
 fn Bird.position_after(self, day: Date) -> Int {
+  claim 0 <= result <= @captures.size
+  claim every at, capture in @captures { (at < result) == (capture.date <= day) }
+
   @captures.partition_point(capture => capture.date <= day)
 }
 
@@ -105,6 +114,7 @@ pub fn Bird.add_capture(edit self, new: Capture, bands_changed: Bool = false) {
   }
 
   at = @position_after(new.date)
+  proof captures_are_in_order(self)
   if @captures.get(at - 1) is some(first) and first.date == new.date {
     if first != new { fail Contradiction.other_bands_that_day }
     return
@@ -195,7 +205,11 @@ pub spec fn Bird.fits_on(self, reading: Reading, day: Date) -> Bool {
 pub fn Bird.could_show(self, reading: Reading, day: Date) -> Bool {
   claim result == @fits_on(reading, day)
 
+  // A bird is never taken to wear a combination that nobody recorded, such as a mixture of two.
+  claim if result { @ever_fits(reading) }
+
   next = @position_after(day)
+  proof captures_are_in_order(self)
   latest = @captures.get(next - 1) else return false
   if fits(reading, latest.released_with) { return true }
   if latest.date == day { return fits(reading, latest.bands) }
@@ -211,16 +225,48 @@ pub spec fn Bird.ever_fits(self, reading: Reading) -> Bool {
   }
 }
 
-// The readings that the bird is looked up by. One that fits several of its combinations is
-// repeated.
-pub fn Bird.readings(self) -> List<Reading> {
-  claim every reading: Reading { result.has(reading) == @ever_fits(reading) }
+fn Bird.combinations(self) -> List<Bands> {
+  claim every bands: Bands {
+    result.has(bands) == any capture in @captures { capture.names(bands) }
+  }
 
   var worn = Set<Bands>()
-  for capture in @captures {
+  for done, capture in @captures {
+    invariant every bands: Bands {
+      worn.has(bands) == any earlier in @captures[..done] { earlier.names(bands) }
+    }
+
     worn.add(capture.bands)
     worn.add(capture.released_with)
   }
 
-  worn.keys().flat_map(possible_readings)
+  worn.keys()
+}
+
+// The readings that the bird is looked up by. One that fits two of its combinations comes twice.
+pub fn Bird.readings(self) -> List<Reading> {
+  claim every reading: Reading { result.has(reading) == @ever_fits(reading) }
+
+  worn = @combinations()
+  prove every capture in @captures { worn.has(capture.bands) and worn.has(capture.released_with) }
+  readings = worn.flat_map(possible_readings)
+  prove every bands in worn {
+    every reading: Reading {
+      if fits(reading, bands) { readings.has(reading) }
+    }
+  }
+
+  readings
+}
+
+// The order in which a bird's captures were posted leaves no trace in what it could have worn.
+pub proof fn only_records_matter(a: Bird, b: Bird, reading: Reading, day: Date) {
+  require every capture: Capture { a.captures.has(capture) == b.captures.has(capture) }
+  require a.died_on == b.died_on
+  claim a.fits_on(reading, day) == b.fits_on(reading, day)
+  claim a.could_be_alive(day) == b.could_be_alive(day)
+
+  captures_are_in_order(a)
+  captures_are_in_order(b)
+  same_members_sorted(a.captures, b.captures, (x, y) => x.date < y.date)
 }

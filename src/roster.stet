@@ -57,6 +57,16 @@ pub fn is_candidate(bird: Bird, sighting: Sighting) -> Bool {
   bird.could_be_alive(sighting.date) and bird.could_show(sighting.bands, sighting.date)
 }
 
+proof fn candidates_are_listed(roster: Roster, sighting: Sighting) {
+  claim every at, bird in roster.birds {
+    if could_be(bird, sighting) { is_listed(roster.by_reading, sighting.bands, at) }
+  }
+
+  prove every bird in roster.birds {
+    if could_be(bird, sighting) { bird.ever_fits(sighting.bands) }
+  }
+}
+
 // The sighting could be of the bird at this position, and of no other.
 pub spec fn could_only_be(birds: [Bird], at: Int, sighting: Sighting) -> Bool {
   0 <= at < birds.size
@@ -70,6 +80,7 @@ pub fn Roster.resolve(self, sighting: Sighting) -> Resolution {
 
   claim (result is :unmatched) == every bird in @birds { not could_be(bird, sighting) }
 
+  proof candidates_are_listed(self, sighting)
   fitting = @by_reading.get(sighting.bands) else return :unmatched
   first = fitting.first_where(at => is_candidate(@birds[at], sighting)) else return :unmatched
   has_rival = fitting.any(at => at != first and is_candidate(@birds[at], sighting))
@@ -82,6 +93,7 @@ pub fn Roster.candidates(self, sighting: Sighting) -> List<Size> {
     result.has(at) == (at < @birds.size and could_be(@birds[at], sighting))
   }
 
+  proof candidates_are_listed(self, sighting)
   fitting = @by_reading.get(sighting.bands) else return []
   fitting.filter(at => is_candidate(@birds[at], sighting))
 }
