@@ -48,6 +48,14 @@ pub Bird is Equal
 pub Bird is store.Row {
   version = 2
   fn upgrade(take old: BirdV1) -> Bird {
+    claim result.died_on == old.died_on and result.died_from_capture == old.died_from_capture
+    claim every capture: Capture {
+      result.captures.has(capture)
+        == (old.caught_on.has(capture.date)
+          and capture.bands == old.bands
+          and capture.released_with == old.bands)
+    }
+
     var days = old.caught_on.sorted()
     days.dedup()
     Bird {

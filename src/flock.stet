@@ -14,6 +14,13 @@ pub spec fn State.is_credited(self, id: Str, sighting: Sighting) -> Bool {
     and every other: Text { other == id or not @is_candidate(other, sighting) }
 }
 
+// The list has each of the sighting's candidates once, and no other id.
+pub spec fn State.are_candidates(self, ids: [Text], sighting: Sighting) -> Bool {
+  every id: Text { ids.has(id) == @is_candidate(id, sighting) } and every at, id in ids {
+    every earlier in 0..at { ids[earlier] != id }
+  }
+}
+
 // Some birds, each at the same position as its id.
 pub data Flock { ids: List<Text>, roster: Roster }
 
@@ -29,12 +36,34 @@ pub spec fn Flock.covers(self, state: State, reading: Reading) -> Bool {
     }
 }
 
+proof fn flock_has_candidates(flock: Flock, state: State, sighting: Sighting) {
+  require flock.covers(state, sighting.bands)
+  claim every id: Text {
+    state.is_candidate(id, sighting)
+      == any at, other in flock.ids { other == id and could_be(flock.roster.birds[at], sighting) }
+  }
+
+  prove every id: Text {
+    if state.is_candidate(id, sighting) { flock.ids.has(id) }
+  }
+}
+
 // So it makes no difference which of the two flocks below a sighting is resolved against.
 pub proof fn flock_stands_for_state(flock: Flock, state: State, sighting: Sighting) {
   require flock.covers(state, sighting.bands)
   claim every at, id in flock.ids {
     could_only_be(flock.roster.birds, at, sighting) == state.is_credited(id, sighting)
   }
+}
+
+pub fn Flock.candidates(self, sighting: Sighting) -> List<Text> {
+  claim every state: State {
+    if @covers(state, sighting.bands) { state.are_candidates(result, sighting) }
+  } by {
+    if @covers(state, sighting.bands) { flock_has_candidates(self, state, sighting) }
+  }
+
+  @roster.candidates(sighting).map(at => @ids[at])
 }
 
 pub fn State.all_birds(self) -> Flock {

@@ -12,6 +12,7 @@ pub type Resolution = credited(Size) | ambiguous | unmatched
 // sighting needn't be compared with its every bird.
 pub type Roster { pub readonly birds: List<Bird>, by_reading: Map<Reading, List<Size>> }
   claim indexes(@by_reading, @birds, @birds.size)
+  claim lists_in_order(@by_reading)
 
 spec fn is_listed(by_reading: Map<Reading, List<Size>>, reading: Reading, at: Size) -> Bool {
   by_reading.get(reading) is some(listed) and listed.has(at)
@@ -25,16 +26,39 @@ spec fn indexes(by_reading: Map<Reading, List<Size>>, birds: [Bird], count: Int)
   }
 }
 
+// So no reading lists a bird twice, however many of its combinations it fits.
+spec fn lists_in_order(by_reading: Map<Reading, List<Size>>) -> Bool {
+  every reading: Reading {
+    if by_reading.get(reading) is some(listed) { is_rising(listed) }
+  }
+}
+
+pub spec fn is_rising(positions: [Size]) -> Bool {
+  every later in 0..positions.size {
+    every earlier in 0..later { positions[earlier] < positions[later] }
+  }
+}
+
 pub fn Roster.new(take birds: List<Bird>) -> Roster {
   claim result.birds == birds
 
   var by_reading = Map<Reading, List<Size>>()
-  for at, bird in birds { list_under(edit by_reading, bird.readings(), at) }
+  for at, bird in birds {
+    invariant indexes(by_reading, birds, at) and lists_in_order(by_reading)
+
+    list_under(edit by_reading, bird.readings(), at)
+  }
 
   Roster { birds, by_reading }
 }
 
 fn list_under(edit by_reading: Map<Reading, List<Size>>, readings: [Reading], added: Size) {
+  proved require lists_in_order(by_reading)
+  proved require every reading: Reading, at: Size {
+    if is_listed(by_reading, reading, at) { at <= added }
+  }
+
+  claim lists_in_order(by_reading)
   claim every reading: Reading, at: Size {
     is_listed(by_reading, reading, at)
       == (is_listed(old by_reading, reading, at) or (at == added and readings.has(reading)))
@@ -89,6 +113,7 @@ pub fn Roster.resolve(self, sighting: Sighting) -> Resolution {
 
 // The positions of the birds that the sighting could be of.
 pub fn Roster.candidates(self, sighting: Sighting) -> List<Size> {
+  claim is_rising(result)
   claim every at: Size {
     result.has(at) == (at < @birds.size and could_be(@birds[at], sighting))
   }

@@ -39,7 +39,7 @@ SightingReply is Json { writes_null = true }
 spec fn shows(reply: SightingReply, sighting: Sighting, state: State) -> Bool {
   reply.date == sighting.date
     and reply.bands == sighting.bands
-    and every id: Text { reply.candidates.has(id) == state.is_candidate(id, sighting) }
+    and state.are_candidates(reply.candidates, sighting)
     and every id: Text { (reply.bird == id) == state.is_credited(id, sighting) }
     and (reply.status is :credited) == (reply.bird is not none)
     and (reply.status is :unmatched) == (reply.candidates.size == 0)
@@ -63,7 +63,7 @@ fn describe(id: Str, report: Report, flock: Flock, team: Members) -> SightingRep
     bands: sighting.bands,
     status: status_of(resolution),
     bird: if resolution is :credited(at) { flock.ids[at] } else { none },
-    candidates: flock.roster.candidates(sighting).map(at => flock.ids[at]),
+    candidates: flock.candidates(sighting),
   }
 }
 
@@ -122,6 +122,11 @@ fn list(_: Observer, request: Request, search: Search) -> SightingPage {
 
 // Returns none if the search names a bird that isn't there.
 fn find_page(state: State, search: Search, team: Members) -> SightingPage? {
+  claim (result is none) == (search.bird is some(id) and state.birds.row(id) is none)
+  claim before describe(_, report, _, _) {
+    if search.bird is some(id) { state.is_candidate(id, report.sighting) }
+  }
+
   // With the claim on `describe`, this makes a list agree with a sighting that's read by itself.
   claim before describe(_, report, birds, _) { birds.covers(state, report.sighting.bands) }
 
