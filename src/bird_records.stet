@@ -177,8 +177,4 @@ spec fn has_captures_of(a: State, b: State, id: Str) -> Bool {
 proof fn captures_carry_over(a: State, b: State, id: Text) {
   require have_same_captures(a, b)
   claim has_captures_of(a, b, id)
-
-  if a.birds.row(id) is some(bird) {
-    prove every capture in bird.captures { has_capture(b, id, capture) }
-  }
 }

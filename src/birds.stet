@@ -122,7 +122,6 @@ pub fn Bird.add_capture(edit self, new: Capture, bands_changed: Bool = false) {
   }
 
   at = @position_after(new.date)
-  proof captures_are_in_order(self)
   if @captures.get(at - 1) is some(first) and first.date == new.date {
     if first != new { fail Contradiction.other_bands_that_day }
     return
@@ -274,6 +273,7 @@ pub proof fn only_records_matter(a: Bird, b: Bird, reading: Reading, day: Date) 
   claim a.fits_on(reading, day) == b.fits_on(reading, day)
   claim a.could_be_alive(day) == b.could_be_alive(day)
 
+  // Both lists have the same captures, in order of date, so they're the same list.
   captures_are_in_order(a)
   captures_are_in_order(b)
   same_members_sorted(a.captures, b.captures, (x, y) => x.date < y.date)

@@ -42,10 +42,6 @@ proof fn flock_has_candidates(flock: Flock, state: State, sighting: Sighting) {
     state.is_candidate(id, sighting)
       == any at, other in flock.ids { other == id and could_be(flock.roster.birds[at], sighting) }
   }
-
-  prove every id: Text {
-    if state.is_candidate(id, sighting) { flock.ids.has(id) }
-  }
 }
 
 // So it makes no difference which of the two flocks below a sighting is resolved against.

@@ -43,11 +43,7 @@ pub fn Roster.new(take birds: List<Bird>) -> Roster {
   claim result.birds == birds
 
   var by_reading = Map<Reading, List<Size>>()
-  for at, bird in birds {
-    invariant indexes(by_reading, birds, at) and lists_in_order(by_reading)
-
-    list_under(edit by_reading, bird.readings(), at)
-  }
+  for at, bird in birds { list_under(edit by_reading, bird.readings(), at) }
 
   Roster { birds, by_reading }
 }
