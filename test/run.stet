@@ -2,6 +2,7 @@
 //
 // Each of 40 seasons bands 500 birds. Three fifths of them are never seen again. The rest are
 // sighted two seasons later, and half of those in the season between as well, three times in each.
+// Every other bird wears only a metal band when it's caught, and is released with its colors.
 import exec
 import json { Json }
 import settings
@@ -54,8 +55,15 @@ fn post_season(api: web.Client, year: Int) {
 fn post_bird(api: web.Client, number: Int) {
   year = first_year + number / birds_per_season
   bands = List.filled_by(4, place => colors[number / colors.size.pow(place) % colors.size])
-  capture = json.object().put("bird", "{number}").put("date", "{year}-02-01").put("bands", bands)
-  _ = api.post("/captures", :json(capture.finish()))
+  capture = json.object().put("bird", "{number}").put("date", "{year}-02-01")
+  metal_only: List<Text> = ["bare", "bare", "metal", "bare"]
+  body = if number % 2 == 0 {
+    capture.put("bands", bands).finish()
+  } else {
+    capture.put("bands", metal_only).put("released_with", bands).finish()
+  }
+
+  _ = api.post("/captures", :json(body))
 
   years_sighted: List<Int> = match number % 5 {
     0 => [year + 1, year + 2]
@@ -80,6 +88,9 @@ data SeasonResult is Json {
 data HistoryRow { id: Text, history: Text }
 data HistoryTable is Json { birds: List<HistoryRow> }
 
+data Sighting { bird: Text }
+data SightingPage is Json { sightings: List<Sighting> }
+
 fn check_results(api: web.Client) {
   // n and R are 800, m and r are 300, and z is 100, so M is 566.7. No bird is recaught.
   expected = SeasonResult {
@@ -93,6 +104,9 @@ fn check_results(api: web.Client) {
   rows = api.get_json<HistoryTable>("/histories").birds
   if rows.size != season_count * birds_per_season { panic("a bird is lost") }
   if rows[1].history != "101".pad_end(season_count, '0') { panic("a history is wrong") }
+
+  sightings = api.get_json<SightingPage>("/sightings?bird=1").sightings
+  if sightings != List.filled(3, Sighting { bird: "1" }) { panic("a bird's sightings are wrong") }
 
   // Each of these fails unless it's answered within the server's limits on time and memory.
   _ = api.get("/estimates")
