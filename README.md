@@ -24,6 +24,42 @@ Those two settings make the first coordinator. The others are `HOST` (127.0.0.1)
     api /histories
     api /estimates
 
+### When a band is lost or replaced
+
+A capture's `bands` is what the bird wore when it was caught, or what was put on if it had none. If it
+was let go in anything else, add `released_with`. Here 5110 has lost its red band, and gets another:
+
+    api /captures --json '{"bird": "5110", "date": "2026-03-10", "bands": ["bare", "blue", "metal", "green"],
+      "released_with": ["red", "blue", "metal", "green"]}'
+
+Here it's given a new combination:
+
+    api /captures --json '{"bird": "5110", "date": "2026-03-20", "bands": ["red", "blue", "metal", "green"],
+      "released_with": ["white", "yellow", "metal", "green"]}'
+
+If none of the bird's captures names either combination, its id may be mistyped, so the capture gets
+409 `other_bands`. Check the id, and then add `bands_changed`. Here it has lost its white band, and is
+let go without one:
+
+    api /captures --json '{"bird": "5110", "date": "2026-04-01", "bands": ["bare", "yellow", "metal", "green"],
+      "bands_changed": true}'
+
+A bird has one capture a day, so to correct its bands, withdraw it and post it again. A sighting has to
+fit one whole combination that the bird could have been wearing:
+
+| On | It could have been wearing |
+|-|-|
+| The day of a capture | That capture's `bands` or its `released_with` |
+| A day between two captures | The earlier one's `released_with` or the later one's `bands` |
+| A day after its last capture | That capture's `released_with` |
+
+So posting or withdrawing a capture can change whom an old sighting is credited to. To check:
+
+    api '/sightings?bird=5110'
+
+**A loss goes unnoticed until the bird is caught again.** Until then, sightings of what it now wears
+aren't credited to it, so survival can still run low.
+
 ### Removing a coordinator
 
 Coordinators can't change each other's roles, or their own. To remove one, stop the service, and start
@@ -65,13 +101,13 @@ Anyone may join, and is a `visitor`, with no access, until a coordinator makes t
 | `GET /team`, `PUT /team/:name` | coordinator | Lists the team, or sets someone's `role` |
 | `GET /seasons` | observer | Lists the seasons, earliest first |
 | `PUT`, `DELETE /seasons/:name` | coordinator | Sets a season's `first_day` and `last_day`, or removes it |
-| `POST /captures` | bander | Records a banding or a recapture: `bird`, `date` and `bands` |
+| `POST /captures` | bander | Records a banding or a recapture: `bird`, `date` and `bands`, and optionally `released_with` and `bands_changed`. Replies with the `bird`, and in `same_bands_as`, the others with a capture that names its `released_with` |
 | `DELETE /birds/:id/captures/:date` | bander | Withdraws a capture. The bird's death, if it has one, stays |
 | `PUT`, `DELETE /birds/:id/death` | bander | Records the `date` of a death, with `"from_capture": true` if handling caused it, or withdraws it |
-| `GET /birds`, `GET /birds/:id` | observer | Shows `bands`, `caught_on`, `died_on` and `died_from_capture` |
+| `GET /birds`, `GET /birds/:id` | observer | Shows the `bands` that it was last released with, `caught_on`, `captures` (each with `date`, `bands` and `released_with`), `died_on` and `died_from_capture` |
 | `POST /sightings` | observer | Records a `date` and `bands`, and replies as the next route does |
 | `GET /sightings/:id` | observer | Shows its `status` (`credited`, `ambiguous` or `unmatched`), its `bird` and its `candidates` |
-| `GET /sightings` | observer | Lists them, last posted first. `?status=` filters them |
+| `GET /sightings` | observer | Lists them, last posted first. `?status=` filters them, and `?bird=` keeps those that the bird is a candidate for |
 | `DELETE /sightings/:id` | observer | Withdraws your own. A coordinator may withdraw anyone's |
 | `GET /histories`, `GET /histories/:id` | observer | Shows every bird's history, such as `"1011"`, or one bird's by season |
 | `GET /estimates`, `GET /estimates/:season` | observer | Shows the counts and estimates |
@@ -113,13 +149,15 @@ three of these, and else `partly_estimated`, with a `reason`. M = m + Rz/r is th
 **Proved of the results,** from the stored records to the values that the replies are written from:
 - A bird could have been alive from the day that it's banded, through the day that it dies or the 20th
   calendar year after its last capture, whichever is first, and at no other time.
-- A sighting's candidates are the stored birds that fit its bands and could have been alive. It's
-  credited to a bird exactly when that's the only one. That's so whether it's shown alone, listed, or
-  counted in a history.
+- A sighting's candidates are the stored birds that, on its day, could have been alive and wearing a
+  combination that it fits, as the table of what a bird could have been wearing says. None is listed
+  twice. It's credited to a bird exactly when that's the only one. That's so whether it's shown alone,
+  listed, or counted in a history.
+- `?bird=` lists no sighting that the bird isn't a candidate for. That it misses none is only tested.
 - Every stored bird has one history. It has a season exactly when the bird was caught, or credited with
   a sighting, from that season's first day through its last.
 - No history has a season that ended before the bird's banding or began after its death, and none
-  depends on the order or the repeats of the records.
+  depends on the order or the repeats of the records, or on one that was withdrawn.
 - `/estimates` has every season, by date, and all seven counts are those of the table above. That
   supposes that no two seasons overlap, which is proved of a new server and of every change to it.
 - A death that capture didn't cause changes no count, and so no estimate, except by changing which
@@ -137,8 +175,11 @@ three of these, and else `partly_estimated`, with a `reason`. M = m + Rz/r is th
 
 **Proved of the changes:**
 - Posting or withdrawing a capture or a death changes that record and no other. Once a request's role,
-  date and bands have been checked, it's refused only if it contradicts the bird's other records, or
-  names a bird or a capture that isn't there. No capture comes after a death.
+  date and bands have been checked, it's refused exactly when it names a bird or a capture that isn't
+  there, would put a capture after a death, differs from the bird's capture on that day, or shares no
+  combination with a bird's existing captures and doesn't have `bands_changed`.
+- A bird that was stored before bands could change keeps its death and the days of its captures, and
+  each capture has its bands in both fields.
 - No route, including one that's added later, can drop two of a bird's records at once, edit a
   sighting, change two tables (seasons, birds and sightings) at once, or let anyone but its
   observer or a coordinator withdraw a sighting. That doesn't stop a new route from withdrawing many
@@ -156,13 +197,14 @@ is in its author's name.
 - Reading and checking requests, passing them and `MIN_RESIGHTINGS` to the proved functions, and
   writing the JSON.
 - That the routes for sightings and seasons save or remove just the one that was asked for.
-- `/birds`, `/seasons`, `same_bands_as`, which sightings are on a page or pass its filter, and picking
+- `/birds`, `/seasons`, `same_bands_as`, which sightings are on a page or pass `?status=`, and picking
   one season out of `/estimates`.
 - Who may call each route, requests that race, and that acknowledged records survive crashes and disk
   faults.
 - `DEMOTE` and `POST /password`, and that no earlier token works after either. The compiler does check
   that no route uses the operator's power over every account.
-- That the estimates find the truth on simulated islands.
+- That the estimates find the truth on simulated islands, and that survival stays within 0.02 of it
+  when 5% of banded birds lose a band each year.
 
 One test posts and withdraws drawn records, moves seasons and crashes the server, and after each step
 compares what it serves with the plain model in src/notebook.tests. Another, in

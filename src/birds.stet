@@ -1,4 +1,5 @@
-// What banders have recorded of one bird, and when it could have been alive.
+// What banders have recorded of one bird, when it could have been alive, and what it could have
+// been wearing.
 import json { Json }
 import time { Date }
 import server/store
