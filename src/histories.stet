@@ -67,6 +67,16 @@ pub fn build(seasons: [Season], roster: Roster, sightings: [Sighting]) -> List<H
   claim every at in 0..result.size { has_banders_records(result[at], roster.birds[at], seasons) }
 
   sighted_on = days_sighted(roster, sightings)
+
+  // A bird has a day in a season just when one of that season's sightings is credited to it.
+  prove every at, days in sighted_on {
+    every season in seasons {
+      days.any(day => season.includes(day)) == any sighting in sightings {
+        season.includes(sighting.date) and could_only_be(roster.birds, at, sighting)
+      }
+    }
+  }
+
   List.filled_by(roster.birds.size, at => history_of(roster.birds[at], sighted_on[at], seasons))
 }
 
