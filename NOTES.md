@@ -1,7 +1,11 @@
 # Notes
 
 ## Open questions for the owner
-None.
+- May `population_low` be less than the birds that are known to have been alive? The ticket makes it
+  P less the margin, but also the smallest population that the records make likely, and rule 5 allows
+  no population under `seen` plus `missed`. With 100 birds seen and P = 100, the formula can give 54,
+  and under a small `MIN_RESIGHTINGS` it can be negative. Taken as no: it stops at `seen` plus `missed`.
+  That changes none of the ticket's cases, and never changes `population_high`.
 
 ## Rules that must always hold
 1. A bird counts once per season, however often it's seen. However often its bands change, it has one
@@ -11,7 +15,7 @@ None.
 3. No bird is seen before it was banded, or after it died.
 4. A season with too few resightings says so, and gives only its counts.
 5. The estimates are Jolly-Seber's, and neither population is ever less than the birds that were seen
-   in its season, or in seasons on both sides of it (`seen` plus `missed`).
+   in its season, or in seasons on both sides of it (`seen` plus `missed`). Nor is `population_low`.
 6. What's credited and counted depends only on the records that are stored now, and not on the order
    in which they were posted, or on any that was withdrawn.
 7. A record that was acknowledged is never lost, and only someone with the right role changes it.
@@ -23,6 +27,8 @@ None.
     even after a restart.
 11. A bird is a candidate for a sighting exactly when, on that day, it could have been alive and wearing
     a combination that the sighting fits.
+12. A season has `population_low` and `population_high` exactly when it has `population`, which is
+    never outside them. They play no part in its `status` or `reason`.
 
 ## Other rules
 - A season is a range of days, and no day is in two.
