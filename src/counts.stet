@@ -11,7 +11,7 @@ pub data Counts {
   missed: Size,      // z: birds seen both earlier and later, but not in this season
   caught: Size,      // c: birds caught in this season
   recaught: Size,    // k: the caught birds that were seen in an earlier season
-} where resighted <= seen, recaught <= caught, seen_again <= released <= seen
+} where resighted <= seen, recaught <= caught <= seen, seen_again <= released <= seen
 
 pub Counts is Json
 

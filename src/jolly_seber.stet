@@ -1,13 +1,15 @@
 // The estimators of Jolly (1965). With a season's counts lettered as in counts.stet:
 //
 //     banded birds alive     M = m + R z / r
-//     population             c M / k
+//     population             P = c M / k
+//     its variance           V = P (P - c) [(M - m + R) / M * (1/r - 1/R) + 1/k - 1/c]
 //     from all records       N = n M / m
 //     survival               M / (M' - m' + R'), where ' is the season before
 //
 // Seber's small-sample version, which adds 1 to several counts, isn't used, because it can give a
 // population below the number of birds that were seen. The minimum on m and r keeps the bias that
 // it corrects small. Each estimate is worked out as one exact fraction, and then rounded.
+import big { Integer }
 import ./counts { Counts }
 
 // The fewest resightings that an estimate may rest on.
@@ -18,7 +20,10 @@ pub type Survival = Decimal(3)
 // A season has the survival that leads into it, and not out of it. All of its estimates then rest
 // on its own M, so a season with too few resightings has none.
 pub type Outcome = estimated(Estimate) | too_few(Shortage)
-pub data Estimate { population: Int?, population_from_all_records: Int, survival: Survival? }
+pub data Estimate { population: Population?, population_from_all_records: Int, survival: Survival? }
+
+// An estimate, and the ends of its 95% range.
+pub data Population { birds: Int, low: Int, high: Int }
 
 // The count that's below the minimum.
 pub type Shortage = resighted | seen_again
@@ -26,7 +31,7 @@ pub type Shortage = resighted | seen_again
 pub fn estimate(previous: Counts?, counts: Counts, minimum: Minimum) -> Outcome {
   claim (result is :too_few(_)) == (counts.resighted < minimum or counts.seen_again < minimum)
   claim if result is :estimated(found) {
-    is_population_from_captures(found.population, counts, minimum)
+    is_population_from_captures(found.population?.birds, counts, minimum)
       and is_population_from_all_records(found.population_from_all_records, counts)
       and is_survival(found.survival, previous, counts, minimum)
   }
@@ -36,8 +41,8 @@ pub fn estimate(previous: Counts?, counts: Counts, minimum: Minimum) -> Outcome 
     found.population_from_all_records >= counts.seen + counts.missed
   }
 
-  claim if result is :estimated(found) and found.population is some(birds) {
-    birds >= counts.seen + counts.missed
+  claim if result is :estimated(found) and found.population is some(given) {
+    given.birds >= counts.seen + counts.missed
   }
 
   // No birds are invented when none is known to have been missed.
@@ -49,7 +54,7 @@ pub fn estimate(previous: Counts?, counts: Counts, minimum: Minimum) -> Outcome 
   if counts.seen_again < minimum { return :too_few(:seen_again) }
 
   :estimated(Estimate {
-    population: if counts.recaught >= minimum { population_from_captures(counts) } else { none },
+    population: if counts.recaught >= minimum { population_with_range(counts) } else { none },
     population_from_all_records: population_from_all_records(counts),
     survival: if previous is some(earlier) and earlier.seen_again >= minimum {
       survival(earlier, counts)
@@ -130,6 +135,35 @@ fn population_from_captures(counts: Counts) -> Int {
   max(scaled_up, counts.seen + counts.missed)
 }
 
+fn population_with_range(counts: Counts) -> Population {
+  require counts.resighted > 0, counts.recaught > 0, counts.seen_again > 0
+
+  birds = population_from_captures(counts)
+  margin = margin_of_error(birds, counts)
+  Population { birds, low: birds - margin, high: birds + margin }
+}
+
+// 1.96 times the square root of V. Its fraction can outgrow an i128 in a study of 20,000 birds.
+fn margin_of_error(birds: Int, counts: Counts) -> Int {
+  require counts.resighted > 0, counts.recaught > 0, counts.seen_again > 0, birds >= counts.caught
+
+  // The bracket has a part for chance in which birds were seen again, and one for chance in which
+  // were caught. M - m + R is R (z + r) / r, so the first is (z + r) (R - r) / (M r r).
+  seen_again_part =
+    Integer.from_int(counts.missed + counts.seen_again).mul_int(counts.released - counts.seen_again)
+  divisor = Integer.from_i128(banded_times_seen_again(counts)).mul_int(counts.seen_again)
+
+  // The second is (c - k) / (k c).
+  bracket = seen_again_part
+    .mul_int(counts.recaught)
+    .mul_int(counts.caught)
+    .add(divisor.mul_int(counts.caught - counts.recaught))
+  denominator = divisor.mul_int(counts.recaught).mul_int(counts.caught)
+
+  numerator = bracket.mul_int(birds).mul_int(birds - counts.caught)
+  nearest_root(numerator.mul_int(196 * 196), denominator.mul_int(100 * 100))
+}
+
 // Sampling error can put this above 1. It isn't capped, since that would bias an average of
 // seasons.
 fn survival(earlier: Counts, later: Counts) -> Survival {
@@ -151,4 +185,13 @@ fn nearest(numerator: i128, denominator: i128) -> Int {
   claim is_nearest(result, numerator, denominator)
 
   Int(numerator.div_round(denominator, :half_up) else never)
+}
+
+// The square root of a fraction, to the nearest whole number.
+fn nearest_root(numerator: Integer, denominator: Integer) -> Int {
+  require numerator.sign() >= 0, denominator.sign() > 0
+
+  quadrupled = numerator.mul_int(4).div_rem_floor(denominator) else never
+  twice_root = quadrupled.quotient.magnitude.sqrt().to_integer()
+  ((twice_root.to_int() else panic("the root doesn't fit in an Int")) + 1) / 2
 }

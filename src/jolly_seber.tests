@@ -49,7 +49,13 @@ test "a billion birds don't overflow" {
 test "the population from captures needs enough recaptures, and covers the birds known alive" {
   // M is 50 + 100 * 20 / 40, which is 100.
   sighted = counts(100, 50, 100, 40, 20)
-  cases: List<(Size, Size, Int?)> = [(60, 10, 600), (59, 9, none), (100, 50, 200), (10, 10, 120)]
+  cases: List<(Size, Size, Population?)> = [
+    (60, 10, Population { birds: 600, low: 237, high: 963 }),
+    (59, 9, none),
+    (100, 50, Population { birds: 200, low: 150, high: 250 }),
+    (10, 10, Population { birds: 120, low: 86, high: 154 }),
+  ]
+
   for (caught, recaught, expected) in cases {
     outcome = estimate(none, Counts { ..sighted, caught, recaught }, 10)
     expect outcome == :estimated(Estimate {
@@ -58,4 +64,20 @@ test "the population from captures needs enough recaptures, and covers the birds
       survival: none,
     })
   }
+}
+
+fn population_of(sighted: Counts, caught: Size, recaught: Size, minimum: Minimum) -> Population? {
+  :estimated(found) =
+    estimate(none, Counts { ..sighted, caught, recaught }, minimum) else return none
+  found.population
+}
+
+test "a range doesn't overflow, whether the birds are many or the recaptures are few" {
+  (billion, half) = (1_000_000_000, 500_000_000)
+  expect population_of(counts(billion, half, billion, half, billion), billion, half, 10)
+    == Population { birds: 5 * billion, low: 4_999_588_867, high: 5_000_411_133 }
+
+  // There are only 20,000 birds, but V is too large for an Int.
+  expect population_of(counts(13_333, 10, 13_333, 10, 6_667), 13_333, 10, 10)
+    == Population { birds: 11_851_865_163, low: 1_463_259_288, high: 22_240_471_038 }
 }

@@ -636,6 +636,120 @@ test "with too few recaptures, a season is partly estimated, and has no populati
   })
 }
 
+// ## The population's range
+
+fn sight_each(client: TestClient, first: Int, last: Int, year: Int) -> List<Text> {
+  var ids = List<Text>()
+  for bird in first..=last {
+    ids.push(sight(client, "{year}-03-01", bands_of(bird)).text_at("id"))
+  }
+
+  ids
+}
+
+// Of 100 birds banded in 2020, 40 are caught in that year, when 40 more are banded. The year after,
+// half of the first 40 are caught, and 20 that were missed.
+fn post_recaptures(year: Int = 2021, are_only_sighted: Bool = false) -> TestClient {
+  rosemary = open_seasons(last_year: 2023)
+  capture_each(rosemary, 1, 100, 2020)
+  if are_only_sighted {
+    _ = sight_each(rosemary, 1, 40, year)
+  } else {
+    capture_each(rosemary, 1, 40, year)
+  }
+
+  capture_each(rosemary, 101, 140, year)
+  for (first, last) in [(1, 20), (41, 60)] { capture_each(rosemary, first, last, year + 1) }
+  rosemary
+}
+
+// A season's result, which has to be the same on both routes.
+fn result_for(client: TestClient, year: Int) -> Reply {
+  found = client.get("/estimates/{year}")
+  expect client.get("/estimates").json_at("seasons.{year - 2020}") == found.body
+  found
+}
+
+fn range_in(found: Reply) -> (Int, Int, Int) {
+  (found.int_at("population_low"), found.int_at("population"), found.int_at("population_high"))
+}
+
+fn has_no_population(found: Reply) -> Bool {
+  [`"population"`, "population_low", "population_high"].all(field => not found.contains(field))
+}
+
+test "a population has a range, and a season with too few resightings has none" {
+  with_server(() => {
+    rosemary = post_recaptures()
+    found = result_for(rosemary, 2021)
+    expect found.text_at("status") == "estimated" and range_in(found) == (144, 240, 336)
+    for year in [2020, 2022, 2023] {
+      other = result_for(rosemary, year)
+      expect other.text_at("status") == "too_few_resightings" and has_no_population(other)
+    }
+  })
+}
+
+test "later sightings narrow the range, until they're withdrawn" {
+  with_server(() => {
+    rosemary = post_recaptures()
+    ids = sight_each(rosemary, 21, 40, 2022) + sight_each(rosemary, 61, 80, 2022)
+    expect range_in(result_for(rosemary, 2021)) == (174, 240, 306)
+
+    for id in ids { expect rosemary.delete("/sightings/{id}").status() == 204 }
+    expect range_in(result_for(rosemary, 2021)) == (144, 240, 336)
+    kill()
+    start([])
+    expect range_in(result_for(rosemary, 2021)) == (144, 240, 336)
+  })
+}
+
+test "the range takes the captures as its sample, and not all the birds seen" {
+  with_server(() => {
+    rosemary = post_recaptures()
+    _ = sight_each(rosemary, 81, 100, 2021)
+    found = result_for(rosemary, 2021)
+    expect found.int_at("counts.seen") == 100 and found.int_at("counts.caught") == 80
+    expect range_in(found) == (184, 320, 456)
+  })
+}
+
+test "only a death that capture caused changes the range" {
+  with_server(() => {
+    rosemary = post_recaptures()
+    report_deaths(rosemary, 101, 120, "2021-01-10", from_capture: true)
+    found = result_for(rosemary, 2021)
+    expect found.int_at("counts.released") == 60 and range_in(found) == (130, 200, 270)
+
+    report_deaths(rosemary, 101, 120, "2021-01-10")
+    expect range_in(result_for(rosemary, 2021)) == (144, 240, 336)
+  })
+}
+
+test "the population from all records has no range" {
+  with_server(() => {
+    found = result_for(post_recaptures(are_only_sighted: true), 2021)
+    expect found.text_at("status") == "partly_estimated" and has_no_population(found)
+    expect found.int_at("population_from_all_records") == 240
+  })
+}
+
+test "a season with no survival still has its population's range" {
+  with_server(() => {
+    found = result_for(post_recaptures(year: 2022), 2022)
+    expect found.text_at("status") == "partly_estimated"
+    expect not found.contains("survival_from_previous") and range_in(found) == (144, 240, 336)
+  })
+}
+
+test "when every bird is caught, the range is just the population" {
+  with_server(() => {
+    rosemary = open_seasons(last_year: 2023)
+    for year in 2020..=2022 { capture_each(rosemary, 1, 20, year) }
+    expect range_in(result_for(rosemary, 2021)) == (20, 20, 20)
+  })
+}
+
 // ## Bands that are lost or replaced
 
 const original = "red blue metal green"

@@ -227,6 +227,14 @@ fn Counts.banded_alive(self) -> F64 {
   F64(@resighted) + F64(@released * @missed) / F64(@seen_again)
 }
 
+fn Counts.variance(self, population: F64) -> F64 {
+  banded = @banded_alive()
+  bracket = (banded - F64(@resighted) + F64(@released)) / banded * (
+    1.0 / F64(@seen_again) - 1.0 / F64(@released)
+  ) + (1.0 / F64(@recaught) - 1.0 / F64(@caught))
+  population * (population - F64(@caught)) * bracket
+}
+
 // A half rounds up, even if the floats left it a hair short.
 fn nearest(number: F64) -> Int {
   (number + 1e-9).round().to_int() else panic("it isn't finite")
@@ -239,6 +247,8 @@ pub data Estimate is Json {
   status: Text,
   counts: Counts,
   population: Int? = none,
+  population_low: Int? = none,
+  population_high: Int? = none,
   population_from_all_records: Int? = none,
   survival_from_previous: Survival? = none,
 }
@@ -253,7 +263,11 @@ pub fn Notebook.estimate(self, at: Size, minimum: Int) -> Estimate {
   found.population_from_all_records = nearest(F64(counts.seen) * banded / F64(counts.resighted))
   if counts.recaught >= minimum {
     scaled_up = nearest(F64(counts.caught) * banded / F64(counts.recaught))
-    found.population = max(scaled_up, counts.seen + counts.missed)
+    population = max(scaled_up, counts.seen + counts.missed)
+    margin = nearest(1.96 * counts.variance(F64(population)).sqrt())
+    found.population = population
+    found.population_low = population - margin
+    found.population_high = population + margin
   }
 
   previous = @counts(at - 1)

@@ -81,6 +81,8 @@ data SeasonResult is Json {
   status: Status,
   counts: Counts,
   population: Int? = none,
+  population_low: Int? = none,
+  population_high: Int? = none,
   population_from_all_records: Int? = none,
   survival_from_previous: Survival? = none,
   reason: Text? = none,
@@ -94,7 +96,7 @@ fn describe(season: Str, counts: Counts, outcome: Outcome, minimum: Minimum) -> 
     :too_few(_) => result.population is none
       and result.population_from_all_records is none
       and result.survival_from_previous is none
-    :estimated(found) => result.population == found.population
+    :estimated(found) => result.population == found.population?.birds
       and result.population_from_all_records == found.population_from_all_records
       and result.survival_from_previous == found.survival
   }
@@ -111,7 +113,9 @@ fn describe(season: Str, counts: Counts, outcome: Outcome, minimum: Minimum) -> 
         season,
         status: if reason is none { :estimated } else { :partly_estimated },
         counts,
-        population: found.population,
+        population: found.population?.birds,
+        population_low: found.population?.low,
+        population_high: found.population?.high,
         population_from_all_records: found.population_from_all_records,
         survival_from_previous: found.survival,
         reason,
