@@ -135,12 +135,14 @@ fn population_from_captures(counts: Counts) -> Int {
   max(scaled_up, counts.seen + counts.missed)
 }
 
+// The margin can reach below the birds that are known to have been alive, and even below zero. The
+// records rule those populations out, so the range stops short of them.
 fn population_with_range(counts: Counts) -> Population {
   require counts.resighted > 0, counts.recaught > 0, counts.seen_again > 0
 
   birds = population_from_captures(counts)
   margin = margin_of_error(birds, counts)
-  Population { birds, low: birds - margin, high: birds + margin }
+  Population { birds, low: max(birds - margin, counts.seen + counts.missed), high: birds + margin }
 }
 
 // 1.96 times the square root of V. Its fraction can outgrow an i128 in a study of 20,000 birds.

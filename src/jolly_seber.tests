@@ -53,7 +53,7 @@ test "the population from captures needs enough recaptures, and covers the birds
     (60, 10, Population { birds: 600, low: 237, high: 963 }),
     (59, 9, none),
     (100, 50, Population { birds: 200, low: 150, high: 250 }),
-    (10, 10, Population { birds: 120, low: 86, high: 154 }),
+    (10, 10, Population { birds: 120, low: 120, high: 154 }),
   ]
 
   for (caught, recaught, expected) in cases {
@@ -80,4 +80,13 @@ test "a range doesn't overflow, whether the birds are many or the recaptures are
   // There are only 20,000 birds, but V is too large for an Int.
   expect population_of(counts(13_333, 10, 13_333, 10, 6_667), 13_333, 10, 10)
     == Population { birds: 11_851_865_163, low: 1_463_259_288, high: 22_240_471_038 }
+}
+
+test "a range doesn't reach below the birds known alive" {
+  // The margin is 46.
+  expect population_of(counts(100, 50, 100, 50, 0), 20, 10, 10)
+    == Population { birds: 100, low: 100, high: 146 }
+
+  // The margin is 20, which is more than the population.
+  expect population_of(counts(3, 2, 3, 1, 1), 2, 1, 1) == Population { birds: 10, low: 4, high: 30 }
 }

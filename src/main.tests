@@ -486,6 +486,9 @@ test "a bird that's missed and then reappears raises the estimates" {
 
     // One of the two birds caught was already banded, so this is twice M.
     expect middle.int_at("population") == 10
+
+    // The margin is 20, but three birds were seen, and a fourth was missed.
+    expect middle.int_at("population_low") == 4 and middle.int_at("population_high") == 30
   })
 }
 

@@ -266,7 +266,7 @@ pub fn Notebook.estimate(self, at: Size, minimum: Int) -> Estimate {
     population = max(scaled_up, counts.seen + counts.missed)
     margin = nearest(1.96 * counts.variance(F64(population)).sqrt())
     found.population = population
-    found.population_low = population - margin
+    found.population_low = max(population - margin, counts.seen + counts.missed)
     found.population_high = population + margin
   }
 
