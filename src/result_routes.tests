@@ -191,18 +191,29 @@ fn pooled_results(
 
 fn mean(values: [Int]) -> Int { values.sum() / values.size }
 
+// Of 60 ranges at 95%, 57 should hold the truth, and fewer than 53 would once in 100 times.
+fn ranges_with_truth(results: [SeasonResult]) -> Int {
+  results.count(
+    found => found.population_low is some(low)
+      and found.population_high is some(high)
+      and low <= 2_000 <= high
+  )
+}
+
 test "the estimates find a simulated island's truth, though most of its birds are missed" {
   results = pooled_results(percent_caught: 30, percent_sighted: 0)
   expect results.count(found => found.status is :estimated) == 60
   expect results.all(found => found.counts.seen < 700)
   expect 1_940 <= mean(results.filter_map(found => found.population)) <= 2_060
   expect results.all(found => found.population_from_all_records == found.population)
+  expect ranges_with_truth(results) >= 53
   expect 680 <= mean(results.filter_map(found => found.survival_from_previous?.units)) <= 720
 }
 
 test "sightings, which reach only banded birds, bias only the population from all records" {
   results = pooled_results(percent_caught: 20, percent_sighted: 60)
   expect mean(results.filter_map(found => found.population_from_all_records)) < 1_100
+  expect ranges_with_truth(results) >= 53
   expect 1_940 <= mean(results.filter_map(found => found.population)) <= 2_060
   expect 680 <= mean(results.filter_map(found => found.survival_from_previous?.units)) <= 720
 }

@@ -3,6 +3,7 @@
 // Each of 40 seasons bands 500 birds. Three fifths of them are never seen again. The rest are
 // sighted two seasons later, and half of those in the season between as well, three times in each.
 // Every other bird wears only a metal band when it's caught, and is released with its colors.
+// Only one season has recaptures, all of birds that it also has sightings of.
 import exec
 import json { Json }
 import settings
@@ -52,9 +53,13 @@ fn post_season(api: web.Client, year: Int) {
   _ = api.request("/seasons/{year}", web.Request { method: "PUT", body: :json(days) })
 }
 
+fn bands_of(number: Int) -> List<Text> {
+  List.filled_by(4, place => colors[number / colors.size.pow(place) % colors.size])
+}
+
 fn post_bird(api: web.Client, number: Int) {
   year = first_year + number / birds_per_season
-  bands = List.filled_by(4, place => colors[number / colors.size.pow(place) % colors.size])
+  bands = bands_of(number)
   capture = json.object().put("bird", "{number}").put("date", "{year}-02-01")
   metal_only: List<Text> = ["bare", "bare", "metal", "bare"]
   body = if number % 2 == 0 {
@@ -77,10 +82,21 @@ fn post_bird(api: web.Client, number: Int) {
   }
 }
 
+// Catches the 100 birds of 2000 that are sighted in 2001.
+fn post_recaptures(api: web.Client) {
+  first = (2000 - first_year) * birds_per_season
+  for number in first..first + birds_per_season by 5 {
+    capture = json.object().put("bird", "{number}").put("date", "2001-02-01")
+    _ = api.post("/captures", :json(capture.put("bands", bands_of(number)).finish()))
+  }
+}
+
 type Survival = Decimal(3)
 
 data SeasonResult is Json {
   population: Int?,
+  population_low: Int?,
+  population_high: Int?,
   population_from_all_records: Int,
   survival_from_previous: Survival,
 }
@@ -95,11 +111,23 @@ fn check_results(api: web.Client) {
   // n and R are 800, m and r are 300, and z is 100, so M is 566.7. No bird is recaught.
   expected = SeasonResult {
     population: none,
+    population_low: none,
+    population_high: none,
     population_from_all_records: 1_511,
     survival_from_previous: 0.531,
   }
 
   if api.get_json<SeasonResult>("/estimates/2000") != expected { panic("an estimate is wrong") }
+
+  // The next season has the same counts, except that c is 600 and k is 100. So V is 116,667.
+  ranged = SeasonResult {
+    ..expected,
+    population: 3_400,
+    population_low: 2_731,
+    population_high: 4_069,
+  }
+
+  if api.get_json<SeasonResult>("/estimates/2001") != ranged { panic("a range is wrong") }
 
   rows = api.get_json<HistoryTable>("/histories").birds
   if rows.size != season_count * birds_per_season { panic("a bird is lost") }
@@ -127,6 +155,7 @@ fn main() {
     number => post_bird(api, number),
   )
 
+  post_recaptures(api)
   _ = exec.stop(server, :kill, 0s)
   server = start()
   check_results(api)
