@@ -84,6 +84,58 @@ pub proof fn counts_match_records(
       and histories[bird].caught_in.has(at) == state.was_caught(id, season)
       and (histories[bird].lost_in == at) == state.was_lost(id, season)
   }
+
+  counts_agree(histories, ids, history => history.seen_in.has(at), id => state.was_seen(id, season))
+  counts_agree(
+    histories,
+    ids,
+    history => history.caught_in.has(at),
+    id => state.was_caught(id, season),
+  )
+  counts_agree(
+    histories,
+    ids,
+    history => history.seen_in.has(at) and has_earlier(history, at),
+    id => state.was_seen(id, season) and was_seen_before(state, id, calendar, at),
+  )
+  counts_agree(
+    histories,
+    ids,
+    history => history.caught_in.has(at) and has_earlier(history, at),
+    id => state.was_caught(id, season) and was_seen_before(state, id, calendar, at),
+  )
+  counts_agree(
+    histories,
+    ids,
+    history => history.seen_in.has(at) and history.lost_in != at,
+    id => state.was_seen(id, season) and not state.was_lost(id, season),
+  )
+  counts_agree(
+    histories,
+    ids,
+    history => history.seen_in.has(at) and history.lost_in != at and has_later(history, at),
+    id => state.was_seen(id, season)
+      and not state.was_lost(id, season)
+      and was_seen_after(state, id, calendar, at),
+  )
+  counts_agree(
+    histories,
+    ids,
+    history => not history.seen_in.has(at) and has_earlier(history, at) and has_later(history, at),
+    id => not state.was_seen(id, season)
+      and was_seen_before(state, id, calendar, at)
+      and was_seen_after(state, id, calendar, at),
+  )
+}
+
+proof fn counts_agree(
+  histories: [History],
+  ids: [Text],
+  f: fn(History) -> Bool,
+  g: fn(Text) -> Bool,
+) {
+  require ids.size == histories.size, every bird, id in ids { f(histories[bird]) == g(id) }
+  claim histories.count(f) == ids.count(g)
 }
 
 proof fn other_seasons_match(

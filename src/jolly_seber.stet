@@ -36,6 +36,10 @@ pub fn estimate(previous: Counts?, counts: Counts, minimum: Minimum) -> Outcome 
       and is_survival(found.survival, previous, counts, minimum)
   }
 
+  claim if result is :estimated(found) and found.population is some(given) {
+    is_range(given.low, given.birds, given.high, counts)
+  }
+
   // Neither population is ever less than the birds whose histories show that they were alive.
   claim if result is :estimated(found) {
     found.population_from_all_records >= counts.seen + counts.missed
@@ -91,6 +95,34 @@ pub spec fn is_population_from_captures(given: Int?, counts: Counts, minimum: In
   counts.recaught >= minimum and is_nearest(birds, max(scaled_up, known_alive), denominator)
 }
 
+spec fn is_nearest_root(rounded: Int, numerator: Int, denominator: Int) -> Bool {
+  (below, above) = (2 * rounded - 1, 2 * rounded + 1)
+  rounded >= 0
+    and (rounded == 0 or below * below * denominator <= 4 * numerator)
+    and 4 * numerator <= above * above * denominator
+}
+
+// V's numerator and denominator, with each term of its bracket put over M r r R k c.
+spec fn exact_variance(birds: Int, counts: Counts) -> (Int, Int) {
+  (m, released, r) = (counts.resighted, counts.released, counts.seen_again)
+  (c, k, banded_times_r) = (counts.caught, counts.recaught, exact_banded_times_seen_again(counts))
+  bracket = (banded_times_r - m * r + released * r) * (released - r) * k * c
+    + banded_times_r * r * released * (c - k)
+  (birds * (birds - c) * bracket, banded_times_r * r * released * k * c)
+}
+
+// The margin is 1.96 times the square root of V, to the nearest bird.
+spec fn is_margin(margin: Int, birds: Int, counts: Counts) -> Bool {
+  (numerator, denominator) = exact_variance(birds, counts)
+  is_nearest_root(margin, 196 * 196 * numerator, 100 * 100 * denominator)
+}
+
+// The ends are the margin away from P, except that the low one is never less than n + z.
+pub spec fn is_range(low: Int, birds: Int, high: Int, counts: Counts) -> Bool {
+  margin = high - birds
+  is_margin(margin, birds, counts) and low == max(birds - margin, counts.seen + counts.missed)
+}
+
 // It's given just if r' reaches the minimum. It's then M / (M' - m' + R'), to the nearest
 // thousandth.
 pub spec fn is_survival(given: Survival?, previous: Counts?, counts: Counts, minimum: Int) -> Bool {
@@ -139,6 +171,8 @@ fn population_from_captures(counts: Counts) -> Int {
 // records rule those populations out, so the range stops short of them.
 fn population_with_range(counts: Counts) -> Population {
   require counts.resighted > 0, counts.recaught > 0, counts.seen_again > 0
+  claim is_population_from_captures(result.birds, counts, minimum: 1)
+  claim is_range(result.low, result.birds, result.high, counts)
 
   birds = population_from_captures(counts)
   margin = margin_of_error(birds, counts)
@@ -148,6 +182,7 @@ fn population_with_range(counts: Counts) -> Population {
 // 1.96 times the square root of V. Its fraction can outgrow an i128 in a study of 20,000 birds.
 fn margin_of_error(birds: Int, counts: Counts) -> Int {
   require counts.resighted > 0, counts.recaught > 0, counts.seen_again > 0, birds >= counts.caught
+  claim is_margin(result, birds, counts)
 
   // The bracket has a part for chance in which birds were seen again, and one for chance in which
   // were caught. M - m + R is R (z + r) / r, so the first is (z + r) (R - r) / (M r r).
@@ -163,7 +198,23 @@ fn margin_of_error(birds: Int, counts: Counts) -> Int {
   denominator = divisor.mul_int(counts.recaught).mul_int(counts.caught)
 
   numerator = bracket.mul_int(birds).mul_int(birds - counts.caught)
-  nearest_root(numerator.mul_int(196 * 196), denominator.mul_int(100 * 100))
+  margin = nearest_root(numerator.mul_int(196 * 196), denominator.mul_int(100 * 100))
+
+  // The claim's fraction is this one, with R above and below.
+  prove exact_variance(birds, counts).0 == numerator.value() * counts.released
+  prove exact_variance(birds, counts).1 == denominator.value() * counts.released
+  proof root_ignores_common_factor(
+    margin,
+    196 * 196 * numerator.value(),
+    100 * 100 * denominator.value(),
+    counts.released,
+  )
+  margin
+}
+
+proof fn root_ignores_common_factor(rounded: Int, numerator: Int, denominator: Int, factor: Int) {
+  require factor > 0, is_nearest_root(rounded, numerator, denominator)
+  claim is_nearest_root(rounded, numerator * factor, denominator * factor)
 }
 
 // Sampling error can put this above 1. It isn't capped, since that would bias an average of
@@ -192,8 +243,19 @@ fn nearest(numerator: i128, denominator: i128) -> Int {
 // The square root of a fraction, to the nearest whole number.
 fn nearest_root(numerator: Integer, denominator: Integer) -> Int {
   require numerator.sign() >= 0, denominator.sign() > 0
+  claim is_nearest_root(result, numerator.value(), denominator.value())
 
   quadrupled = numerator.mul_int(4).div_rem_floor(denominator) else never
-  twice_root = quadrupled.quotient.magnitude.sqrt().to_integer()
-  ((twice_root.to_int() else panic("the root doesn't fit in an Int")) + 1) / 2
+  (floor_root(quadrupled.quotient) + 1) / 2
+}
+
+// The library's square root isn't proved, so this checks its answer.
+fn floor_root(square: Integer) -> Int {
+  claim result >= 0 and result * result <= square.value() < (result + 1) * (result + 1)
+
+  root = square.magnitude.sqrt().to_integer().to_int() else panic("the root doesn't fit in an Int")
+  is_right = Integer.from_int(root).mul_int(root).compare(square) <= 0
+    and Integer.from_int(root + 1).mul_int(root + 1).compare(square) > 0
+  if not is_right { panic("the square root is wrong") }
+  root
 }

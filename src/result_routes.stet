@@ -101,6 +101,12 @@ fn describe(season: Str, counts: Counts, outcome: Outcome, minimum: Minimum) -> 
       and result.survival_from_previous == found.survival
   }
 
+  claim match outcome {
+    :too_few(_) => result.population_low is none and result.population_high is none
+    :estimated(found) => result.population_low == found.population?.low
+      and result.population_high == found.population?.high
+  }
+
   match outcome {
     :too_few(shortage) => {
       reason =
@@ -165,6 +171,15 @@ spec fn follows_from_counts(found: SeasonResult, previous: Counts?, minimum: Int
     and found.status is not :too_few_resightings
 }
 
+// A result has both ends of a range just when it has a population, and they're Jolly's.
+spec fn has_its_range(found: SeasonResult) -> Bool {
+  birds =
+    found.population else return found.population_low is none and found.population_high is none
+  found.population_low is some(low)
+    and found.population_high is some(high)
+    and jolly_seber.is_range(low, birds, high, found.counts)
+}
+
 // A result says `estimated` just when it has every estimate, and otherwise gives a reason.
 spec fn explains_what_is_withheld(found: SeasonResult) -> Bool {
   is_full = found.population is not none
@@ -182,9 +197,21 @@ spec fn is_fair_sample(counts: Counts, birds: Int, banded: Int) -> Bool {
     and counts.seen + counts.missed <= birds
 }
 
+proof fn fair_sample_gives_truth(counts: Counts, birds: Int, banded: Int, given: Int) {
+  require is_fair_sample(counts, birds, banded), counts.seen_again > 0
+  require jolly_seber.is_population_from_captures(given, counts, minimum: 1)
+  claim given == birds
+
+  prove counts.resighted * counts.seen_again + counts.released * counts.missed
+    == banded * counts.seen_again
+  prove counts.caught * (banded * counts.seen_again)
+    == birds * (counts.recaught * counts.seen_again)
+}
+
 fn season_result(season: Str, previous: Counts?, counts: Counts, minimum: Minimum) -> SeasonResult {
   claim result.season == season and result.counts == counts
   claim follows_from_counts(result, previous, minimum)
+  claim has_its_range(result)
   claim explains_what_is_withheld(result)
 
   // Neither population is ever less than the birds whose histories show that they were alive.
@@ -193,9 +220,20 @@ fn season_result(season: Str, previous: Counts?, counts: Counts, minimum: Minimu
     birds >= counts.seen + counts.missed
   }
 
+  // A range never leaves out its own population, or suggests fewer birds than are known alive.
+  claim if result.population is some(birds) {
+    result.population_low is some(low)
+      and result.population_high is some(high)
+      and counts.seen + counts.missed <= low <= birds <= high
+  }
+
   // Sightings reach only banded birds, but however many there are, they don't bias the population.
   claim every birds: Int, banded: Int {
     if is_fair_sample(counts, birds, banded) and result.population is some(given) { given == birds }
+  } by {
+    if is_fair_sample(counts, birds, banded) and result.population is some(given) {
+      fair_sample_gives_truth(counts, birds, banded, given)
+    }
   }
 
   describe(season, counts, jolly_seber.estimate(previous, counts, minimum), minimum)
@@ -214,6 +252,7 @@ fn season_results(state: State, minimum: Minimum) -> List<SeasonResult> {
     follows_from_counts(found, result.get(at - 1)?.counts, minimum)
   }
 
+  claim every found in result { has_its_range(found) }
   claim every found in result { explains_what_is_withheld(found) }
 
   study = state.study()
