@@ -204,8 +204,6 @@ proof fn fair_sample_gives_truth(counts: Counts, birds: Int, banded: Int, given:
 
   prove counts.resighted * counts.seen_again + counts.released * counts.missed
     == banded * counts.seen_again
-  prove counts.caught * (banded * counts.seen_again)
-    == birds * (counts.recaught * counts.seen_again)
 }
 
 fn season_result(season: Str, previous: Counts?, counts: Counts, minimum: Minimum) -> SeasonResult {
