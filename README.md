@@ -144,6 +144,21 @@ three of these, and else `partly_estimated`, with a `reason`. M = m + Rz/r is th
   out the birds that were seen in the earlier season and died from capture in it. If r′ is under the
   minimum, it's left out.
 
+### The population's range
+
+A season that has `population` also has `population_low` and `population_high`, the smallest and the
+largest population that the records make likely, at 95%. They come from Jolly's variance, with captures
+as the sample, where P is the `population` that's shown, and M isn't rounded:
+
+    V = P (P − c) [ (M − m + R) / M × (1/r − 1/R) + 1/k − 1/c ]
+
+The margin is 1.96 times the square root of V, to the nearest bird. `population_high` is P plus the
+margin. `population_low` is P less the margin, or n + z if that's more, since that many birds are known
+to have been alive. They play no part in `status` or `reason`, and the other two estimates have no range.
+
+**The range allows only for chance in which birds were caught and seen,** and not for bands that were
+misread or lost.
+
 ## What's checked
 
 **Proved of the results,** from the stored records to the values that the replies are written from:
@@ -169,6 +184,9 @@ three of these, and else `partly_estimated`, with a `reason`. M = m + Rz/r is th
   record from outside every season, shows to have been alive.
 - A season's result says `estimated` exactly when it has all three estimates, and has a `reason` exactly
   when it doesn't. The reason's words are only tested.
+- A season's result has both ends of the range exactly when it has `population`, which is never outside
+  them. They're the formula's, to the nearest bird, and the low end is never less than n + z. The
+  square root comes from a library, and is checked on every call.
 - If the net caught just the same share of the banded birds as of all birds, and the missed birds
   reappeared at just the rate of the released ones, then any `population` is the true number, however
   many birds were sighted.
@@ -205,6 +223,8 @@ is in its author's name.
   that no route uses the operator's power over every account.
 - That the estimates find the truth on simulated islands, and that survival stays within 0.02 of it
   when 5% of banded birds lose a band each year.
+- That the range holds the true population about 95% of the time. On those islands, with no bands lost,
+  it does in 112 of 120 seasons.
 
 One test posts and withdraws drawn records, moves seasons and crashes the server, and after each step
 compares what it serves with the plain model in src/notebook.tests. Another, in
