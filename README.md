@@ -135,8 +135,10 @@ If m or r is under `MIN_RESIGHTINGS`, as it always is in the first season and th
 is `too_few_resightings`, with a `reason` and no estimates. Otherwise it's `estimated` if it has all
 three of these, and else `partly_estimated`, with a `reason`. M = m + Rz/r is the banded birds alive.
 
-- **`population`**, cM/k, or n + z if that's more. Sightings don't bias it, but it needs banders to post
-  every recapture. If k is under the minimum, it's left out.
+- **`population`**, cM/k, or n + z if that's more. It needs banders to post every recapture. Sightings
+  don't bias it, so long as every banded bird is as easy to identify as the rest. If many share a
+  combination, as when they wear only metal, sightings make it and survival run low. If k is under the
+  minimum, it's left out.
 - **`population_from_all_records`**, nM/m. It runs low when many records are sightings, since those
   reach only banded birds, so it's no substitute for a `population` that's left out.
 - **`survival_from_previous`**, M/(M′ − m′ + R′), where ′ is the season before. It covers the whole
@@ -171,42 +173,47 @@ misread or lost.
 - `?bird=` lists no sighting that the bird isn't a candidate for. That it misses none is only tested.
 - Every stored bird has one history. It has a season exactly when the bird was caught, or credited with
   a sighting, from that season's first day through its last.
-- No history has a season that ended before the bird's banding or began after its death, and none
-  depends on the order or the repeats of the records, or on one that was withdrawn.
-- `/estimates` has every season, by date, and all seven counts are those of the table above. That
-  supposes that no two seasons overlap, which is proved of a new server and of every change to it.
+- No history has a season that ended before the bird's banding or began after its death.
+- A history depends only on which records are stored now, and not on their order or their repeats.
+  Order can still decide what gets stored: of two records that conflict, the second is refused, and a
+  second report of a death replaces the first.
+- No two seasons overlap. `/estimates` has every season, by date, and all seven counts are those of the
+  table above.
 - A death that capture didn't cause changes no count, and so no estimate, except by changing which
   sightings are credited.
 - A season's result says `too_few_resightings`, and has no estimates, exactly when m or r is under the
-  minimum. Otherwise the three estimates are given just when the list above says, and are its
-  formulas, to the nearest bird and thousandth. Neither population is ever less than n + z, the birds
-  whose histories show that they were alive. It can be less than the birds that a later death, or a
-  record from outside every season, shows to have been alive.
+  minimum. Otherwise each estimate is given exactly when "The estimates" says, and follows its formula,
+  to the nearest bird, or for survival the nearest thousandth.
 - A season's result says `estimated` exactly when it has all three estimates, and has a `reason` exactly
   when it doesn't. The reason's words are only tested.
 - A season's result has both ends of the range exactly when it has `population`, which is never outside
-  them. They're the formula's, to the nearest bird, and the low end is never less than n + z. The
-  square root comes from a library, and is checked on every call.
-- If the net caught just the same share of the banded birds as of all birds, and the missed birds
-  reappeared at just the rate of the released ones, then any `population` is the true number, however
-  many birds were sighted.
+  them. They follow the formula, to the nearest bird. Its square root isn't proved, but is checked on
+  every call.
+- Neither population, nor either end of the range, is ever less than n + z, the birds whose histories
+  show that they were alive. All four can be less than the birds that a later death, or a record from
+  outside every season, shows to have been alive.
+- Where `population` is given, it's the true number if the sample was perfectly fair. That means that
+  the net caught the same share of the birds from earlier seasons as of all birds, and that the missed
+  birds reappeared at the same rate as the released ones. Nothing checks that a real sample is fair.
 
 **Proved of the changes:**
-- Posting or withdrawing a capture or a death changes that record and no other. Once a request's role,
-  date and bands have been checked, it's refused exactly when it names a bird or a capture that isn't
-  there, would put a capture after a death, differs from the bird's capture on that day, or shares no
-  combination with a bird's existing captures and doesn't have `bands_changed`.
+- Posting or withdrawing a capture or a death changes that record and no other.
+- Once a request's role, date and bands have been checked, a bird's records refuse it in just these cases:
+  - A capture comes after the bird's death, or differs from its capture on that day.
+  - A capture shares no combination with those that the bird already has, and lacks `bands_changed`.
+  - A death comes before one of the bird's captures.
+  - A death or a withdrawal names a bird that isn't there, or a withdrawal names a capture that isn't.
 - A bird that was stored before bands could change keeps its death and the days of its captures, and
   each capture has its bands in both fields.
 - No route, including one that's added later, can drop two of a bird's records at once, edit a
   sighting, change two tables (seasons, birds and sightings) at once, or let anyone but its
   observer or a coordinator withdraw a sighting. That doesn't stop a new route from withdrawing many
   sightings at once, or one record from each of many birds.
-- No change builds the roster that sightings are resolved against, which would keep other writers
-  waiting. That a capture's `same_bands_as` is kept out of its change too is only tested.
+- Saving a record never keeps other writers waiting while the birds are gathered to match a sighting.
+  The same for finding a capture's `same_bands_as` is only tested.
 
-The proofs take the store's word for its tables and indexes, and don't rule out a panic or a request
-that runs out of time.
+The proofs assume that the store's tables and indexes work, and don't rule out a request that crashes
+or runs out of time.
 
 **Checked on every change, and not proved:** that its author has the role for it, and that a sighting
 is in its author's name.
@@ -214,15 +221,16 @@ is in its author's name.
 **Only tested:**
 - Reading and checking requests, passing them and `MIN_RESIGHTINGS` to the proved functions, and
   writing the JSON.
-- That the routes for sightings and seasons save or remove just the one that was asked for.
+- That the routes for sightings and seasons save or remove just the one that was asked for, and that
+  the reply to `POST /sightings` has the right candidates.
 - `/birds`, `/seasons`, `same_bands_as`, which sightings are on a page or pass `?status=`, and picking
   one season out of `/estimates`.
 - Who may call each route, requests that race, and that acknowledged records survive crashes and disk
   faults.
 - `DEMOTE` and `POST /password`, and that no earlier token works after either. The compiler does check
   that no route uses the operator's power over every account.
-- That the estimates find the truth on simulated islands, and that survival stays within 0.02 of it
-  when 5% of banded birds lose a band each year.
+- That the estimates find the truth on simulated islands, where each bird is given its own combination,
+  and that survival stays within 0.02 of it when 5% of banded birds lose a band each year.
 - That the range holds the true population about 95% of the time. On those islands, with no bands lost,
   it does in 112 of 120 seasons.
 
