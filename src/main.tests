@@ -667,9 +667,9 @@ fn post_recaptures(year: Int = 2021, are_only_sighted: Bool = false) -> TestClie
 }
 
 // A season's result, which has to be the same on both routes.
-fn result_for(client: TestClient, year: Int) -> Reply {
-  found = client.get("/estimates/{year}")
-  expect client.get("/estimates").json_at("seasons.{year - 2020}") == found.body
+fn result_for(client: TestClient, year: Int, query: Str = "") -> Reply {
+  found = client.get("/estimates/{year}{query}")
+  expect client.get("/estimates{query}").json_at("seasons.{year - 2020}") == found.body
   found
 }
 
@@ -750,6 +750,86 @@ test "when every bird is caught, the range is just the population" {
     rosemary = open_seasons(last_year: 2023)
     for year in 2020..=2022 { capture_each(rosemary, 1, 20, year) }
     expect range_in(result_for(rosemary, 2021)) == (20, 20, 20)
+  })
+}
+
+// ## Estimates from captures alone
+
+// Of 100 birds banded in 2020, the net catches both halves alike, but only the first is sighted.
+fn post_uneven_sightings() -> TestClient {
+  rosemary = open_seasons(last_year: 2023)
+  capture_each(rosemary, 1, 100, 2020)
+  for (first, last) in [(1, 20), (51, 70), (101, 140)] { capture_each(rosemary, first, last, 2021) }
+  for (first, last) in [(1, 10), (21, 35), (51, 60), (71, 85), (101, 120)] {
+    capture_each(rosemary, first, last, 2022)
+  }
+
+  for year in [2021, 2022] { _ = sight_each(rosemary, 1, 50, year) }
+  rosemary
+}
+
+test "uneven sightings pull the population down, but not the one from captures alone" {
+  with_server(() => {
+    rosemary = post_uneven_sightings()
+    for query in ["", "?records=", "?records=all"] {
+      pulled = result_for(rosemary, 2021, query)
+      expect pulled.int_at("counts.seen") == 110 and range_in(pulled) == (146, 181, 216)
+      expect pulled.json_at("survival_from_previous") == "0.906"
+    }
+
+    found = result_for(rosemary, 2021, "?records=captures")
+    expect json.decode<Counts>(found.json_at("counts")) == Counts {
+      seen: 80,
+      resighted: 40,
+      released: 80,
+      seen_again: 40,
+      missed: 30,
+      caught: 80,
+      recaught: 40,
+    }
+
+    expect range_in(found) == (147, 200, 253) and found.int_at("population_from_all_records") == 200
+    expect found.json_at("survival_from_previous") == "1.000"
+
+    report_deaths(rosemary, 121, 140, "2021-01-10", from_capture: true)
+    after_deaths = result_for(rosemary, 2021, "?records=captures")
+    expect after_deaths.int_at("counts.released") == 60 and after_deaths.int_at("population") == 170
+  })
+}
+
+test "with captures alone, sightings count toward neither the floor nor the minimum" {
+  are_only_sighted = each(false, true)
+  with_server(() => {
+    rosemary = open_seasons(last_year: 2023)
+    capture_each(rosemary, 1, 100, 2020)
+    capture_each(rosemary, 1, 20, 2021)
+    for (first, last) in [(1, 10), (41, 50)] {
+      if are_only_sighted {
+        _ = sight_each(rosemary, first, last, 2022)
+      } else {
+        capture_each(rosemary, first, last, 2022)
+      }
+    }
+
+    expect range_in(result_for(rosemary, 2021)) == (30, 40, 52)
+    found = result_for(rosemary, 2021, "?records=captures")
+    if are_only_sighted {
+      expect found.text_at("status") == "too_few_resightings" and has_no_population(found)
+      expect found.int_at("counts.seen_again") == 0
+    } else {
+      expect range_in(found) == (30, 40, 52)
+    }
+  })
+}
+
+test "estimates are from all records or from captures, and nothing else" {
+  with_server(() => {
+    rosemary = open_seasons()
+    for path in ["/estimates", "/estimates/2021"] {
+      for records in ["sightings", "Captures", "captures,all", "1"] {
+        expect rosemary.get("{path}?records={records}").status() == 400
+      }
+    }
   })
 }
 
