@@ -1511,8 +1511,10 @@ fn expect_agreement(client: TestClient, model: Notebook, minimum: Int) {
   expect listed<notebook.Resolved>(client, "/sightings", "sightings")
     == model.sightings.reversed().map(sighting => model.resolve(sighting))
   expect listed<notebook.History>(client, "/histories", "birds") == model.histories()
-  expect listed<notebook.Estimate>(client, "/estimates", "seasons")
-    == List.filled_by(model.seasons.size, at => model.estimate(at, minimum))
+  for (query, records) in model.by_query() {
+    expect listed<notebook.Estimate>(client, "/estimates{query}", "seasons")
+      == List.filled_by(model.seasons.size, at => records.estimate(at, minimum))
+  }
 }
 
 // The routes that show one item, or filter a list.
@@ -1538,9 +1540,11 @@ fn expect_agreement_in_detail(client: TestClient, model: Notebook, minimum: Int)
       == resolved.filter(sighting => sighting.candidates.has(finch.id))
   }
 
-  for at, season in model.seasons {
-    expect json.decode<notebook.Estimate>(client.get("/estimates/{season.name}").body)
-      == model.estimate(at, minimum)
+  for (query, records) in model.by_query() {
+    for at, season in model.seasons {
+      expect json.decode<notebook.Estimate>(client.get("/estimates/{season.name}{query}").body)
+        == records.estimate(at, minimum)
+    }
   }
 }
 

@@ -253,6 +253,11 @@ pub data Estimate is Json {
   survival_from_previous: Survival? = none,
 }
 
+// The records that each query's estimates are made from.
+pub fn Notebook.by_query(self) -> List<(Text, Notebook)> {
+  [("", self), ("?records=captures", Notebook { ..self, sightings: [] })]
+}
+
 pub fn Notebook.estimate(self, at: Size, minimum: Int) -> Estimate {
   counts = @counts(at)
   var found = Estimate { season: @seasons[at].name, status: "too_few_resightings", counts }
