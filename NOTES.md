@@ -1,11 +1,7 @@
 # Notes
 
 ## Open questions for the owner
-- May `population_low` be less than the birds that are known to have been alive? The ticket makes it
-  P less the margin, but also the smallest population that the records make likely, and rule 5 allows
-  no population under `seen` plus `missed`. With 100 birds seen and P = 100, the formula can give 54,
-  and under a small `MIN_RESIGHTINGS` it can be negative. Taken as no: it stops at `seen` plus `missed`.
-  That changes none of the ticket's cases, and never changes `population_high`.
+None.
 
 ## Rules that must always hold
 1. A bird counts once per season, however often it's seen. However often its bands change, it has one
@@ -29,6 +25,7 @@
     a combination that the sighting fits.
 12. A season has `population_low` and `population_high` exactly when it has `population`, which is
     never outside them. They play no part in its `status` or `reason`.
+13. No sighting, posted or withdrawn, changes any answer under `?records=captures`.
 
 ## Other rules
 - A season is a range of days, and no day is in two.

@@ -110,7 +110,7 @@ Anyone may join, and is a `visitor`, with no access, until a coordinator makes t
 | `GET /sightings` | observer | Lists them, last posted first. `?status=` filters them, and `?bird=` keeps those that the bird is a candidate for |
 | `DELETE /sightings/:id` | observer | Withdraws your own. A coordinator may withdraw anyone's |
 | `GET /histories`, `GET /histories/:id` | observer | Shows every bird's history, such as `"1011"`, or one bird's by season |
-| `GET /estimates`, `GET /estimates/:season` | observer | Shows the counts and estimates |
+| `GET /estimates`, `GET /estimates/:season` | observer | Shows the counts and estimates. `?records=captures` leaves out the sightings |
 | `GET /healthz` | | Says that the service is up |
 
 `/birds` and `/sightings` come in pages: pass `?limit=` (up to 1,000), and a reply's `next` as
@@ -135,9 +135,9 @@ If m or r is under `MIN_RESIGHTINGS`, as it always is in the first season and th
 is `too_few_resightings`, with a `reason` and no estimates. Otherwise it's `estimated` if it has all
 three of these, and else `partly_estimated`, with a `reason`. M = m + Rz/r is the banded birds alive.
 
-- **`population`**, cM/k, or n + z if that's more. It needs banders to post every recapture. Sightings
-  don't bias it, so long as every banded bird is as easy to identify as the rest. If many share a
-  combination, as when they wear only metal, sightings make it and survival run low. If k is under the
+- **`population`**, cM/k, or n + z if that's more. It needs banders to post every recapture, and
+  **every banded bird must be equally likely to be sighted and identified.** If those near camp are
+  sighted more often, or many wear only metal, sightings make it and survival run low. If k is under the
   minimum, it's left out.
 - **`population_from_all_records`**, nM/m. It runs low when many records are sightings, since those
   reach only banded birds, so it's no substitute for a `population` that's left out.
@@ -160,6 +160,26 @@ to have been alive. They play no part in `status` or `reason`, and the other two
 
 **The range allows only for chance in which birds were caught and seen,** and not for bands that were
 misread or lost.
+
+### Comparing with captures alone
+
+The records can't show whether sightings were fair, so compare:
+
+    api /estimates/2021
+    api '/estimates/2021?records=captures'
+
+With `?records=captures`, both routes answer exactly as they would if no sighting were stored, counts
+and `status` included. Deaths count either way. If `records` is left out, empty or `all`, every record
+counts, and any other value gets 400. In this study, the net caught all birds alike, but only half of
+the first season's were ever sighted:
+
+| `records` | `seen` | `population` | Its range | `survival_from_previous` |
+|-|-|-|-|-|
+| `all` | 110 | 181 | 146 to 216 | 0.906 |
+| `captures` | 80 | 200 | 147 to 253 | 1.000 |
+
+If the plain `population` is the lower one season after season, suspect the sightings. Captures alone
+are fewer records, so their range is usually wider, and more seasons have too few resightings.
 
 ## What's checked
 
@@ -233,6 +253,7 @@ is in its author's name.
   and that survival stays within 0.02 of it when 5% of banded birds lose a band each year.
 - That the range holds the true population about 95% of the time. On those islands, with no bands lost,
   it does in 112 of 120 seasons.
+- That `?records=captures` still finds the truth on islands where some birds are sighted far more often.
 
 One test posts and withdraws drawn records, moves seasons and crashes the server, and after each step
 compares what it serves with the plain model in src/notebook.tests. Another, in

@@ -225,7 +225,8 @@ fn season_result(season: Str, previous: Counts?, counts: Counts, minimum: Minimu
       and counts.seen + counts.missed <= low <= birds <= high
   }
 
-  // Sightings reach only banded birds, but however many there are, they don't bias the population.
+  // Sightings reach only banded birds, but while the sample is fair, they don't bias the
+  // population.
   claim every birds: Int, banded: Int {
     if is_fair_sample(counts, birds, banded) and result.population is some(given) { given == birds }
   } by {
@@ -237,7 +238,7 @@ fn season_result(season: Str, previous: Counts?, counts: Counts, minimum: Minimu
   describe(season, counts, jolly_seber.estimate(previous, counts, minimum), minimum)
 }
 
-// This is what /estimates serves, so its claims go all the way from the stored rows.
+// These claims go all the way from the stored rows.
 fn season_results(state: State, minimum: Minimum) -> List<SeasonResult> {
   claim result.map(found => found.season) == state.calendar().map(((name, _)) => name)
   claim if state.has_seasons_apart() {
@@ -268,15 +269,33 @@ fn season_results(state: State, minimum: Minimum) -> List<SeasonResult> {
   })
 }
 
-data Estimates is Json { seasons: List<SeasonResult> }
+// What the estimates are made from. Deaths count either way.
+type Records = all | captures
 
-fn list_estimates(_: Observer, request: Request) -> Estimates {
-  minimum = settings.Given<Analysis>.get().min_resightings
-  database.read(request, state => Estimates { seasons: season_results(state, minimum) })
+// This is what /estimates serves.
+fn results_from(records: Records, state: State, minimum: Minimum) -> List<SeasonResult> {
+  match records {
+    :all => season_results(state, minimum)
+    :captures => season_results(state.without_sightings(), minimum)
+  }
 }
 
-fn show_estimate(observer: Observer, request: Request, season: Str) -> SeasonResult {
+data EstimateQuery is http.Query { records: Records? }
+data Estimates is Json { seasons: List<SeasonResult> }
+
+fn list_estimates(_: Observer, request: Request, query: EstimateQuery) -> Estimates {
+  minimum = settings.Given<Analysis>.get().min_resightings
+  records = query.records else :all
+  database.read(request, state => Estimates { seasons: results_from(records, state, minimum) })
+}
+
+fn show_estimate(
+  observer: Observer,
+  request: Request,
+  season: Str,
+  query: EstimateQuery,
+) -> SeasonResult {
   error.found(
-    list_estimates(observer, request).seasons.first_where(found => found.season == season)
+    list_estimates(observer, request, query).seasons.first_where(found => found.season == season)
   )
 }

@@ -133,12 +133,14 @@ fn combination(number: Size) -> Bands {
 // Eight seasons on an island that always has 2,000 finches, of which 70% survive each year. Each
 // season, any bird may be caught, and any banded bird may be sighted, a fifth of the time partly.
 // Between seasons, a banded bird may lose a band, which is replaced when it's next caught.
-fn island_results(
+// The odd-numbered birds live far from camp, and have their own chance of being sighted.
+fn island(
   seed: u64,
   percent_caught: Int,
   percent_sighted: Int,
+  percent_sighted_far: Int,
   percent_losing: Int,
-) -> List<SeasonResult> {
+) -> State {
   var state = with_seasons(8), rng = random.new(seed), remaining = Map<Int, Bands>()
   var living = List.filled_by(2_000, number => number), hatched = 2_000
   for year in 2020..2028 {
@@ -154,7 +156,8 @@ fn island_results(
         bands = combination(number)
       }
 
-      if state.birds.has("{number}") and rng.below(100) < percent_sighted {
+      chance = if number % 2 == 0 { percent_sighted } else { percent_sighted_far }
+      if state.birds.has("{number}") and rng.below(100) < chance {
         var reading = read_fully(bands)
         if rng.below(5) == 0 { reading[rng.below(4)] = none }
         state.add_sighting(reading, day("{year}-03-01"))
@@ -172,18 +175,22 @@ fn island_results(
     }
   }
 
-  season_results(state, 10)
+  state
 }
 
 // One island's mean population has a standard error of about 3%, so this pools ten, for about 1%.
 fn pooled_results(
   percent_caught: Int,
   percent_sighted: Int,
+  percent_sighted_far: Int? = none,
   percent_losing: Int = 0,
+  records: Records = :all,
 ) -> List<SeasonResult> {
   var pooled = List<SeasonResult>()
   for seed in 0..10 {
-    pooled += island_results(u64(seed), percent_caught, percent_sighted, percent_losing)
+    far = percent_sighted_far else percent_sighted
+    state = island(u64(seed), percent_caught, percent_sighted, far, percent_losing)
+    pooled += results_from(records, state, 10)
   }
 
   pooled
@@ -210,9 +217,25 @@ test "the estimates find a simulated island's truth, though most of its birds ar
   expect 680 <= mean(results.filter_map(found => found.survival_from_previous?.units)) <= 720
 }
 
-test "sightings, which reach only banded birds, bias only the population from all records" {
+test "sightings that reach all banded birds alike bias only the population from all records" {
   results = pooled_results(percent_caught: 20, percent_sighted: 60)
   expect mean(results.filter_map(found => found.population_from_all_records)) < 1_100
+  expect ranges_with_truth(results) >= 53
+  expect 1_940 <= mean(results.filter_map(found => found.population)) <= 2_060
+  expect 680 <= mean(results.filter_map(found => found.survival_from_previous?.units)) <= 720
+}
+
+test "when birds near camp are sighted more often, only captures alone find the truth" {
+  pulled = pooled_results(percent_caught: 30, percent_sighted: 90, percent_sighted_far: 10)
+  expect mean(pulled.filter_map(found => found.population)) < 1_900
+  expect ranges_with_truth(pulled) < 53
+
+  results = pooled_results(
+    percent_caught: 30,
+    percent_sighted: 90,
+    percent_sighted_far: 10,
+    records: :captures,
+  )
   expect ranges_with_truth(results) >= 53
   expect 1_940 <= mean(results.filter_map(found => found.population)) <= 2_060
   expect 680 <= mean(results.filter_map(found => found.survival_from_previous?.units)) <= 720

@@ -74,6 +74,11 @@ pub fn State.study(self) -> Study {
   }
 }
 
+// The state as it would be if no sighting were stored.
+pub fn State.without_sightings(self) -> State {
+  State { seasons: copy @seasons, birds: copy @birds }
+}
+
 fn State.all_sightings(self) -> List<Sighting> {
   claim every sighting: Sighting { result.has(sighting) == @has_sighting(sighting) }
 

@@ -101,6 +101,9 @@ data SeasonResult is Json {
   survival_from_previous: Survival,
 }
 
+data Counts { seen: Int, resighted: Int, seen_again: Int, missed: Int }
+data Counted is Json { counts: Counts }
+
 data HistoryRow { id: Text, history: Text }
 data HistoryTable is Json { birds: List<HistoryRow> }
 
@@ -128,6 +131,12 @@ fn check_results(api: web.Client) {
   }
 
   if api.get_json<SeasonResult>("/estimates/2001") != ranged { panic("a range is wrong") }
+
+  // By captures alone, the 100 recaptures are all that it has from before, and none is seen again.
+  counts = api.get_json<Counted>("/estimates/2001?records=captures").counts
+  if counts != Counts { seen: 600, resighted: 100, seen_again: 0, missed: 0 } {
+    panic("a sighting was counted as a capture")
+  }
 
   rows = api.get_json<HistoryTable>("/histories").birds
   if rows.size != season_count * birds_per_season { panic("a bird is lost") }
