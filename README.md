@@ -199,6 +199,8 @@ are fewer records, so their range is usually wider, and more seasons have too fe
   second report of a death replaces the first.
 - No two seasons overlap. `/estimates` has every season, by date, and all seven counts are those of the
   table above.
+- With `?records=captures`, the results are those of the same seasons and birds with no sightings, so
+  "seen" means caught, and no sighting changes any of them.
 - A death that capture didn't cause changes no count, and so no estimate, except by changing which
   sightings are credited.
 - A season's result says `too_few_resightings`, and has no estimates, exactly when m or r is under the
@@ -239,8 +241,8 @@ or runs out of time.
 is in its author's name.
 
 **Only tested:**
-- Reading and checking requests, passing them and `MIN_RESIGHTINGS` to the proved functions, and
-  writing the JSON.
+- Reading and checking requests, passing them (`?records=` too) and `MIN_RESIGHTINGS` to the proved
+  functions, and writing the JSON.
 - That the routes for sightings and seasons save or remove just the one that was asked for, and that
   the reply to `POST /sightings` has the right candidates.
 - `/birds`, `/seasons`, `same_bands_as`, which sightings are on a page or pass `?status=`, and picking

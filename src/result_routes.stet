@@ -274,10 +274,19 @@ type Records = all | captures
 
 // This is what /estimates serves.
 fn results_from(records: Records, state: State, minimum: Minimum) -> List<SeasonResult> {
+  claim if records is :all { result == season_results(state, minimum) }
+  claim if records is :captures { result == season_results(state.without_sightings(), minimum) }
+
   match records {
     :all => season_results(state, minimum)
     :captures => season_results(state.without_sightings(), minimum)
   }
+}
+
+// The two states may differ in any sightings, and no answer from captures alone shows it.
+pub proof fn sightings_are_ignored(a: State, b: State, minimum: Minimum) {
+  require identical(a.seasons, b.seasons), identical(a.birds, b.birds)
+  claim results_from(:captures, a, minimum) == results_from(:captures, b, minimum)
 }
 
 data EstimateQuery is http.Query { records: Records? }

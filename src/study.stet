@@ -76,6 +76,9 @@ pub fn State.study(self) -> Study {
 
 // The state as it would be if no sighting were stored.
 pub fn State.without_sightings(self) -> State {
+  claim identical(result.seasons, @seasons) and identical(result.birds, @birds)
+  claim every id: Text, season: Season { result.was_seen(id, season) == @was_caught(id, season) }
+
   State { seasons: copy @seasons, birds: copy @birds }
 }
 
