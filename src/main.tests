@@ -1039,6 +1039,50 @@ test "bands that are all new to a bird have to be confirmed, which excuses nothi
   })
 }
 
+const metal_only = "bare bare metal bare"
+
+test "a mistyped id is noticed, though the bird once wore the bands that were found" {
+  with_server(() => {
+    ben = open_seasons(last_year: 2023)
+    for id in ["101", "102"] { _ = capture(ben, id, "2020-01-10", metal_only) }
+    expect capture(ben, "101", "2021-01-10", metal_only, original).status() == 201
+    expect_conflict(capture(ben, "101", "2022-01-10", metal_only, replaced), "other_bands")
+    expect capture(ben, "102", "2022-01-10", metal_only, replaced).status() == 201
+    expect candidates(ben, "2023-03-01", original) == ["101"]
+    expect candidates(ben, "2023-03-01", replaced) == ["102"]
+
+    expect capture(ben, "101", "2021-01-10", metal_only, original).status() == 201
+    expect_bird(ben, "101", original, [
+      ("2020-01-10", metal_only, metal_only),
+      ("2021-01-10", metal_only, original),
+    ])
+    expect capture(ben, "101", "2022-01-10", metal_only, replaced, bands_changed: true).status()
+      == 201
+  })
+}
+
+test "a capture has to follow on from the one before it, or lead to the one after" {
+  with_server(() => {
+    ben = recruit("ben", :bander)
+    for (bird, year, bands, released_with, status) in [
+      ("A", 2022, less_one, original, 201),
+      ("A", 2020, original, original, 201),
+      ("A", 2021, original, original, 201),
+      ("B", 2021, metal_only, replaced, 201),
+      ("B", 2020, replaced, original, 409),
+      ("B", 2020, metal_only, metal_only, 201),
+      ("C", 2020, original, original, 201),
+      ("C", 2021, original, replaced, 201),
+      ("C", 2022, original, original, 409),
+      ("C", 2022, less_one, replaced, 201),
+    ] {
+      reply = capture(ben, bird, "{year}-01-10", bands, released_with)
+      expect reply.status() == status
+      if status == 409 { expect reply.text_at("error") == "other_bands" }
+    }
+  })
+}
+
 fn expect_conflict(reply: Reply, code: Str) {
   expect reply.status() == 409 and reply.text_at("error") == code
 }
