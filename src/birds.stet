@@ -105,12 +105,28 @@ fn Bird.position_after(self, day: Date) -> Int {
   @captures.partition_point(capture => capture.date <= day)
 }
 
-// Bands that are all new to a bird may mean that its id was mistyped, so the bander has to confirm
-// them. While a bird has no captures, the next may name any bands.
+// The new capture follows on from the one just before it, or the one just after it follows on from
+// it. This goes by the captures' dates alone, and not by their positions.
+spec fn Bird.links_up_with(self, new: Capture) -> Bool {
+  with_earlier = any earlier in @captures {
+    earlier.date < new.date
+      and @is_uncaught_between(earlier.date, new.date)
+      and (new.bands == earlier.released_with or new.released_with == earlier.released_with)
+  }
+
+  with_later = any later in @captures {
+    new.date < later.date
+      and @is_uncaught_between(new.date, later.date)
+      and (later.bands == new.released_with or later.released_with == new.released_with)
+  }
+
+  with_earlier or with_later
+}
+
+// A capture that doesn't link up may have a mistyped id, so the bander has to confirm it. While a
+// bird has no captures, the next may name any bands.
 pub spec fn Bird.rules_out_capture(self, new: Capture, bands_changed: Bool) -> Bool {
-  (not bands_changed
-      and @captures.size > 0
-      and every capture in @captures { not capture.shares_bands(new) })
+  (not bands_changed and @captures.size > 0 and not @captures.has(new) and not @links_up_with(new))
     or any capture in @captures { capture.date == new.date and capture != new }
     or (@died_on is some(death) and death < new.date)
 }
@@ -120,6 +136,12 @@ pub fn Bird.add_capture(edit self, new: Capture, bands_changed: Bool = false) {
   claim fails == (old self).rules_out_capture(new, bands_changed)
   claim every capture: Capture {
     @captures.has(capture) == ((old @captures).has(capture) or (succeeds and capture == new))
+  }
+
+  // Unless a bander confirms it, a bird never loses the combination that it's now known by to a
+  // capture that doesn't name it.
+  claim if not bands_changed and (old self).latest_bands() is some(worn) {
+    @latest_bands() == worn or new.bands == worn
   }
 
   at = @position_after(new.date)

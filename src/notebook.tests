@@ -35,11 +35,17 @@ pub fn Notebook.remove_season(edit self, name: Str) -> Int {
   204
 }
 
+fn follows_on(later: Capture, earlier: Capture) -> Bool {
+  [later.bands, later.released_with].has(earlier.released_with)
+}
+
 pub fn Notebook.capture(edit self, new: Capture, bands_changed: Bool) -> Int {
   others = @captures_of(new.bird)
-  named = others.flat_map(other => [other.bands, other.released_with])
-  is_known = named.has(new.bands) or named.has(new.released_with)
-  if others.size > 0 and not is_known and not bands_changed { return 409 }
+  (before, after) =
+    (others.filter(other => other.date < new.date), others.filter(other => other.date > new.date))
+  is_linked = (before.last() is some(earlier) and follows_on(new, earlier))
+    or (after.first() is some(later) and follows_on(later, new))
+  if others.size > 0 and not others.has(new) and not is_linked and not bands_changed { return 409 }
   if others.any(other => other.date == new.date and other != new) { return 409 }
   if @deaths.get(new.bird) is some(death) and death.date < new.date { return 409 }
   @captures.push_unique(new)
