@@ -26,6 +26,8 @@ None.
 12. A season has `population_low` and `population_high` exactly when it has `population`, which is
     never outside them. They play no part in its `status` or `reason`.
 13. No sighting, posted or withdrawn, changes any answer under `?records=captures`.
+14. Without `bands_changed`, a bird that has captures gains one only if it follows on from the one
+    before it, or the one after follows on from it.
 
 ## Other rules
 - A season is a range of days, and no day is in two.
@@ -36,8 +38,7 @@ None.
 - A bird's id has 1 to 32 capital letters, digits and hyphens. Its earliest capture is its banding.
 - A capture has the `bands` that the bird was caught in, and those that it was `released_with`, which
   are the same if that's left out. A null for `released_with` or `bands_changed` gets 400.
-- If a bird has captures, and none names either of a new one's combinations, in either field, the new
-  one gets 409 `other_bands`, unless it has `bands_changed`. That only lets it in, and isn't stored.
+- `bands_changed` only lets a capture in, and isn't stored.
 - A second capture of a bird on one day adds nothing if both its combinations are as in the first.
   Otherwise it gets 409 `other_bands`, even with `bands_changed`.
 - A capture that has other bands and also comes after its bird's death gets `other_bands`.

@@ -37,12 +37,16 @@ Here it's given a new combination:
     api /captures --json '{"bird": "5110", "date": "2026-03-20", "bands": ["red", "blue", "metal", "green"],
       "released_with": ["white", "yellow", "metal", "green"]}'
 
-If none of the bird's captures names either combination, its id may be mistyped, so the capture gets
-409 `other_bands`. Check the id, and then add `bands_changed`. Here it has lost its white band, and is
+A later capture *follows on* from an earlier one if its `bands` or its `released_with` is the earlier
+one's `released_with`. If a bird has captures, a new one has to follow on from the one just before it by
+date, or the one just after it has to follow on from it. Otherwise its id may be mistyped, so it gets
+409 `other_bands`. Check the id, and then add `bands_changed`. Here 5110 has lost its white band, and is
 let go without one:
 
     api /captures --json '{"bird": "5110", "date": "2026-04-01", "bands": ["bare", "yellow", "metal", "green"],
       "bands_changed": true}'
+
+**A mistyped id can't be noticed while both birds wear the same bands,** as two chicks in metal alone do.
 
 A bird has one capture a day, so to correct its bands, withdraw it and post it again. A sighting has to
 fit one whole combination that the bird could have been wearing:
@@ -222,7 +226,8 @@ are fewer records, so their range is usually wider, and more seasons have too fe
 - Posting or withdrawing a capture or a death changes that record and no other.
 - Once a request's role, date and bands have been checked, a bird's records refuse it in just these cases:
   - A capture comes after the bird's death, or differs from its capture on that day.
-  - A capture shares no combination with those that the bird already has, and lacks `bands_changed`.
+  - A capture lacks `bands_changed`, and is on a new day for a bird that has captures. It doesn't follow
+    on from the one just before it, and the one just after doesn't follow on from it.
   - A death comes before one of the bird's captures.
   - A death or a withdrawal names a bird that isn't there, or a withdrawal names a capture that isn't.
 - A bird that was stored before bands could change keeps its death and the days of its captures, and

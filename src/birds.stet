@@ -21,12 +21,7 @@ pub Capture is Json
 
 fn Capture.names(self, bands: Bands) -> Bool { bands == @bands or bands == @released_with }
 
-fn Capture.shares_bands(self, other: Capture) -> Bool {
-  claim result
-    == any bands in [@bands, @released_with] { [other.bands, other.released_with].has(bands) }
-
-  @names(other.bands) or @names(other.released_with)
-}
+fn Capture.follows_on_from(self, earlier: Capture) -> Bool { @names(earlier.released_with) }
 
 pub type Bird {
   pub readonly captures: List<Capture>,
@@ -150,8 +145,10 @@ pub fn Bird.add_capture(edit self, new: Capture, bands_changed: Bool = false) {
     return
   }
 
-  is_familiar = @captures.is_empty() or @captures.any(capture => capture.shares_bands(new))
-  if not is_familiar and not bands_changed { fail Contradiction.other_bands }
+  links_up = @captures.is_empty()
+    or (@captures.get(at - 1) is some(earlier) and new.follows_on_from(earlier))
+    or (@captures.get(at) is some(later) and later.follows_on_from(new))
+  if not links_up and not bands_changed { fail Contradiction.other_bands }
   if @was_dead_before(new.date) { fail Contradiction.caught_after_death }
   @captures.insert(at, new)
 }

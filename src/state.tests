@@ -96,7 +96,10 @@ test "the bands that a bird was released with are part of their capture" {
     var bird = bird_of([2020, 2021, 2022], died_in: 2023)
     for year in changed {
       _ = bird.remove_capture(day("{year}-02-01"))
-      bird.add_capture(Capture { ..caught("{year}-02-01", worn), released_with: [:pink; 4] })
+      bird.add_capture(
+        Capture { ..caught("{year}-02-01", worn), released_with: [:pink; 4] },
+        bands_changed: true,
+      )
     }
 
     expect is_allowed(:bander, state => state.birds.put("B1", bird)) == expected
