@@ -1266,6 +1266,27 @@ test "the server doesn't start if there's nobody of that name to demote" {
   })
 }
 
+test "a coordinator and their spare account are removed together, or not at all" {
+  with_server(() => {
+    rosemary = log_in("rosemary")
+    pair = [recruit("peter", :coordinator), recruit("spare", :coordinator)]
+    team = rosemary.get("/team").body
+    kill()
+    refused = checkpoint()
+    start(["DEMOTE=peter/nobody"])
+    expect refused.exit_codes() == [2] and refused.was_logged("nobody has the name nobody")
+    start(["DEMOTE="])
+    for client in [rosemary, pair[0], pair[1]] { expect client.get("/team").body == team }
+
+    for setting in ["DEMOTE=peter/SPARE/peter", "DEMOTE="] {
+      start([setting])
+      expect pair.all(client => client.get("/seasons").status() == 401)
+      expect rosemary.get("/team").int_at("team.size") == 1
+      for name in ["peter", "spare"] { expect log_in(name).get("/seasons").status() == 403 }
+    }
+  })
+}
+
 test "the only coordinator can be removed, and replaced under a new name" {
   with_server(() => {
     study = post_small_study().get("/estimates").body
