@@ -1,7 +1,9 @@
 // Gives and takes back access in drawn orders. After each step, every token that was ever issued
 // has to work just as a plain model says.
 import json
-import server/scenarios { Reply, TestClient, anonymous, as_user, power_loss, start }
+import server/scenarios {
+  Reply, TestClient, anonymous, as_user, checkpoint, kill, power_loss, start,
+}
 import ./main
 
 with scenarios
@@ -16,13 +18,16 @@ table Password | text: Str {
   short        | "short"
 }
 
+// None is a name that nobody has.
+type Names = List<Person?> where it.size <= 4
+
 // A number picks one of the tokens that have been issued, whether or not it still works.
 type Step =
   | log_in(Person, Password)
   | change_password(u8, from: Password, to: Password)
   | log_out(u8)
   | set_role(u8, Person, Role)
-  | demote(Person)
+  | demote(Names)
   | name_as_coordinator(Person)
   | power_cut
 
@@ -99,10 +104,20 @@ fn take_step(edit model: Model, step: Step) {
       expect token.client.put("/team/{person.name}", body).status() == expected
       if expected == 200 { model.roles[person] = role }
     }
-    :demote(person) => {
-      start(["DEMOTE={person.name}"])
-      model.roles[person] = :visitor
-      model.end_sessions(person)
+    :demote(names) => {
+      kill()
+      since = checkpoint()
+      start(["DEMOTE={names.map(person => person?.name else "nobody").join("/")}"])
+      if names.has(none) {
+        expect since.exit_codes() == [2]
+        return start(["DEMOTE="])
+      }
+
+      expect since.exit_codes() == []
+      for person in names.filter_map(person => person) {
+        model.roles[person] = :visitor
+        model.end_sessions(person)
+      }
     }
     :name_as_coordinator(person) => start(["DEMOTE=", "COORDINATOR_NAME={person.name}"])
     :power_cut => {
@@ -112,8 +127,7 @@ fn take_step(edit model: Model, step: Step) {
   }
 }
 
-test "access that has been taken back stays gone, and nobody else's goes with it" (steps: Steps) {
-  set_time_limit(120s)
+fn check_steps(steps: [Step]) {
   settings: List<Text> = ["COORDINATOR_NAME=rosemary", "COORDINATOR_PASSWORD={Password.first.text}"]
   scenarios.run(main.main, settings: settings, () => {
     var model = Model {}
@@ -132,4 +146,15 @@ test "access that has been taken back stays gone, and nobody else's goes with it
       }
     }
   })
+}
+
+test "access that has been taken back stays gone, and nobody else's goes with it" (steps: Steps) {
+  set_time_limit(120s)
+  check_steps(steps)
+}
+
+// Drawn steps seldom name several people at once.
+test "DEMOTE demotes everyone that it names, or nobody, whatever their order or repeats" {
+  choices: List<Person?> = [:rosemary, :peter, :olga, none]
+  check_steps([:demote([each(choices), each(choices), each(choices)]), :power_cut])
 }

@@ -6,7 +6,7 @@ import server/access_test { Customer }
 import server/request_search
 import server/scenarios {
   Reply, TestClient, anonymous, as_user, checkpoint, count_writes_containing, kill, power_loss,
-  program_is_running, start, write_file,
+  program_is_running, set_disk_fault, start, write_file,
 }
 import ./counts { Counts }
 import ./notebook { Notebook }
@@ -1323,6 +1323,26 @@ test "whatever fails, a server that's told to demote someone never serves them" 
     power_loss()
     start(["DEMOTE="])
     expect peter.get("/team").status() == 401 and log_in("peter").get("/team").status() == 403
+  })
+}
+
+test "wherever the disk fails, a start demotes everyone that it names, or nobody" {
+  syncs = each(0..12)
+  with_server(() => {
+    pair = [recruit("peter", :coordinator), recruit("spare", :coordinator)]
+    kill()
+    set_disk_fault(:error_after(syncs), optional: true)
+    since = checkpoint()
+    start(["DEMOTE=peter/spare"])
+    had_started = program_is_running()
+    expect since.exit_codes() == if had_started { [] } else { [1] }
+    power_loss()
+    set_disk_fault(:ok)
+    start(["DEMOTE="])
+
+    statuses = pair.map(client => client.get("/team").status())
+    expect statuses == [401, 401] or (statuses == [200, 200] and not had_started)
+    if syncs == 11 { expect had_started }  // So every sync of a start has had its turn to fail.
   })
 }
 
