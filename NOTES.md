@@ -28,6 +28,7 @@ None.
 13. No sighting, posted or withdrawn, changes any answer under `?records=captures`.
 14. Without `bands_changed`, a bird that has captures gains one only if it follows on from the one
     before it, or the one after follows on from it.
+15. `DEMOTE` demotes everyone that it names, or nobody.
 
 ## Other rules
 - A season is a range of days, and no day is in two.
@@ -63,7 +64,8 @@ None.
 - A bird can be seen on the day that it's banded and on the day that it dies. Being found dead isn't
   being seen. Of a death and a later capture, whichever is posted second is refused.
 - Estimates for past seasons change as missed birds reappear.
-- `DEMOTE` takes one name, in any case. If `COORDINATOR_NAME` is the same, they end up a visitor.
+- `DEMOTE` takes names in any case, and a repeated one counts once. An empty one, as in `peter/`, is a
+  name that nobody has. If `COORDINATOR_NAME` is among them, they end up a visitor.
 - `POST /password` gives 403 for a wrong old password, and 400 for a new one that `/join` would refuse,
   or if both are so. Neither changes anything. After five wrong tries, further ones wait or get 429.
 - Nobody's posts are limited, since a coordinator chooses the team. Strangers can make 600 accounts an

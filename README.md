@@ -66,18 +66,19 @@ aren't credited to it, so survival can still run low.
 
 ### Removing a coordinator
 
-Coordinators can't change each other's roles, or their own. To remove one, stop the service, and start
-it with their name:
+Coordinators can't change each other's roles, or their own. To remove one, first check `GET /team` for
+anyone whom they promoted, who could promote them again. Then stop the service, and start it with all
+of the names, with `/` between them. **Copy the names from `GET /team`,** since two can look alike.
 
-    DEMOTE=peter tmp/main
+    DEMOTE=peter/spare tmp/main
 
-Before it serves any request, it makes them a visitor and ends all their sessions. Their records stay,
-in their name. This works on any account, and if nobody has the name, the service says so and doesn't
-start. Then take the setting away, or every start will demote them again. They stay a visitor until a
-coordinator gives them a role. Check `GET /team` for anyone whom they promoted.
+Before it serves any request, it makes them all visitors and ends all their sessions. Their records
+stay, in their names. This works on any account. If nobody has one of the names, the service says which,
+demotes nobody, and doesn't start. Then take the setting away, or every start will demote them again.
+They stay visitors until a coordinator gives them a role.
 
-Their password still logs in. So if it was stolen, leave that account a visitor until its owner has
-changed the password, or have them join under a new name.
+Their passwords still log in. **After a stolen password, the only safe course is a new name,** since the
+thief can change the password too. Leave that account a visitor, and have its owner join again.
 
 ### When no coordinator is left
 
@@ -254,8 +255,8 @@ is in its author's name.
   one season out of `/estimates`.
 - Who may call each route, requests that race, and that acknowledged records survive crashes and disk
   faults.
-- `DEMOTE` and `POST /password`, and that no earlier token works after either. The compiler does check
-  that no route uses the operator's power over every account.
+- That `DEMOTE` demotes everyone that it names or nobody, and that no earlier token works after it or
+  `POST /password`. The compiler does check that no route uses the operator's power over every account.
 - That the estimates find the truth on simulated islands, where each bird is given its own combination,
   and that survival stays within 0.02 of it when 5% of banded birds lose a band each year.
 - That the range holds the true population about 95% of the time. On those islands, with no bands lost,

@@ -55,7 +55,7 @@ fn main() {
     )
 
     // This comes second, so that it has the last word if both settings name the same person.
-    if to_demote is some(name) { demotion.demote(name) }
+    if to_demote is some(names) { demotion.demote(names.split_settings("/")) }
 
     cores.each(config.core_count(port), _ => {
       http.serve(

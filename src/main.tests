@@ -1287,6 +1287,20 @@ test "a coordinator and their spare account are removed together, or not at all"
   })
 }
 
+test "the operator is told of every unknown name, and of each demotion once" {
+  with_server(() => {
+    _ = recruit("peter", :coordinator)
+    kill()
+    since = checkpoint()
+    start(["DEMOTE=ann/peter/bob/ann/"])
+    expect since.exit_codes() == [2] and not since.was_logged("is now a visitor")
+    expect since.was_logged(`nobody has the name ann or the name bob or the name ""`)
+
+    start(["DEMOTE=peter/PETER/peter"])
+    expect since.log_lines().count(line => line.contains("is now a visitor")) == 1
+  })
+}
+
 test "the only coordinator can be removed, and replaced under a new name" {
   with_server(() => {
     study = post_small_study().get("/estimates").body
@@ -1327,7 +1341,7 @@ test "whatever fails, a server that's told to demote someone never serves them" 
 }
 
 test "wherever the disk fails, a start demotes everyone that it names, or nobody" {
-  syncs = each(0..12)
+  syncs = each(0..=20)
   with_server(() => {
     pair = [recruit("peter", :coordinator), recruit("spare", :coordinator)]
     kill()
@@ -1342,7 +1356,7 @@ test "wherever the disk fails, a start demotes everyone that it names, or nobody
 
     statuses = pair.map(client => client.get("/team").status())
     expect statuses == [401, 401] or (statuses == [200, 200] and not had_started)
-    if syncs == 11 { expect had_started }  // So every sync of a start has had its turn to fail.
+    if syncs == 20 { expect had_started }  // So every sync of a start has had its turn to fail.
   })
 }
 
