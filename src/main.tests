@@ -1166,6 +1166,80 @@ test "captures that were stored when bands couldn't change have the bird's bands
   })
 }
 
+// ## Mistyped years
+
+fn expect_early(reply: Reply) {
+  expect reply.status() == 400 and reply.text_at("error") == "early_date"
+}
+
+test "a mistyped year is refused, and leaves other birds' sightings alone" {
+  with_server(() => {
+    ben = open_seasons(last_year: 2023)
+    _ = capture(ben, "A", "2020-01-10", original)
+    path = "/sightings/{sight(ben, "2020-03-01", original).text_at("id")}"
+    _ = report_death(ben, "A", "2020-04-01")
+    _ = capture(ben, "B", "2022-01-10", original)
+
+    expect_early(capture(ben, "B", "0023-01-10", original))
+    expect ben.get(path).text_at("bird") == "A"
+    expect_early(sight(ben, "1899-12-31", original))
+    expect_early(report_death(ben, "B", "0023-01-10"))
+    expect_early(set_season(ben, "2019", "0019-01-01", "2019-04-30"))
+    expect sight(ben, "1900-01-01", original).status() == 201
+  })
+}
+
+test "a date before 1900 is refused ahead of any conflict, and 1900 itself is taken" {
+  early = each("0000-01-01", "1899-12-31")
+  with_server(() => {
+    ben = open_seasons()
+    keyed = ben.with_header("idempotency-key", "line-1")
+    expect capture(keyed, "A", "1900-01-01", original).status() == 201
+    for client in [ben, keyed] {
+      expect_early(capture(client, "A", early, replaced))
+      expect_early(sight(client, early, original))
+      expect_early(report_death(client, "A", early))
+      expect_early(set_season(client, "wet", early, "2020-04-30"))
+      expect_early(set_season(client, "wet", "2020-01-01", early))
+    }
+
+    expect report_death(ben, "A", "1900-01-01").status() == 200
+    expect set_season(ben, "wet", "1900-01-01", "1900-01-01").status() == 200
+  })
+}
+
+// The data folder that the last release with no earliest date wrote, less its padding. It has the
+// birds A and B above, and B's capture in 0023. C was banded in 0020, and was sighted and died in
+// the season 0021.
+const early_dates = embed "early_dates/"
+
+test "early dates that are already stored still count, and can be withdrawn" {
+  scenarios.run(main, autostart: false, () => {
+    for (name, bytes) in early_dates { write_file("data/{name}", bytes) }
+    start(["COORDINATOR_NAME=david", "COORDINATOR_PASSWORD=david password"])
+    david = log_in("david")
+    [of_c, of_a] =
+      listed<notebook.Resolved>(david, "/sightings", "sightings") else panic("it has two")
+    expect of_a.status == "ambiguous" and history_of(david, "C") == "10000"
+
+    // Such a bird's other records can still be changed.
+    expect capture(david, "B", "2023-01-10", original).status() == 201
+    expect report_death(david, "B", "2023-04-01").status() == 200
+    expect david.delete("/birds/C/captures/0020-01-10").status() == 204
+
+    for path in [
+      "/birds/B/captures/0023-01-10",
+      "/birds/C/death",
+      "/sightings/{of_c.id}",
+      "/seasons/0021",
+    ] {
+      expect david.delete(path).status() == 204
+    }
+
+    expect david.get("/sightings/{of_a.id}").text_at("bird") == "A"
+  })
+}
+
 // ## Retries and faults
 
 // Posts a capture and two sightings at once, each under its own idempotency key.
