@@ -1580,13 +1580,13 @@ test "no sequence of requests breaks a rule or causes a panic" (seed: request_se
 
 // Seasons begin and end on the same days that records have, and most of those are a day apart. The
 // 20-year limit falls between 2020 and 2021 for a capture in 2000, and a year later for one in
-// 2001.
+// 2001. The last is too early for any record.
 const dates: List<Text> = [
   "2000-12-31", "2001-01-01", "2001-04-30", "2001-05-01", "2001-12-31", "2002-01-01",
-  "2020-12-31", "2021-01-01", "2021-12-31", "2022-01-01", "2022-01-02",
+  "2020-12-31", "2021-01-01", "2021-12-31", "2022-01-01", "2022-01-02", "1899-12-31",
 ]
 
-type DayNumber = Int where 0 <= it < 11
+type DayNumber = Int where 0 <= it < 12
 
 // D and E wear the same combination.
 table Finch | id: Str | bands: Str {
@@ -1647,7 +1647,7 @@ fn act(client: TestClient, edit model: Notebook, action: Action) {
       places = List.filled_by(4, place => if unread[place] { "?" } else { worn[place] })
       (date, bands) = (dates[day], places.join(" "))
       reply = sight(client, date, bands)
-      if places.all(band => band == "?" or band == "bare") {
+      if places.all(band => band == "?" or band == "bare") or notebook.is_early(date) {
         expect reply.status() == 400
         return
       }

@@ -22,8 +22,10 @@ pub fn Notebook.new() -> Notebook { Notebook {} }
 // ## Changes
 // Each returns the HTTP status that it should get.
 
+pub fn is_early(date: Str) -> Bool { date < "1900-01-01" }
+
 pub fn Notebook.set_season(edit self, name: Str, first_day: Str, last_day: Str) -> Int {
-  if last_day < first_day { return 400 }
+  if is_early(first_day) or last_day < first_day { return 400 }
   others = @seasons.filter(other => other.name != name)
   if others.any(other => other.first_day <= last_day and first_day <= other.last_day) { return 409 }
   @seasons = (others + [Season { name, first_day, last_day }]).sorted_by(season => season.last_day)
@@ -40,6 +42,7 @@ fn follows_on(later: Capture, earlier: Capture) -> Bool {
 }
 
 pub fn Notebook.capture(edit self, new: Capture, bands_changed: Bool) -> Int {
+  if is_early(new.date) { return 400 }
   others = @captures_of(new.bird)
   (before, after) =
     (others.filter(other => other.date < new.date), others.filter(other => other.date > new.date))
@@ -59,6 +62,7 @@ pub fn Notebook.withdraw_capture(edit self, bird: Str, date: Str) -> Int {
 }
 
 pub fn Notebook.report_death(edit self, bird: Str, date: Str, from_capture: Bool) -> Int {
+  if is_early(date) { return 400 }
   if not @bird_ids().has(bird) { return 404 }
   if @days_caught(bird).any(day => day > date) { return 409 }
   @deaths[bird] = Death { date, from_capture }

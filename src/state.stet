@@ -86,6 +86,15 @@ fn loses_one_record_at_most(before: Bird?, after: Bird?) -> Bool {
   if loses_death { lost.is_empty() } else { lost.all(capture => capture == lost[0]) }
 }
 
+// Records from before there was an earliest date may stay.
+fn gains_no_early_record(before: Bird?, after: Bird?) -> Bool {
+  now = after else return true
+  if now.died_on is some(death) and death.year < 1900 and before?.died_on != death { return false }
+  now.captures.all(
+    capture => capture.date.year >= 1900 or (before is some(was) and was.captures.has(capture))
+  )
+}
+
 pub State is saved_state.Stored {
   keeps_members = true
 
@@ -130,6 +139,22 @@ pub State is saved_state.Stored {
     kept_by_owner =
       tx.keeps_rule("only its observer or a coordinator withdraws a sighting", by_owner)
     proved require kept_by_owner
+
+    are_from_1900_on = birds.all_changes(
+      before.birds,
+      (_, was, now) => gains_no_early_record(was, now),
+    )
+      and sightings.all_new_values(
+        before.sightings,
+        report => report.sighting.date,
+        date => date.year >= 1900,
+      )
+      and seasons.all_changes(
+        before.seasons,
+        (_, _, now) => not (now is some(season) and season.first_day.year < 1900),
+      )
+    kept_from_1900_on = tx.keeps_rule("nothing new is dated before 1900", are_from_1900_on)
+    proved require kept_from_1900_on
 
     unchanged = [
       seasons.all_changes(before.seasons, (_, _, _) => false),

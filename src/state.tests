@@ -125,6 +125,21 @@ test "the rules are quick for a bird that has been caught every day for 40 years
   })
 }
 
+test "nothing new is dated before 1900" {
+  year = each(1899, 1900)
+  sighting = Sighting { date: day("{year}-02-01"), bands: [:red; 4] }
+  expect is_allowed(:coordinator, state => match each(0..4) {
+    0 => state.seasons.put("new", wet_season(year))
+    1 => state.birds.put("B1", bird_of([year, 2020, 2021, 2022], died_in: 2023))
+    2 => state.sightings.put("new", Report { observer_id: "rosemary", sighting })
+    else => {
+      var bird = bird_of([year], died_in: year)
+      _ = bird.remove_capture(sighting.date)
+      state.birds.put("C1", bird)
+    }
+  }) == (year == 1900)
+}
+
 test "a sighting is never edited or overwritten" {
   expect not is_allowed(
     :coordinator,
