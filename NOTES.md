@@ -29,13 +29,15 @@ None.
 14. Without `bands_changed`, a bird that has captures gains one only if it follows on from the one
     before it, or the one after follows on from it.
 15. `DEMOTE` demotes everyone that it names, or nobody.
+16. No capture, sighting, death or season is added with a date before 1900-01-01.
 
 ## Other rules
 - A season is a range of days, and no day is in two.
 - A record from a day outside every season is kept, and counts in none. A bird banded then is still a
   candidate for sightings, and counts as new in the first season that it's seen.
-- A capture, sighting or death can't be dated after today in UTC. There's no earliest date, so a
-  recapture that's mistyped as year 0020 is its bird's banding until it's withdrawn.
+- A capture, sighting or death can't be dated after today in UTC.
+- `early_date` comes ahead of any 409, even `key_reused`. So an early record that's already stored gets
+  it too, if it's posted again or retried.
 - A bird's id has 1 to 32 capital letters, digits and hyphens. Its earliest capture is its banding.
 - A capture has the `bands` that the bird was caught in, and those that it was `released_with`, which
   are the same if that's left out. A null for `released_with` or `bands_changed` gets 400.

@@ -118,6 +118,9 @@ Anyone may join, and is a `visitor`, with no access, until a coordinator makes t
 | `GET /estimates`, `GET /estimates/:season` | observer | Shows the counts and estimates. `?records=captures` leaves out the sightings |
 | `GET /healthz` | | Says that the service is up |
 
+A capture, sighting, death or season with a date before 1900-01-01 gets 400 `early_date`, since its year
+must be mistyped. Any that an earlier release stored still count, and can be withdrawn.
+
 `/birds` and `/sightings` come in pages: pass `?limit=` (up to 1,000), and a reply's `next` as
 `?from=`. A record's write is safe to retry for a day under an `Idempotency-Key` header. A retry's
 reply shows the birds that the record fits by then. An error is `{"error": code, "message": text}`.
@@ -237,6 +240,8 @@ are fewer records, so their range is usually wider, and more seasons have too fe
   sighting, change two tables (seasons, birds and sightings) at once, or let anyone but its
   observer or a coordinator withdraw a sighting. That doesn't stop a new route from withdrawing many
   sightings at once, or one record from each of many birds.
+- No route, including one that's added later, can add a capture, sighting, death or season that's dated
+  before 1900.
 - Saving a record never keeps other writers waiting while the birds are gathered to match a sighting.
   The same for finding a capture's `same_bands_as` is only tested.
 

@@ -98,6 +98,7 @@ fn Receipt.full_bird(self) -> BirdReply {
 // A combination that's already in use is reported, and not refused. The bird is wearing it either
 // way, and if it went unrecorded, its sightings would be credited to its lookalike.
 fn add_capture(bander: Bander, request: Request, new: NewCapture) -> Response {
+  inputs.check_not_early(new.date)
   released_with = new.released_with else new.bands
   for bands in [new.bands, released_with] { inputs.check_shows_a_band(read_fully(bands)) }
 
@@ -129,6 +130,7 @@ fn delete_capture(bander: Bander, request: Request, id: Str, date: Date) -> Resp
 data NewDeath is Json { date: Date, from_capture: Bool = false }
 
 fn set_death(bander: Bander, request: Request, id: Str, new: NewDeath) -> Response {
+  inputs.check_not_early(new.date)
   database.write(request, bander.caller, (state, tx) => {
     inputs.check_not_future(new.date, tx.now)
     death = Death { date: new.date, from_capture: new.from_capture }

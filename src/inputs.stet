@@ -12,6 +12,11 @@ pub fn check_not_future(date: Date, now: Moment) {
   error.check(date <= time.date(now), "that date is in the future", code: "future_date")
 }
 
+// Call this before `database.write`, so that it comes ahead of the 409 for a reused key too.
+pub fn check_not_early(date: Date) {
+  error.check(date.year >= 1900, "a date can't be before 1900-01-01", code: "early_date")
+}
+
 pub fn check_shows_a_band(reading: Reading) {
   error.check(shows_a_band(reading), "at least one band has to be named", code: "no_bands")
 }

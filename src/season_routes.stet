@@ -5,6 +5,7 @@ import time { Date }
 import server/http { Request, Response }
 import server/verbs { Verbs }
 import ./access { Coordinator, Observer }
+import ./inputs
 import ./seasons { Season, SeasonName }
 import ./state { database }
 
@@ -19,6 +20,7 @@ data SeasonReply is Json { name: Text, first_day: Date, last_day: Date }
 
 fn set(caller: Coordinator, request: Request, name: SeasonName, days: SeasonDays) -> Response {
   SeasonDays { first_day, last_day } = days
+  inputs.check_not_early(min(first_day, last_day))
   if last_day < first_day {
     fail error.bad_request("a season can't end before it begins")
   }

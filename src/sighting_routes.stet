@@ -87,6 +87,7 @@ data NewSighting is Json { date: Date, bands: Reading }
 data Receipt is Json { id: Text }
 
 fn add(observer: Observer, request: Request, new: NewSighting) -> Response {
+  inputs.check_not_early(new.date)
   inputs.check_shows_a_band(new.bands)
   sighting = Sighting { date: new.date, bands: new.bands }
 
