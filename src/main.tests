@@ -118,6 +118,18 @@ test "seasons are listed by date, whatever their names" {
   })
 }
 
+test "a season's name that's too long is refused with the limit" {
+  name = each("x".repeat(65), "é".repeat(33)).percent_encode()
+  with_server(() => {
+    rosemary = log_in("rosemary")
+    refused = set_season(rosemary, name, "2024-01-01", "2024-04-30")
+    expect refused.status() == 400 and refused.text_at("message").contains("64")
+    expect rosemary.delete("/seasons/{name}").status() == 404
+    expect rosemary.get("/estimates/{name}").status() == 404
+    expect set_season(rosemary, "x".repeat(64), "2024-01-01", "2024-04-30").status() == 200
+  })
+}
+
 test "the study is open only to those whom a coordinator has given a role" {
   with_server(() => {
     (rosemary, olga) = (log_in("rosemary"), recruit("olga", :observer))
