@@ -130,6 +130,23 @@ test "a season's name that's too long is refused with the limit" {
   })
 }
 
+test "a season of any name is either made and then found, or refused with 400" {
+  letter = each("x", " ", "é", "鳥", "🐦")
+  with_server(() => {
+    rosemary = log_in("rosemary")
+    for bytes in [4, 63, 64, 65, 66, 68, 256, 600] {
+      name = letter.repeat(bytes / letter.size)
+      in_path = name.percent_encode()
+      statuses = [
+        set_season(rosemary, in_path, "2024-01-01", "2024-04-30").status(),
+        rosemary.get("/estimates/{in_path}").status(),
+        rosemary.delete("/seasons/{in_path}").status(),
+      ]
+      expect statuses == if name.size <= 64 { [200, 200, 204] } else { [400, 404, 404] }
+    }
+  })
+}
+
 test "the study is open only to those whom a coordinator has given a role" {
   with_server(() => {
     (rosemary, olga) = (log_in("rosemary"), recruit("olga", :observer))
