@@ -105,7 +105,7 @@ Anyone may join, and is a `visitor`, with no access, until a coordinator makes t
 | `POST /password` | visitor | Takes `old_password` and `new_password`, ends all your sessions, and returns a new `token` |
 | `GET /team`, `PUT /team/:name` | coordinator | Lists the team, or sets someone's `role` |
 | `GET /seasons` | observer | Lists the seasons, earliest first |
-| `PUT`, `DELETE /seasons/:name` | coordinator | Sets a season's `first_day` and `last_day`, or removes it |
+| `PUT`, `DELETE /seasons/:name` | coordinator | Sets a season's `first_day` and `last_day`, or removes it. A name of over 64 bytes gets 400 when it's set |
 | `POST /captures` | bander | Records a banding or a recapture: `bird`, `date` and `bands`, and optionally `released_with` and `bands_changed`. Replies with the `bird`, and in `same_bands_as`, the others with a capture that names its `released_with` |
 | `DELETE /birds/:id/captures/:date` | bander | Withdraws a capture. The bird's death, if it has one, stays |
 | `PUT`, `DELETE /birds/:id/death` | bander | Records the `date` of a death, with `"from_capture": true` if handling caused it, or withdraws it |

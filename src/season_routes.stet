@@ -6,7 +6,7 @@ import server/http { Request, Response }
 import server/verbs { Verbs }
 import ./access { Coordinator, Observer }
 import ./inputs
-import ./seasons { Season, SeasonName }
+import ./seasons { Season, max_name_bytes }
 import ./state { database }
 
 pub fn add_routes(edit router: http.Router<Text>) {
@@ -18,7 +18,9 @@ pub fn add_routes(edit router: http.Router<Text>) {
 data SeasonDays is Json { first_day: Date, last_day: Date }
 data SeasonReply is Json { name: Text, first_day: Date, last_day: Date }
 
-fn set(caller: Coordinator, request: Request, name: SeasonName, days: SeasonDays) -> Response {
+// The limit isn't in the type of `name`, since a path that doesn't fit its type gets 404.
+fn set(caller: Coordinator, request: Request, name: Str, days: SeasonDays) -> Response {
+  error.check(name.size <= max_name_bytes, "a season's name can't be over {max_name_bytes} bytes")
   SeasonDays { first_day, last_day } = days
   inputs.check_not_early(min(first_day, last_day))
   if last_day < first_day {

@@ -1,7 +1,7 @@
 // Field seasons, which are the sampling occasions of the study.
 import time { Date }
 
-pub type SeasonName = Text where 1 <= it.size <= 64
+pub const max_name_bytes = 64
 
 // Both days are part of the season.
 pub data Season { first_day: Date, last_day: Date } where first_day <= last_day
