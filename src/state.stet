@@ -140,20 +140,18 @@ pub State is saved_state.Stored {
       tx.keeps_rule("only its observer or a coordinator withdraws a sighting", by_owner)
     proved require kept_by_owner
 
-    are_from_1900_on = birds.all_changes(
-      before.birds,
-      (_, was, now) => gains_no_early_record(was, now),
+    no_early_bird =
+      birds.all_changes(before.birds, (_, was, now) => gains_no_early_record(was, now))
+    no_early_sighting =
+      sightings.all_new_values(before.sightings, it => it.sighting.date.year, year => year >= 1900)
+    no_early_season = seasons.all_changes(before.seasons, (_, _, saved) => {
+      not (saved is some(season) and season.first_day.year < 1900)
+    })
+
+    kept_from_1900_on = tx.keeps_rule(
+      "nothing new is dated before 1900",
+      no_early_bird and no_early_sighting and no_early_season,
     )
-      and sightings.all_new_values(
-        before.sightings,
-        report => report.sighting.date,
-        date => date.year >= 1900,
-      )
-      and seasons.all_changes(
-        before.seasons,
-        (_, _, now) => not (now is some(season) and season.first_day.year < 1900),
-      )
-    kept_from_1900_on = tx.keeps_rule("nothing new is dated before 1900", are_from_1900_on)
     proved require kept_from_1900_on
 
     unchanged = [
