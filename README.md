@@ -2,7 +2,8 @@
 
 An HTTP service that builds histories of color-banded finches from captures and sightings, and
 estimates each season's population and survival by the Jolly-Seber method. It stores only what people
-report, and works out the rest on each read, so a late or corrected record counts at once.
+report, and works out the rest on each read, so a late or corrected record counts at once, and the
+estimates for past seasons change as missed birds reappear.
 
 ## Running it
 
@@ -109,7 +110,7 @@ Anyone may join, and is a `visitor`, with no access, until a coordinator makes t
 | `POST /captures` | bander | Records a banding or a recapture: `bird`, `date` and `bands`, and optionally `released_with` and `bands_changed`. Replies with the `bird`, and in `same_bands_as`, the others with a capture that names its `released_with` |
 | `DELETE /birds/:id/captures/:date` | bander | Withdraws a capture. The bird's death, if it has one, stays |
 | `PUT`, `DELETE /birds/:id/death` | bander | Records the `date` of a death, with `"from_capture": true` if handling caused it, or withdraws it |
-| `GET /birds`, `GET /birds/:id` | observer | Shows the `bands` that it was last released with, `caught_on`, `captures` (each with `date`, `bands` and `released_with`), `died_on` and `died_from_capture` |
+| `GET /birds`, `GET /birds/:id` | observer | Shows the `bands` that it was released with at its latest capture by date, `caught_on`, `captures` (each with `date`, `bands` and `released_with`), `died_on` and `died_from_capture` |
 | `POST /sightings` | observer | Records a `date` and `bands`, and replies as the next route does |
 | `GET /sightings/:id` | observer | Shows its `status` (`credited`, `ambiguous` or `unmatched`), its `bird` and its `candidates` |
 | `GET /sightings` | observer | Lists them, last posted first. `?status=` filters them, and `?bird=` keeps those that the bird is a candidate for |
@@ -120,6 +121,9 @@ Anyone may join, and is a `visitor`, with no access, until a coordinator makes t
 
 A capture, sighting, death or season with a date before 1900-01-01 gets 400 `early_date`, since its year
 must be mistyped. Any that an earlier release stored still count, and can be withdrawn.
+
+A second report of a bird's death replaces both its date and its `from_capture` mark. Deaths that were
+stored before there were marks are unmarked.
 
 `/birds` and `/sightings` come in pages: pass `?limit=` (up to 1,000), and a reply's `next` as
 `?from=`. A record's write is safe to retry for a day under an `Idempotency-Key` header. A retry's
