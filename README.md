@@ -274,5 +274,5 @@ is in its author's name.
 
 One test posts and withdraws drawn records, moves seasons and crashes the server, and after each step
 compares what it serves with the plain model in src/notebook.tests. Another, in
-src/account_routes.tests, does the same for logins, roles, demotions and passwords. test/run.stet takes
+src/scenes/access_model.tests, does the same for logins, roles, demotions and passwords. test/run.stet takes
 40 seasons and 20,000 birds through the built server.

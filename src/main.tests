@@ -11,9 +11,9 @@ import server/scenarios {
 import ./counts { Counts }
 import ./notebook { Notebook }
 import ./scenes/helpers {
-  bands_of, candidates, capture, capture_each, change_password, expect_bird, expect_conflict,
+  bands_of, candidates, capture, capture_each, change_password, expect_bird, expect_error,
   expect_half_survived, history_of, less_one, listed, log_in, metal_only, open_seasons, original,
-  post_small_study, recruit, replaced, report_death, report_deaths, role_body, send_login,
+  post_small_study, recruit, replaced, report_death, report_deaths, send_join, send_login, set_role,
   set_season, sight, sight_each, with_server, with_settings,
 }
 
@@ -90,10 +90,10 @@ test "the study is open only to those whom a coordinator has given a role" {
     (rosemary, olga) = (log_in("rosemary"), recruit("olga", :observer))
     expect anonymous().get("/seasons").status() == 401
     expect olga.get("/seasons").status() == 200
-    expect olga.put("/team/olga", role_body(:bander)).status() == 403
+    expect set_role(olga, "olga", :bander).status() == 403
     expect rosemary.get("/team").json_at("team.1") == `{"name":"olga","role":"observer"}`
 
-    expect rosemary.put("/team/olga", role_body(:visitor)).status() == 200
+    expect set_role(rosemary, "olga", :visitor).status() == 200
     expect olga.get("/seasons").status() == 403
     expect rosemary.get("/team").int_at("team.size") == 1
   })
@@ -103,7 +103,7 @@ test "a coordinator can't change their own role or another coordinator's" {
   with_server(() => {
     peter = recruit("peter", :coordinator)
     for name in ["peter", "rosemary"] {
-      expect peter.put("/team/{name}", role_body(:visitor)).text_at("error") == "outranked"
+      expect set_role(peter, name, :visitor).text_at("error") == "outranked"
     }
 
     expect peter.get("/team").int_at("team.size") == 2
@@ -112,8 +112,8 @@ test "a coordinator can't change their own role or another coordinator's" {
 
 test "nobody joins under an email address, which couldn't be given a role" {
   with_server(() => {
-    joined = anonymous().post("/join", `{"name":"ann@example.org","password":"a long password"}`)
-    expect joined.status() == 400 and joined.text_at("error") == "bad_name"
+    joined = send_join("ann@example.org", "a long password")
+    expect_error(joined, 400, "bad_name")
   })
 }
 
@@ -296,9 +296,7 @@ test "a capture that races with its bander's demotion is kept or refused" {
   with_server(() => {
     (rosemary, ben) = (log_in("rosemary"), recruit("ben", :bander))
     statuses = simulate(only: [], () => tasks.map_index(2, i => {
-      if i == 0 {
-        return rosemary.put("/team/ben", role_body(:observer)).status()
-      }
+      if i == 0 { return set_role(rosemary, "ben", :observer).status() }
 
       capture(ben, "A1", "2020-02-01", "red blue metal bare").status()
     }))
@@ -509,10 +507,7 @@ fn season_with_sightings(recaught: Int) -> Reply {
   rosemary = open_seasons()
   capture_each(rosemary, 1, 100, 2020)
   capture_each(rosemary, 1, recaught, 2021)
-  for bird in recaught + 1..=60 {
-    expect sight(rosemary, "2021-03-01", bands_of(bird)).status() == 201
-  }
-
+  _ = sight_each(rosemary, recaught + 1, 60, 2021)
   capture_each(rosemary, 101, 160, 2021)
   for (first, last) in [(1, 30), (61, 75), (101, 130)] { capture_each(rosemary, first, last, 2022) }
   rosemary.get("/estimates/2021")
@@ -880,14 +875,18 @@ test "bands that are all new to a bird have to be confirmed, which excuses nothi
     ben = recruit("ben", :bander)
     _ = capture(ben, "A", "2020-01-10", original)
     for flag in [none, some(false)] {
-      expect_conflict(capture(ben, "A", "2021-01-10", less_one, bands_changed: flag), "other_bands")
+      expect_error(
+        capture(ben, "A", "2021-01-10", less_one, bands_changed: flag),
+        409,
+        "other_bands",
+      )
     }
 
     expect capture(ben, "A", "2021-01-10", less_one, bands_changed: true).status() == 201
     expect capture(ben, "A", "2021-01-10", less_one).status() == 201
     for (bands, released_with) in [(less_one, original), (original, less_one)] {
       second = capture(ben, "A", "2021-01-10", bands, released_with, bands_changed: true)
-      expect_conflict(second, "other_bands")
+      expect_error(second, 409, "other_bands")
     }
 
     for flag in [`"yes"`, "1", "null"] {
@@ -896,9 +895,10 @@ test "bands that are all new to a bird have to be confirmed, which excuses nothi
     }
 
     _ = report_death(ben, "A", "2021-04-01")
-    expect_conflict(capture(ben, "A", "2022-01-10", replaced), "other_bands")
-    expect_conflict(
+    expect_error(capture(ben, "A", "2022-01-10", replaced), 409, "other_bands")
+    expect_error(
       capture(ben, "A", "2022-01-10", replaced, bands_changed: true),
+      409,
       "caught_after_death",
     )
     expect_bird(ben, "A", less_one, [
@@ -913,7 +913,7 @@ test "a mistyped id is noticed, though the bird once wore the bands that were fo
     ben = open_seasons(last_year: 2023)
     for id in ["101", "102"] { _ = capture(ben, id, "2020-01-10", metal_only) }
     expect capture(ben, "101", "2021-01-10", metal_only, original).status() == 201
-    expect_conflict(capture(ben, "101", "2022-01-10", metal_only, replaced), "other_bands")
+    expect_error(capture(ben, "101", "2022-01-10", metal_only, replaced), 409, "other_bands")
     expect capture(ben, "102", "2022-01-10", metal_only, replaced).status() == 201
     expect candidates(ben, "2023-03-01", original) == ["101"]
     expect candidates(ben, "2023-03-01", replaced) == ["102"]
@@ -983,7 +983,7 @@ test "changes of bands may be posted in any order, and withdrawn" {
       expect credited_on(ben, date) == [original, replaced]
     }
 
-    expect_conflict(capture(ben, "A", "2023-01-10", less_one), "other_bands")
+    expect_error(capture(ben, "A", "2023-01-10", less_one), 409, "other_bands")
   })
 }
 
@@ -1031,10 +1031,6 @@ test "captures that were stored when bands couldn't change have the bird's bands
 
 // ## Mistyped years
 
-fn expect_early(reply: Reply) {
-  expect reply.status() == 400 and reply.text_at("error") == "early_date"
-}
-
 test "a mistyped year is refused, and leaves other birds' sightings alone" {
   with_server(() => {
     ben = open_seasons(last_year: 2023)
@@ -1043,11 +1039,11 @@ test "a mistyped year is refused, and leaves other birds' sightings alone" {
     _ = report_death(ben, "A", "2020-04-01")
     _ = capture(ben, "B", "2022-01-10", original)
 
-    expect_early(capture(ben, "B", "0023-01-10", original))
+    expect_error(capture(ben, "B", "0023-01-10", original), 400, "early_date")
     expect ben.get(path).text_at("bird") == "A"
-    expect_early(sight(ben, "1899-12-31", original))
-    expect_early(report_death(ben, "B", "0023-01-10"))
-    expect_early(set_season(ben, "2019", "0019-01-01", "2019-04-30"))
+    expect_error(sight(ben, "1899-12-31", original), 400, "early_date")
+    expect_error(report_death(ben, "B", "0023-01-10"), 400, "early_date")
+    expect_error(set_season(ben, "2019", "0019-01-01", "2019-04-30"), 400, "early_date")
     expect sight(ben, "1900-01-01", original).status() == 201
   })
 }
@@ -1059,11 +1055,11 @@ test "a date before 1900 is refused ahead of any conflict, and 1900 itself is ta
     keyed = ben.with_header("idempotency-key", "line-1")
     expect capture(keyed, "A", "1900-01-01", original).status() == 201
     for client in [ben, keyed] {
-      expect_early(capture(client, "A", early, replaced))
-      expect_early(sight(client, early, original))
-      expect_early(report_death(client, "A", early))
-      expect_early(set_season(client, "wet", early, "2020-04-30"))
-      expect_early(set_season(client, "wet", "2020-01-01", early))
+      expect_error(capture(client, "A", early, replaced), 400, "early_date")
+      expect_error(sight(client, early, original), 400, "early_date")
+      expect_error(report_death(client, "A", early), 400, "early_date")
+      expect_error(set_season(client, "wet", early, "2020-04-30"), 400, "early_date")
+      expect_error(set_season(client, "wet", "2020-01-01", early), 400, "early_date")
     }
 
     expect report_death(ben, "A", "1900-01-01").status() == 200
@@ -1178,7 +1174,7 @@ test "the operator can remove a coordinator" {
   with_server(() => {
     (rosemary, peter) = (log_in("rosemary"), recruit("peter", :coordinator))
     sighting = "/sightings/{sight(peter, "2021-03-01", "red blue metal ?").text_at("id")}"
-    expect rosemary.put("/team/peter", role_body(:observer)).status() == 403
+    expect set_role(rosemary, "peter", :observer).status() == 403
 
     start(["DEMOTE=peter"])
     expect peter.get("/seasons").status() == 401
@@ -1188,7 +1184,7 @@ test "the operator can remove a coordinator" {
 
     start(["DEMOTE="])
     expect peter.get("/seasons").status() == 401 and visitor.get("/seasons").status() == 403
-    expect rosemary.put("/team/peter", role_body(:observer)).status() == 200
+    expect set_role(rosemary, "peter", :observer).status() == 200
     expect peter.get("/seasons").status() == 401 and visitor.get("/seasons").status() == 200
   })
 }
@@ -1258,7 +1254,7 @@ test "a demotion wins over COORDINATOR_NAME, and finds a name in any case or for
   with_server(() => {
     start(["COORDINATOR_NAME={name}", "COORDINATOR_PASSWORD={name} password", "DEMOTE={typed}"])
     expect log_in(name).get("/seasons").status() == 403
-    expect log_in("rosemary").put("/team/{name}", role_body(:observer)).status() == 200
+    expect set_role(log_in("rosemary"), name, :observer).status() == 200
   })
 }
 
@@ -1323,9 +1319,8 @@ test "a new password is refused just as it would be on joining" {
   password = each("", "7 chars", "8 chars!", "password", "ééééééé", "olga", "xy".repeat(2_049))
   with_server(() => {
     olga = recruit("olga", :visitor)
-    body = json.object().put("name", "ann").put("password", password).finish()
     expected = if password == "8 chars!" { 200 } else { 400 }
-    expect anonymous().post("/join", body).status() == expected
+    expect send_join("ann", password).status() == expected
     expect change_password(olga, "olga password", password).status() == expected
   })
 }

@@ -20,6 +20,7 @@ pub fn with_settings(extra: List<Text>, scene: fn()) {
 
 // ## People
 
+// This and `recruit` post a form, while `send_login` and `send_join` post JSON.
 pub fn log_in(name: Str) -> TestClient {
   as_user(name)
     .with_login(anonymous().post("/login", "name={name}&password={name}+password", :form))
@@ -28,14 +29,24 @@ pub fn log_in(name: Str) -> TestClient {
 // Signs someone up, and has the coordinator give them a role.
 pub fn recruit(name: Str, role: Role) -> TestClient {
   joined = anonymous().post("/join", "name={name}&password={name}+password", :form)
-  expect log_in("rosemary").put("/team/{name}", role_body(role)).status() == 200
+  expect set_role(log_in("rosemary"), name, role).status() == 200
   as_user(name).with_login(joined)
 }
 
-pub fn role_body(role: Role) -> Text { json.object().put("role", role.name).finish() }
+pub fn set_role(client: TestClient, name: Str, role: Role) -> Reply {
+  client.put("/team/{name}", json.object().put("role", role.name).finish())
+}
+
+pub fn send_join(name: Str, password: Str) -> Reply {
+  anonymous().post("/join", credentials(name, password))
+}
 
 pub fn send_login(name: Str, password: Str) -> Reply {
-  anonymous().post("/login", json.object().put("name", name).put("password", password).finish())
+  anonymous().post("/login", credentials(name, password))
+}
+
+fn credentials(name: Str, password: Str) -> Text {
+  json.object().put("name", name).put("password", password).finish()
 }
 
 pub fn change_password(client: TestClient, old_password: Str, new_password: Str) -> Reply {
@@ -125,7 +136,9 @@ pub fn capture_each(client: TestClient, first: Int, last: Int, year: Int) {
 pub fn sight_each(client: TestClient, first: Int, last: Int, year: Int) -> List<Text> {
   var ids = List<Text>()
   for bird in first..=last {
-    ids.push(sight(client, "{year}-03-01", bands_of(bird)).text_at("id"))
+    posted = sight(client, "{year}-03-01", bands_of(bird))
+    expect posted.status() == 201
+    ids.push(posted.text_at("id"))
   }
 
   ids
@@ -165,8 +178,8 @@ pub fn post_small_study() -> TestClient {
 
 // ## Reading replies
 
-pub fn expect_conflict(reply: Reply, code: Str) {
-  expect reply.status() == 409 and reply.text_at("error") == code
+pub fn expect_error(reply: Reply, status: Int, code: Str) {
+  expect reply.status() == status and reply.text_at("error") == code
 }
 
 pub fn listed<T: json.Json + Owned>(client: TestClient, path: Str, field: Str) -> List<T> {

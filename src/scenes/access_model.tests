@@ -1,10 +1,9 @@
 // Gives and takes back access in drawn orders. After each step, every token that was ever issued
 // has to work just as a plain model says.
-import json
-import server/scenarios {
-  Reply, TestClient, anonymous, as_user, checkpoint, kill, power_loss, start,
-}
-import ./main
+import server/scenarios { Reply, TestClient, as_user, checkpoint, kill, power_loss, start }
+import ../access { Role }
+import ../main
+import ./helpers { change_password, send_join, send_login, set_role }
 
 with scenarios
 
@@ -67,22 +66,16 @@ table change_status(is_signed_in: Bool, knows_old: Bool, new: Password) -> Int {
   _     | _     | _      => 200
 }
 
-fn send_login(path: Str, person: Person, password: Password) -> Reply {
-  body = json.object().put("name", person.name).put("password", password.text)
-  anonymous().post(path, body.finish())
-}
-
 fn take_step(edit model: Model, step: Step) {
   match step {
     :log_in(person, password) => {
-      reply = send_login("/login", person, password)
+      reply = send_login(person.name, password.text)
       expect reply.status() == if password == model.password_of(person) { 200 } else { 401 }
       if reply.status() == 200 { model.keep_token(person, reply) }
     }
     :change_password(pick, from, to) => {
       token = model.tokens[Int(pick) % model.tokens.size]
-      body = json.object().put("old_password", from.text).put("new_password", to.text)
-      reply = token.client.post("/password", body.finish())
+      reply = change_password(token.client, from.text, to.text)
       expect reply.status()
         == change_status(token.works, from == model.password_of(token.holder), to)
       if reply.status() == 200 {
@@ -100,8 +93,7 @@ fn take_step(edit model: Model, step: Step) {
       token = model.tokens[Int(pick) % model.tokens.size]
       var expected = model.status_for(token, :coordinator)
       if expected == 200 and model.role_of(person) is :coordinator { expected = 403 }
-      body = json.object().put("role", role.name).finish()
-      expect token.client.put("/team/{person.name}", body).status() == expected
+      expect set_role(token.client, person.name, role).status() == expected
       if expected == 200 { model.roles[person] = role }
     }
     :demote(names) => {
@@ -134,7 +126,7 @@ fn check_steps(steps: [Step]) {
     model.roles[:rosemary] = :coordinator
     take_step(edit model, :log_in(:rosemary, :first))
     for person in [Person.peter, Person.olga] {
-      model.keep_token(person, send_login("/join", person, :first))
+      model.keep_token(person, send_join(person.name, Password.first.text))
     }
 
     take_step(edit model, :set_role(0, :peter, :coordinator))
