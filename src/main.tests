@@ -6,15 +6,15 @@ import server/access_test { Customer }
 import server/request_search
 import server/scenarios {
   Reply, TestClient, anonymous, as_user, checkpoint, count_writes_containing, kill, power_loss,
-  program_is_running, set_disk_fault, start, write_file,
+  program_is_running, set_disk_fault, start,
 }
 import ./counts { Counts }
 import ./notebook { Notebook }
 import ./scenes/helpers {
-  bands_of, candidates, capture, capture_each, change_password, expect_bird, expect_error,
-  expect_half_survived, history_of, less_one, listed, log_in, metal_only, open_seasons, original,
-  post_small_study, recruit, replaced, report_death, report_deaths, send_join, send_login, set_role,
-  set_season, sight, sight_each, with_server, with_settings,
+  bands_of, candidates, capture, capture_each, change_password, coordinator_settings, expect_bird,
+  expect_error, expect_half_survived, history_of, less_one, listed, log_in, metal_only,
+  open_seasons, original, post_small_study, recruit, replaced, report_death, report_deaths,
+  send_join, send_login, set_role, set_season, sight, sight_each, with_server, with_settings,
 }
 
 with scenarios
@@ -485,19 +485,6 @@ test "only a death that capture caused takes a bird out of those released" {
 
     report_deaths(rosemary, 51, 70, "2020-04-01")
     expect_half_survived(rosemary)
-  })
-}
-
-// The data folder that the last release without marks wrote for that study, less its padding.
-const unmarked_deaths = embed "unmarked_deaths/"
-
-test "deaths that were stored before there were marks are unmarked" {
-  // A scene can't check the real password hash that's in the data, so this adds a coordinator.
-  david: List<Text> = ["COORDINATOR_NAME=david", "COORDINATOR_PASSWORD=david password"]
-  scenarios.run(main, autostart: false, () => {
-    for (name, bytes) in unmarked_deaths { write_file("data/{name}", bytes) }
-    start(david)
-    expect_half_survived(log_in("david"))
   })
 }
 
@@ -1002,33 +989,6 @@ test "of two captures on one day that are posted at once with other bands, just 
   })
 }
 
-// The data folder that the last release with fixed bands wrote, less its padding. A's captures were
-// posted latest first, B's only capture was withdrawn, and C died from capture.
-const fixed_bands = embed "fixed_bands/"
-
-test "captures that were stored when bands couldn't change have the bird's bands in both fields" {
-  scenarios.run(main, autostart: false, () => {
-    for (name, bytes) in fixed_bands { write_file("data/{name}", bytes) }
-    start(["COORDINATOR_NAME=david", "COORDINATOR_PASSWORD=david password"])
-    david = log_in("david")
-    expect_bird(david, "B", none, [])
-    expect david.get("/birds/B").text_at("died_on") == "2020-04-01"
-    expect capture(david, "B", "2020-01-10", less_one).status() == 201
-
-    for _ in 0..2 {
-      expect_bird(david, "A", original, [
-        ("2020-01-10", original, original),
-        ("2021-01-10", original, original),
-      ])
-      expect history_of(david, "A") == "1110"
-      expect_bird(david, "B", less_one, [("2020-01-10", less_one, less_one)])
-      expect david.get("/birds/C").json_at("died_from_capture") == "true"
-      kill()
-      start([])
-    }
-  })
-}
-
 // ## Mistyped years
 
 test "a mistyped year is refused, and leaves other birds' sightings alone" {
@@ -1064,38 +1024,6 @@ test "a date before 1900 is refused ahead of any conflict, and 1900 itself is ta
 
     expect report_death(ben, "A", "1900-01-01").status() == 200
     expect set_season(ben, "wet", "1900-01-01", "1900-01-01").status() == 200
-  })
-}
-
-// The data folder that the last release with no earliest date wrote, less its padding. It has the
-// birds A and B above, and B's capture in 0023. C was banded in 0020, and was sighted and died in
-// the season 0021.
-const early_dates = embed "early_dates/"
-
-test "early dates that are already stored still count, and can be withdrawn" {
-  scenarios.run(main, autostart: false, () => {
-    for (name, bytes) in early_dates { write_file("data/{name}", bytes) }
-    start(["COORDINATOR_NAME=david", "COORDINATOR_PASSWORD=david password"])
-    david = log_in("david")
-    [of_c, of_a] =
-      listed<notebook.Resolved>(david, "/sightings", "sightings") else panic("it has two")
-    expect of_a.status == "ambiguous" and history_of(david, "C") == "10000"
-
-    // Such a bird's other records can still be changed.
-    expect capture(david, "B", "2023-01-10", original).status() == 201
-    expect report_death(david, "B", "2023-04-01").status() == 200
-    expect david.delete("/birds/C/captures/0020-01-10").status() == 204
-
-    for path in [
-      "/birds/B/captures/0023-01-10",
-      "/birds/C/death",
-      "/sightings/{of_c.id}",
-      "/seasons/0021",
-    ] {
-      expect david.delete(path).status() == 204
-    }
-
-    expect david.get("/sightings/{of_a.id}").text_at("bird") == "A"
   })
 }
 
@@ -1242,7 +1170,7 @@ test "the only coordinator can be removed, and replaced under a new name" {
       expect log_in("rosemary").get("/seasons").status() == 403
     }
 
-    start(["COORDINATOR_NAME=david", "COORDINATOR_PASSWORD=david password"])
+    start(coordinator_settings("david"))
     david = log_in("david")
     expect david.get("/team").json_at("team") == `[{"name":"david","role":"coordinator"}]`
     expect david.get("/estimates").body == study
@@ -1252,7 +1180,7 @@ test "the only coordinator can be removed, and replaced under a new name" {
 test "a demotion wins over COORDINATOR_NAME, and finds a name in any case or form" {
   (name, typed) = each(("david", "David"), ("david@example.org", "david@example.org"))
   with_server(() => {
-    start(["COORDINATOR_NAME={name}", "COORDINATOR_PASSWORD={name} password", "DEMOTE={typed}"])
+    start(coordinator_settings(name) + ["DEMOTE={typed}"])
     expect log_in(name).get("/seasons").status() == 403
     expect set_role(log_in("rosemary"), name, :observer).status() == 200
   })

@@ -14,8 +14,12 @@ with scenarios
 pub fn with_server(scene: fn()) { with_settings([], scene) }
 
 pub fn with_settings(extra: List<Text>, scene: fn()) {
-  coordinator: List<Text> = ["COORDINATOR_NAME=rosemary", "COORDINATOR_PASSWORD=rosemary password"]
-  scenarios.run(main.main, settings: coordinator + extra, scene)
+  scenarios.run(main.main, settings: coordinator_settings("rosemary") + extra, scene)
+}
+
+// These add a coordinator, with the password that `log_in` sends.
+pub fn coordinator_settings(name: Str) -> List<Text> {
+  ["COORDINATOR_NAME={name}", "COORDINATOR_PASSWORD={name} password"]
 }
 
 // ## People
