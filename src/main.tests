@@ -514,7 +514,8 @@ test "the population takes the banded share from captures, and not from sighting
     }
 
     expect found.text_at("status") == "estimated" and not found.contains("reason")
-    expect found.int_at("population") == 360 and not found.contains("population_from_captures")
+    expect found.int_at("population") == 360
+    expect not found.contains("population_from_captures")  // That was its name in an early release.
     expect found.int_at("population_from_all_records") == 180
     expect found.json_at("survival_from_previous") == "0.900"
   })
@@ -720,68 +721,71 @@ test "estimates are from all records or from captures, and nothing else" {
 
 test "a band that's found missing may have come off on any day since the last capture" {
   with_server(() => {
-    ben = open_seasons(last_year: 2023)
-    _ = capture(ben, "A", "2020-01-10", original)
-    posted = sight(ben, "2021-03-01", less_one)
+    rosemary = open_seasons(last_year: 2023)
+    _ = capture(rosemary, "A", "2020-01-10", original)
+    posted = sight(rosemary, "2021-03-01", less_one)
     expect posted.text_at("status") == "unmatched"
 
-    expect capture(ben, "A", "2022-01-10", less_one, released_with: original).status() == 201
-    expect ben.get("/sightings/{posted.text_at("id")}").text_at("bird") == "A"
-    expect history_of(ben, "A") == "1110"
-    for date in ["2020-01-11", "2022-01-10"] { expect candidates(ben, date, less_one) == ["A"] }
-    for date in ["2020-01-10", "2022-01-11"] { expect candidates(ben, date, less_one) == [] }
-    expect candidates(ben, "2021-03-01", original) == ["A"]
-    expect candidates(ben, "2021-03-01", "? blue metal green") == ["A"]
+    expect capture(rosemary, "A", "2022-01-10", less_one, released_with: original).status() == 201
+    expect rosemary.get("/sightings/{posted.text_at("id")}").text_at("bird") == "A"
+    expect history_of(rosemary, "A") == "1110"
+    for date in ["2020-01-11", "2022-01-10"] {
+      expect candidates(rosemary, date, less_one) == ["A"]
+    }
+
+    for date in ["2020-01-10", "2022-01-11"] { expect candidates(rosemary, date, less_one) == [] }
+    expect candidates(rosemary, "2021-03-01", original) == ["A"]
+    expect candidates(rosemary, "2021-03-01", "? blue metal green") == ["A"]
   })
 }
 
 // Gives A a new combination in 2021, and sights it before, on and after that day.
 fn replace_bands() -> TestClient {
-  ben = open_seasons(last_year: 2023)
-  _ = capture(ben, "A", "2020-01-10", original)
-  expect capture(ben, "A", "2021-01-10", original, released_with: replaced).status() == 201
-  expect candidates(ben, "2021-01-10", original) == ["A"]
-  expect candidates(ben, "2021-01-11", original) == []
-  expect candidates(ben, "2021-01-09", replaced) == []
-  for date in ["2021-01-10", "2023-03-01"] { expect candidates(ben, date, replaced) == ["A"] }
-  expect candidates(ben, "2021-01-10", "red yellow metal green") == []
-  ben
+  rosemary = open_seasons(last_year: 2023)
+  _ = capture(rosemary, "A", "2020-01-10", original)
+  expect capture(rosemary, "A", "2021-01-10", original, released_with: replaced).status() == 201
+  expect candidates(rosemary, "2021-01-10", original) == ["A"]
+  expect candidates(rosemary, "2021-01-11", original) == []
+  expect candidates(rosemary, "2021-01-09", replaced) == []
+  for date in ["2021-01-10", "2023-03-01"] { expect candidates(rosemary, date, replaced) == ["A"] }
+  expect candidates(rosemary, "2021-01-10", "red yellow metal green") == []
+  rosemary
 }
 
 test "a new combination takes the old one's place on the day that it's put on" {
   with_server(() => {
-    ben = replace_bands()
-    expect_bird(ben, "A", replaced, [
+    rosemary = replace_bands()
+    expect_bird(rosemary, "A", replaced, [
       ("2020-01-10", original, original),
       ("2021-01-10", original, replaced),
     ])
-    expect history_of(ben, "A") == "1101"
+    expect history_of(rosemary, "A") == "1101"
   })
 }
 
 test "withdrawing a change of bands changes whom stored sightings are credited to" {
   with_server(() => {
-    ben = replace_bands()
-    expect capture(ben, "B", "2022-01-10", original).json_at("same_bands_as") == `["A"]`
-    posted = sight(ben, "2022-03-01", original)
+    rosemary = replace_bands()
+    expect capture(rosemary, "B", "2022-01-10", original).json_at("same_bands_as") == `["A"]`
+    posted = sight(rosemary, "2022-03-01", original)
     expect posted.text_at("bird") == "B"
 
-    expect ben.delete("/birds/A/captures/2021-01-10").status() == 204
-    expect_bird(ben, "A", original, [("2020-01-10", original, original)])
-    shared = ben.get("/sightings/{posted.text_at("id")}")
+    expect rosemary.delete("/birds/A/captures/2021-01-10").status() == 204
+    expect_bird(rosemary, "A", original, [("2020-01-10", original, original)])
+    shared = rosemary.get("/sightings/{posted.text_at("id")}")
     expect shared.text_at("status") == "ambiguous" and shared.json_at("candidates") == `["A","B"]`
-    expect sightings_at(ben, "/sightings?status=unmatched") == [
+    expect sightings_at(rosemary, "/sightings?status=unmatched") == [
       "2021-01-10 red yellow metal green",
       "2023-03-01 {replaced}",
       "2021-01-10 {replaced}",
       "2021-01-09 {replaced}",
     ]
 
-    expect ben.get("/sightings?bird=B").json_at("sightings") == "[{shared.body}]"
-    expect sightings_at(ben, "/sightings?bird=B&status=credited") == []
-    expect sightings_at(ben, "/sightings?bird=A&status=credited")
+    expect rosemary.get("/sightings?bird=B").json_at("sightings") == "[{shared.body}]"
+    expect sightings_at(rosemary, "/sightings?bird=B&status=credited") == []
+    expect sightings_at(rosemary, "/sightings?bird=A&status=credited")
       == ["2021-01-11 {original}", "2021-01-10 {original}"]
-    for id in ["Z", "a"] { expect ben.get("/sightings?bird={id}").status() == 404 }
+    for id in ["Z", "a"] { expect rosemary.get("/sightings?bird={id}").status() == 404 }
   })
 }
 
@@ -793,38 +797,41 @@ fn sightings_at(client: TestClient, path: Str) -> List<Text> {
 
 test "a bird that lost a band becomes the rival of one that it then looked like" {
   with_server(() => {
-    ben = open_seasons(last_year: 2023)
-    _ = capture(ben, "A", "2020-01-10", original)
-    _ = capture(ben, "B", "2020-01-10", less_one)
-    posted = sight(ben, "2021-03-01", less_one)
-    expect posted.text_at("bird") == "B" and history_of(ben, "B") == "1100"
+    rosemary = open_seasons(last_year: 2023)
+    _ = capture(rosemary, "A", "2020-01-10", original)
+    _ = capture(rosemary, "B", "2020-01-10", less_one)
+    posted = sight(rosemary, "2021-03-01", less_one)
+    expect posted.text_at("bird") == "B" and history_of(rosemary, "B") == "1100"
 
-    mended = capture(ben, "A", "2022-01-10", less_one, released_with: original)
+    mended = capture(rosemary, "A", "2022-01-10", less_one, released_with: original)
     expect mended.json_at("same_bands_as") == "[]"
-    shared = ben.get("/sightings/{posted.text_at("id")}")
+    shared = rosemary.get("/sightings/{posted.text_at("id")}")
     expect shared.text_at("status") == "ambiguous" and shared.json_at("candidates") == `["A","B"]`
-    expect history_of(ben, "A") == "1010" and history_of(ben, "B") == "1000"
-    expect capture(ben, "C", "2023-01-10", less_one).json_at("same_bands_as") == `["A","B"]`
+    expect history_of(rosemary, "A") == "1010" and history_of(rosemary, "B") == "1000"
+    expect capture(rosemary, "C", "2023-01-10", less_one).json_at("same_bands_as") == `["A","B"]`
   })
 }
 
 test "the estimates follow birds into their new combinations" {
   with_server(() => {
-    ben = open_seasons(last_year: 2023)
-    capture_each(ben, 1, 100, 2020)
+    rosemary = open_seasons(last_year: 2023)
+    capture_each(rosemary, 1, 100, 2020)
     for bird in 1..=40 {
-      expect capture(ben, "{bird}", "2021-01-10", bands_of(bird), bands_of(100 + bird)).status()
+      expect capture(rosemary, "{bird}", "2021-01-10", bands_of(bird), bands_of(100 + bird))
+          .status()
         == 201
     }
 
-    capture_each(ben, 41, 60, 2022)
+    capture_each(rosemary, 41, 60, 2022)
     for bird in 1..=20 {
-      expect candidates(ben, "2022-03-01", bands_of(100 + bird)) == ["{bird}"]
+      expect candidates(rosemary, "2022-03-01", bands_of(100 + bird)) == ["{bird}"]
     }
 
-    for bird in 21..=40 { expect candidates(ben, "2022-03-01", bands_of(bird)) == [] }
+    for bird in 21..=40 {
+      expect candidates(rosemary, "2022-03-01", bands_of(bird)) == []
+    }
 
-    found = ben.get("/estimates/2021")
+    found = rosemary.get("/estimates/2021")
     expect json.decode<Counts>(found.json_at("counts")) == Counts {
       seen: 40,
       resighted: 40,
@@ -857,7 +864,7 @@ test "a bird is released with four known places, and at least one band" {
   })
 }
 
-test "bands that are all new to a bird have to be confirmed, which excuses nothing else" {
+test "a capture that doesn't follow on has to be confirmed, which excuses nothing else" {
   with_server(() => {
     ben = recruit("ben", :bander)
     _ = capture(ben, "A", "2020-01-10", original)
@@ -897,20 +904,21 @@ test "bands that are all new to a bird have to be confirmed, which excuses nothi
 
 test "a mistyped id is noticed, though the bird once wore the bands that were found" {
   with_server(() => {
-    ben = open_seasons(last_year: 2023)
-    for id in ["101", "102"] { _ = capture(ben, id, "2020-01-10", metal_only) }
-    expect capture(ben, "101", "2021-01-10", metal_only, original).status() == 201
-    expect_error(capture(ben, "101", "2022-01-10", metal_only, replaced), 409, "other_bands")
-    expect capture(ben, "102", "2022-01-10", metal_only, replaced).status() == 201
-    expect candidates(ben, "2023-03-01", original) == ["101"]
-    expect candidates(ben, "2023-03-01", replaced) == ["102"]
+    rosemary = open_seasons(last_year: 2023)
+    for id in ["101", "102"] { _ = capture(rosemary, id, "2020-01-10", metal_only) }
+    expect capture(rosemary, "101", "2021-01-10", metal_only, original).status() == 201
+    expect_error(capture(rosemary, "101", "2022-01-10", metal_only, replaced), 409, "other_bands")
+    expect capture(rosemary, "102", "2022-01-10", metal_only, replaced).status() == 201
+    expect candidates(rosemary, "2023-03-01", original) == ["101"]
+    expect candidates(rosemary, "2023-03-01", replaced) == ["102"]
 
-    expect capture(ben, "101", "2021-01-10", metal_only, original).status() == 201
-    expect_bird(ben, "101", original, [
+    expect capture(rosemary, "101", "2021-01-10", metal_only, original).status() == 201
+    expect_bird(rosemary, "101", original, [
       ("2020-01-10", metal_only, metal_only),
       ("2021-01-10", metal_only, original),
     ])
-    expect capture(ben, "101", "2022-01-10", metal_only, replaced, bands_changed: true).status()
+    expect capture(rosemary, "101", "2022-01-10", metal_only, replaced, bands_changed: true)
+        .status()
       == 201
   })
 }
@@ -993,28 +1001,28 @@ test "of two captures on one day that are posted at once with other bands, just 
 
 test "a mistyped year is refused, and leaves other birds' sightings alone" {
   with_server(() => {
-    ben = open_seasons(last_year: 2023)
-    _ = capture(ben, "A", "2020-01-10", original)
-    path = "/sightings/{sight(ben, "2020-03-01", original).text_at("id")}"
-    _ = report_death(ben, "A", "2020-04-01")
-    _ = capture(ben, "B", "2022-01-10", original)
+    rosemary = open_seasons(last_year: 2023)
+    _ = capture(rosemary, "A", "2020-01-10", original)
+    path = "/sightings/{sight(rosemary, "2020-03-01", original).text_at("id")}"
+    _ = report_death(rosemary, "A", "2020-04-01")
+    _ = capture(rosemary, "B", "2022-01-10", original)
 
-    expect_error(capture(ben, "B", "0023-01-10", original), 400, "early_date")
-    expect ben.get(path).text_at("bird") == "A"
-    expect_error(sight(ben, "1899-12-31", original), 400, "early_date")
-    expect_error(report_death(ben, "B", "0023-01-10"), 400, "early_date")
-    expect_error(set_season(ben, "2019", "0019-01-01", "2019-04-30"), 400, "early_date")
-    expect sight(ben, "1900-01-01", original).status() == 201
+    expect_error(capture(rosemary, "B", "0023-01-10", original), 400, "early_date")
+    expect rosemary.get(path).text_at("bird") == "A"
+    expect_error(sight(rosemary, "1899-12-31", original), 400, "early_date")
+    expect_error(report_death(rosemary, "B", "0023-01-10"), 400, "early_date")
+    expect_error(set_season(rosemary, "2019", "0019-01-01", "2019-04-30"), 400, "early_date")
+    expect sight(rosemary, "1900-01-01", original).status() == 201
   })
 }
 
 test "a date before 1900 is refused ahead of any conflict, and 1900 itself is taken" {
   early = each("0000-01-01", "1899-12-31")
   with_server(() => {
-    ben = open_seasons()
-    keyed = ben.with_header("idempotency-key", "line-1")
+    rosemary = open_seasons()
+    keyed = rosemary.with_header("idempotency-key", "line-1")
     expect capture(keyed, "A", "1900-01-01", original).status() == 201
-    for client in [ben, keyed] {
+    for client in [rosemary, keyed] {
       expect_error(capture(client, "A", early, replaced), 400, "early_date")
       expect_error(sight(client, early, original), 400, "early_date")
       expect_error(report_death(client, "A", early), 400, "early_date")
@@ -1022,8 +1030,8 @@ test "a date before 1900 is refused ahead of any conflict, and 1900 itself is ta
       expect_error(set_season(client, "wet", "2020-01-01", early), 400, "early_date")
     }
 
-    expect report_death(ben, "A", "1900-01-01").status() == 200
-    expect set_season(ben, "wet", "1900-01-01", "1900-01-01").status() == 200
+    expect report_death(rosemary, "A", "1900-01-01").status() == 200
+    expect set_season(rosemary, "wet", "1900-01-01", "1900-01-01").status() == 200
   })
 }
 
