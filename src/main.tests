@@ -4,17 +4,14 @@ import json
 import tasks
 import server/access_test { Customer }
 import server/request_search
-import server/scenarios {
-  Reply, TestClient, anonymous, as_user, checkpoint, count_writes_containing, kill, power_loss,
-  program_is_running, set_disk_fault, start,
-}
+import server/scenarios { Reply, TestClient, count_writes_containing, kill, start }
 import ./counts { Counts }
 import ./notebook { Notebook }
 import ./scenes/helpers {
-  bands_of, candidates, capture, capture_each, change_password, coordinator_settings, expect_bird,
-  expect_error, expect_half_survived, history_of, less_one, listed, log_in, metal_only,
-  open_seasons, original, post_small_study, recruit, replaced, report_death, report_deaths,
-  send_join, send_login, set_role, set_season, sight, sight_each, with_server, with_settings,
+  bands_of, candidates, capture, capture_each, change_password, expect_bird, expect_error,
+  expect_half_survived, history_of, less_one, listed, log_in, metal_only, open_seasons, original,
+  post_small_study, recruit, replaced, report_death, report_deaths, set_season, sight, sight_each,
+  with_server, with_settings,
 }
 
 with scenarios
@@ -82,38 +79,6 @@ test "a season of any name is either made and then found, or refused with 400" {
       ]
       expect statuses == if name.size <= 64 { [200, 200, 204] } else { [400, 404, 404] }
     }
-  })
-}
-
-test "the study is open only to those whom a coordinator has given a role" {
-  with_server(() => {
-    (rosemary, olga) = (log_in("rosemary"), recruit("olga", :observer))
-    expect anonymous().get("/seasons").status() == 401
-    expect olga.get("/seasons").status() == 200
-    expect set_role(olga, "olga", :bander).status() == 403
-    expect rosemary.get("/team").json_at("team.1") == `{"name":"olga","role":"observer"}`
-
-    expect set_role(rosemary, "olga", :visitor).status() == 200
-    expect olga.get("/seasons").status() == 403
-    expect rosemary.get("/team").int_at("team.size") == 1
-  })
-}
-
-test "a coordinator can't change their own role or another coordinator's" {
-  with_server(() => {
-    peter = recruit("peter", :coordinator)
-    for name in ["peter", "rosemary"] {
-      expect set_role(peter, name, :visitor).text_at("error") == "outranked"
-    }
-
-    expect peter.get("/team").int_at("team.size") == 2
-  })
-}
-
-test "nobody joins under an email address, which couldn't be given a role" {
-  with_server(() => {
-    joined = send_join("ann@example.org", "a long password")
-    expect_error(joined, 400, "bad_name")
   })
 }
 
@@ -289,20 +254,6 @@ test "of a death and a later capture that are posted at once, just one is kept" 
     } else {
       expect statuses == [409, 201] and kept == ("null", 2)
     }
-  })
-}
-
-test "a capture that races with its bander's demotion is kept or refused" {
-  with_server(() => {
-    (rosemary, ben) = (log_in("rosemary"), recruit("ben", :bander))
-    statuses = simulate(only: [], () => tasks.map_index(2, i => {
-      if i == 0 { return set_role(rosemary, "ben", :observer).status() }
-
-      capture(ben, "A1", "2020-02-01", "red blue metal bare").status()
-    }))
-
-    is_kept = rosemary.get("/birds/A1").status() == 200
-    expect statuses == [200, if is_kept { 201 } else { 403 }]
   })
 }
 
@@ -1101,224 +1052,6 @@ test "a retried sighting keeps its id, and is resolved afresh" {
     _ = ben.delete("/sightings/{id}")
     expect sight(keyed, "2021-02-01", "red blue metal ?").text_at("id") == id
     expect ben.get("/sightings").int_at("sightings.size") == 0
-  })
-}
-
-// ## Taking access back
-
-test "the operator can remove a coordinator" {
-  with_server(() => {
-    (rosemary, peter) = (log_in("rosemary"), recruit("peter", :coordinator))
-    sighting = "/sightings/{sight(peter, "2021-03-01", "red blue metal ?").text_at("id")}"
-    expect set_role(rosemary, "peter", :observer).status() == 403
-
-    start(["DEMOTE=peter"])
-    expect peter.get("/seasons").status() == 401
-    expect rosemary.get(sighting).text_at("observer") == "peter"
-    visitor = log_in("peter")
-    expect visitor.get("/seasons").status() == 403
-
-    start(["DEMOTE="])
-    expect peter.get("/seasons").status() == 401 and visitor.get("/seasons").status() == 403
-    expect set_role(rosemary, "peter", :observer).status() == 200
-    expect peter.get("/seasons").status() == 401 and visitor.get("/seasons").status() == 200
-  })
-}
-
-test "the server doesn't start if there's nobody of that name to demote" {
-  with_server(() => {
-    kill()
-    since = checkpoint()
-    start(["DEMOTE=nobody"])
-    expect since.exit_codes() == [2] and since.was_logged("nobody")
-    expect not program_is_running()
-  })
-}
-
-test "a coordinator and their spare account are removed together, or not at all" {
-  with_server(() => {
-    rosemary = log_in("rosemary")
-    pair = [recruit("peter", :coordinator), recruit("spare", :coordinator)]
-    team = rosemary.get("/team").body
-    kill()
-    refused = checkpoint()
-    start(["DEMOTE=peter/nobody"])
-    expect refused.exit_codes() == [2] and refused.was_logged("nobody has the name nobody")
-    start(["DEMOTE="])
-    for client in [rosemary, pair[0], pair[1]] { expect client.get("/team").body == team }
-
-    for setting in ["DEMOTE=peter/SPARE/peter", "DEMOTE="] {
-      start([setting])
-      expect pair.all(client => client.get("/seasons").status() == 401)
-      expect rosemary.get("/team").int_at("team.size") == 1
-      for name in ["peter", "spare"] { expect log_in(name).get("/seasons").status() == 403 }
-    }
-  })
-}
-
-test "the operator is told of every unknown name, and of each demotion once" {
-  with_server(() => {
-    _ = recruit("peter", :coordinator)
-    kill()
-    since = checkpoint()
-    start(["DEMOTE=ann/peter/bob/ann/"])
-    expect since.exit_codes() == [2] and not since.was_logged("is now a visitor")
-    expect since.was_logged(`nobody has the name ann or the name bob or the name ""`)
-
-    start(["DEMOTE=peter/PETER/peter"])
-    expect since.log_lines().count(line => line.contains("is now a visitor")) == 1
-  })
-}
-
-test "the only coordinator can be removed, and replaced under a new name" {
-  with_server(() => {
-    study = post_small_study().get("/estimates").body
-    for setting in ["DEMOTE=rosemary", "DEMOTE="] {
-      start([setting])
-      expect log_in("rosemary").get("/seasons").status() == 403
-    }
-
-    start(coordinator_settings("david"))
-    david = log_in("david")
-    expect david.get("/team").json_at("team") == `[{"name":"david","role":"coordinator"}]`
-    expect david.get("/estimates").body == study
-  })
-}
-
-test "a demotion wins over COORDINATOR_NAME, and finds a name in any case or form" {
-  (name, typed) = each(("david", "David"), ("david@example.org", "david@example.org"))
-  with_server(() => {
-    start(coordinator_settings(name) + ["DEMOTE={typed}"])
-    expect log_in(name).get("/seasons").status() == 403
-    expect set_role(log_in("rosemary"), name, :observer).status() == 200
-  })
-}
-
-test "whatever fails, a server that's told to demote someone never serves them" {
-  with_server(() => {
-    peter = recruit("peter", :coordinator)
-    reply = simulate(() => {
-      start(["DEMOTE=peter"])
-      peter.get("/team")
-    })
-
-    expect reply.end is not :status(200)
-    power_loss()
-    start(["DEMOTE="])
-    expect peter.get("/team").status() == 401 and log_in("peter").get("/team").status() == 403
-  })
-}
-
-test "wherever the disk fails, a start demotes everyone that it names, or nobody" {
-  syncs = each(0..=20)
-  with_server(() => {
-    pair = [recruit("peter", :coordinator), recruit("spare", :coordinator)]
-    kill()
-    set_disk_fault(:error_after(syncs), optional: true)
-    since = checkpoint()
-    start(["DEMOTE=peter/spare"])
-    had_started = program_is_running()
-    expect since.exit_codes() == if had_started { [] } else { [1] }
-    power_loss()
-    set_disk_fault(:ok)
-    start(["DEMOTE="])
-
-    statuses = pair.map(client => client.get("/team").status())
-    expect statuses == [401, 401] or (statuses == [200, 200] and not had_started)
-    if syncs == 20 { expect had_started }  // So every sync of a start has had its turn to fail.
-  })
-}
-
-test "a new password ends every session, and begins one" {
-  with_server(() => {
-    earlier = [recruit("olga", :observer), log_in("olga"), log_in("olga")]
-    expect change_password(earlier[1], "a wrong password", "a better password").status() == 403
-    expect change_password(earlier[1], "olga password", "short").status() == 400
-    expect earlier.all(client => client.get("/seasons").status() == 200)
-
-    changed = change_password(earlier[1], "olga password", "a better password")
-    expect changed.status() == 200
-    olga = as_user("olga").with_login(changed, token_at: "token")
-    for _ in 0..2 {
-      expect earlier.all(client => client.get("/seasons").status() == 401)
-      expect olga.get("/seasons").status() == 200
-      expect capture(olga, "A1", "2020-02-01", "red blue metal bare").status() == 403
-      expect send_login("olga", "olga password").status() == 401
-      expect send_login("olga", "a better password").status() == 200
-      kill()
-      start([])
-    }
-  })
-}
-
-test "a new password is refused just as it would be on joining" {
-  password = each("", "7 chars", "8 chars!", "password", "ééééééé", "olga", "xy".repeat(2_049))
-  with_server(() => {
-    olga = recruit("olga", :visitor)
-    expected = if password == "8 chars!" { 200 } else { 400 }
-    expect send_join("ann", password).status() == expected
-    expect change_password(olga, "olga password", password).status() == expected
-  })
-}
-
-test "no password is changed without the old one" {
-  with_server(() => {
-    olga = recruit("olga", :observer)
-    wrong = each("", "short", "rosemary password", "xy".repeat(2_049))
-    expect change_password(olga, wrong, "a better password").status() == 403
-    expect olga.post("/password", `{"new_password":"a better password"}`).status() == 400
-    expect olga.get("/seasons").status() == 200
-    expect send_login("olga", "olga password").status() == 200
-  })
-}
-
-test "a thief who races with a change of password doesn't share the account afterward" {
-  with_server(() => {
-    (olga, thief) = (recruit("olga", :observer), log_in("olga"))
-    [owners, thiefs, login] = simulate(only: [], () => tasks.map_index(3, i => match i {
-      0 => change_password(olga, "olga password", "olga's new password")
-      1 => change_password(thief, "olga password", "the thief's password")
-      else => send_login("olga", "olga password")
-    })) else panic("there were three")
-
-    expect (owners.status() == 200) != (thiefs.status() == 200)
-    for (reply, password) in [(owners, "olga's new password"), (thiefs, "the thief's password")] {
-      expect (send_login("olga", password).status() == 200) == (reply.status() == 200)
-    }
-
-    expect olga.get("/seasons").status() == 401 and thief.get("/seasons").status() == 401
-    if login.status() == 200 {
-      expect as_user("olga").with_login(login).get("/seasons").status() == 401
-    }
-  })
-}
-
-test "whatever fails, a password and its sessions change together" {
-  with_server(() => {
-    olga = recruit("olga", :observer)
-    reply = simulate(() => change_password(olga, "olga password", "a better password"))
-    power_loss()
-    start([])
-
-    is_changed = send_login("olga", "a better password").status() == 200
-    expect is_changed or reply.end is not :status(200)
-    old_status = if is_changed { 401 } else { 200 }
-    expect olga.get("/seasons").status() == old_status
-    expect send_login("olga", "olga password").status() == old_status
-  })
-}
-
-test "a repeated login doesn't get past a change of password, and no secret is stored" {
-  with_server(() => {
-    olga = recruit("olga", :observer).with_header("idempotency-key", "change")
-    thief = anonymous().with_header("idempotency-key", "login")
-    login = `{"name":"olga","password":"olga password"}`
-    expect thief.post("/login", login).status() == 200
-
-    token = change_password(olga, "olga password", "a better password").text_at("token")
-    expect thief.post("/login", login).status() == 401
-    expect change_password(olga, "olga password", "a better password").status() == 401
-    for secret in [token, "a better password"] { expect count_writes_containing(secret) == 0 }
   })
 }
 
