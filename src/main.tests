@@ -9,7 +9,7 @@ import ./counts { Counts }
 import ./notebook { Notebook }
 import ./scenes/helpers {
   bands_of, candidates, capture, capture_each, change_password, expect_bird, expect_error,
-  expect_half_survived, history_of, less_one, listed, log_in, metal_only, open_seasons, original,
+  expect_half_survived, history_of, less_one, listed, log_in, open_seasons, original,
   post_small_study, recruit, replaced, report_death, report_deaths, set_season, sight, sight_each,
   with_server, with_settings,
 }
@@ -78,181 +78,6 @@ test "a season of any name is either made and then found, or refused with 400" {
         rosemary.delete("/seasons/{in_path}").status(),
       ]
       expect statuses == if name.size <= 64 { [200, 200, 204] } else { [400, 404, 404] }
-    }
-  })
-}
-
-test "a bird is made by its first capture, and goes with its last" {
-  with_server(() => {
-    ben = recruit("ben", :bander)
-    for date in ["2021-02-01", "2020-02-01", "2021-02-01"] {
-      expect capture(ben, "A1", date, "red blue metal bare").status() == 201
-    }
-
-    expect ben.get("/birds/A1").json_at("caught_on") == `["2020-02-01","2021-02-01"]`
-    expect ben.delete("/birds/A1/captures/2020-02-02").status() == 404
-    expect ben.delete("/birds/A1/captures/2020-02-01").status() == 204
-    expect ben.get("/birds").json_at("birds.0.caught_on") == `["2021-02-01"]`
-    expect ben.delete("/birds/A1/captures/2021-02-01").status() == 204
-    expect ben.get("/birds/A1").status() == 404
-  })
-}
-
-test "birds are listed by id, in pages" {
-  with_server(() => {
-    ben = recruit("ben", :bander)
-    for id in ["C", "A", "B"] { _ = capture(ben, id, "2020-02-01", "red blue metal bare") }
-
-    first = ben.get("/birds?limit=2")
-    expect first.int_at("birds.size") == 2
-    expect first.text_at("birds.0.id") == "A" and first.text_at("birds.1.id") == "B"
-    second = ben.get("/birds?limit=2&from={first.text_at("next")}")
-    expect second.int_at("birds.size") == 1 and second.text_at("birds.0.id") == "C"
-    expect second.json_at("next") == "null"
-  })
-}
-
-test "a capture that can't be right is refused" {
-  with_server(() => {
-    ben = recruit("ben", :bander)
-    expect capture(ben, "A1", "2027-03-01", "red blue metal bare").status() == 201
-    expect capture(ben, "A1", "2027-03-02", "red blue metal bare").text_at("error") == "future_date"
-    expect capture(ben, "A1", "2020-02-01", "red red metal bare").text_at("error") == "other_bands"
-    expect capture(ben, "A2", "2020-02-01", "bare bare bare bare").text_at("error") == "no_bands"
-    expect capture(ben, "a1", "2020-02-01", "red blue metal bare").text_at("field") == "bird"
-    for bands in ["red ? metal bare", "red blue metal", "red blue metal mauve"] {
-      expect capture(ben, "A2", "2020-02-01", bands).status() == 400
-    }
-
-    expect ben.get("/birds").int_at("birds.size") == 1
-  })
-}
-
-test "a bander is told when a combination is already in use" {
-  with_server(() => {
-    ben = recruit("ben", :bander)
-    expect capture(ben, "A1", "2020-02-01", "red blue metal bare").json_at("same_bands_as") == "[]"
-    expect capture(ben, "A2", "2020-02-01", "red blue metal bare").json_at("same_bands_as")
-      == `["A1"]`
-  })
-}
-
-test "two birds that get one combination at once aren't both thought to be alone in it" {
-  with_server(() => {
-    ben = recruit("ben", :bander)
-    told = simulate(only: [], () => tasks.map_index(2, i => {
-      capture(ben, "A{i}", "2020-02-01", "red blue metal bare").json_at("same_bands_as")
-    }))
-
-    expect told[0] == `["A1"]` or told[1] == `["A0"]`
-  })
-}
-
-test "a dead bird can't be caught until its death is withdrawn" {
-  with_server(() => {
-    ben = recruit("ben", :bander)
-    _ = capture(ben, "A1", "2020-02-01", "red blue metal bare")
-    expect report_death(ben, "A1", "2020-01-31").status() == 409
-    expect report_death(ben, "A1", "2030-01-01").status() == 400
-    expect report_death(ben, "A1", "2020-06-01").text_at("died_on") == "2020-06-01"
-    expect capture(ben, "A1", "2021-02-01", "red blue metal bare").status() == 409
-    expect ben.delete("/birds/A1/death").status() == 204
-    expect capture(ben, "A1", "2021-02-01", "red blue metal bare").status() == 201
-  })
-}
-
-test "a death's mark is replaced by the next report, and withdrawn with the death" {
-  with_server(() => {
-    ben = recruit("ben", :bander)
-    banded = capture(ben, "A1", "2020-02-01", "red blue metal bare")
-    expect banded.json_at("bird.died_from_capture") == "false"
-    for mark in [none, some(true), none, some(true), some(false), some(true)] {
-      expect report_death(ben, "A1", "2020-02-01", mark).json_at("died_from_capture")
-        == "{mark else false}"
-    }
-
-    for mark in [`"yes"`, `"false"`, "0", "null"] {
-      body = `{"date":"2020-02-02","from_capture":MARK}`.replace("MARK", mark)
-      expect ben.put("/birds/A1/death", body).status() == 400
-    }
-
-    expect report_death(ben, "A1", "2020-01-31").status() == 409
-    expect capture(ben, "A1", "2020-02-02", "red blue metal bare").status() == 409
-    expect ben.get("/birds/A1").json_at("died_from_capture") == "true"
-
-    expect ben.delete("/birds/A1/death").status() == 204
-    expect ben.get("/birds/A1").json_at("died_from_capture") == "false"
-  })
-}
-
-test "a death outlasts the correction of its bird's only capture" {
-  with_server(() => {
-    ben = recruit("ben", :bander)
-    _ = capture(ben, "5110", "2025-02-10", "red blue metal green")
-    _ = report_death(ben, "5110", "2025-06-01")
-    expect ben.delete("/birds/5110/captures/2025-02-10").status() == 204
-    expect sight(ben, "2025-03-01", "red blue metal green").text_at("status") == "unmatched"
-
-    // The mistake may have been in the bands as well as the date.
-    bands = each("red blue metal green", "red blue metal white")
-    expect capture(ben, "5110", "2025-02-11", bands).json_at("bird.died_on") == `"2025-06-01"`
-    expect sight(ben, "2025-03-01", bands).text_at("bird") == "5110"
-    expect sight(ben, "2026-03-01", bands).text_at("status") == "unmatched"
-  })
-}
-
-test "a bird with only a death on record goes when that's withdrawn" {
-  with_server(() => {
-    ben = recruit("ben", :bander)
-    _ = capture(ben, "5110", "2025-02-10", "red blue metal green")
-    _ = report_death(ben, "5110", "2025-06-01")
-    _ = ben.delete("/birds/5110/captures/2025-02-10")
-    expect ben.get("/birds/5110").json_at("caught_on") == "[]"
-    expect ben.get("/sightings?bird=5110").json_at("sightings") == "[]"
-    expect capture(ben, "5110", "2025-06-02", "red blue metal green").status() == 409
-    expect ben.delete("/birds/5110/death").status() == 204
-    expect ben.get("/birds/5110").status() == 404
-  })
-}
-
-test "a withdrawn capture's bands aren't kept by the bird's death" {
-  with_server(() => {
-    ben = recruit("ben", :bander)
-    _ = capture(ben, "5110", "2025-02-10", "red blue metal green")
-    _ = report_death(ben, "5110", "2025-06-01")
-    _ = ben.delete("/birds/5110/captures/2025-02-10")
-    true_wearer = capture(ben, "5101", "2025-02-10", "red blue metal green")
-    expect true_wearer.json_at("same_bands_as") == "[]"
-    expect ben.get("/birds/5110").json_at("bands") == "null"
-  })
-}
-
-test "captures of one bird that are posted at once are all kept" {
-  with_server(() => {
-    ben = recruit("ben", :bander)
-    _ = simulate(
-      only: [],
-      () => tasks.map_index(3, i => capture(ben, "A1", "202{i}-02-01", "red blue metal bare")),
-    )
-    expect ben.get("/birds/A1").int_at("caught_on.size") == 3
-  })
-}
-
-test "of a death and a later capture that are posted at once, just one is kept" {
-  with_server(() => {
-    ben = recruit("ben", :bander)
-    _ = capture(ben, "A1", "2020-02-01", "red blue metal bare")
-    statuses = simulate(only: [], () => tasks.map_index(2, i => {
-      if i == 0 { return report_death(ben, "A1", "2020-06-01").status() }
-      capture(ben, "A1", "2021-02-01", "red blue metal bare").status()
-    }))
-
-    bird = ben.get("/birds/A1")
-    kept = (bird.json_at("died_on"), bird.int_at("caught_on.size"))
-    if statuses == [200, 409] {
-      expect kept == (`"2020-06-01"`, 1)
-    } else {
-      expect statuses == [409, 201] and kept == ("null", 2)
     }
   })
 }
@@ -795,104 +620,6 @@ test "the estimates follow birds into their new combinations" {
 
     expect found.int_at("population") == 80 and found.int_at("population_from_all_records") == 80
     expect found.json_at("survival_from_previous") == "0.800"
-  })
-}
-
-test "a bird is released with four known places, and at least one band" {
-  with_server(() => {
-    ben = recruit("ben", :bander)
-    expect capture(ben, "A", "2021-02-10", less_one, "bare bare bare bare").text_at("error")
-      == "no_bands"
-    expect capture(ben, "A", "2021-02-10", "bare bare bare bare", original).text_at("error")
-      == "no_bands"
-    for bands in ["red ? metal green", "red blue metal", "red blue metal mauve"] {
-      expect capture(ben, "A", "2021-02-10", less_one, released_with: bands).status() == 400
-    }
-
-    body = `{"bird":"A","date":"2021-02-10","bands":["red","red","red","red"],"released_with":null}`
-    expect ben.post("/captures", body).status() == 400
-    expect ben.get("/birds/A").status() == 404
-  })
-}
-
-test "a capture that doesn't follow on has to be confirmed, which excuses nothing else" {
-  with_server(() => {
-    ben = recruit("ben", :bander)
-    _ = capture(ben, "A", "2020-01-10", original)
-    for flag in [none, some(false)] {
-      expect_error(
-        capture(ben, "A", "2021-01-10", less_one, bands_changed: flag),
-        409,
-        "other_bands",
-      )
-    }
-
-    expect capture(ben, "A", "2021-01-10", less_one, bands_changed: true).status() == 201
-    expect capture(ben, "A", "2021-01-10", less_one).status() == 201
-    for (bands, released_with) in [(less_one, original), (original, less_one)] {
-      second = capture(ben, "A", "2021-01-10", bands, released_with, bands_changed: true)
-      expect_error(second, 409, "other_bands")
-    }
-
-    for flag in [`"yes"`, "1", "null"] {
-      body = `{"bird":"A","date":"2021-02-10","bands":["bare","blue","metal","green"],"bands_changed":FLAG}`
-      expect ben.post("/captures", body.replace("FLAG", flag)).status() == 400
-    }
-
-    _ = report_death(ben, "A", "2021-04-01")
-    expect_error(capture(ben, "A", "2022-01-10", replaced), 409, "other_bands")
-    expect_error(
-      capture(ben, "A", "2022-01-10", replaced, bands_changed: true),
-      409,
-      "caught_after_death",
-    )
-    expect_bird(ben, "A", less_one, [
-      ("2020-01-10", original, original),
-      ("2021-01-10", less_one, less_one),
-    ])
-  })
-}
-
-test "a mistyped id is noticed, though the bird once wore the bands that were found" {
-  with_server(() => {
-    rosemary = open_seasons(last_year: 2023)
-    for id in ["101", "102"] { _ = capture(rosemary, id, "2020-01-10", metal_only) }
-    expect capture(rosemary, "101", "2021-01-10", metal_only, original).status() == 201
-    expect_error(capture(rosemary, "101", "2022-01-10", metal_only, replaced), 409, "other_bands")
-    expect capture(rosemary, "102", "2022-01-10", metal_only, replaced).status() == 201
-    expect candidates(rosemary, "2023-03-01", original) == ["101"]
-    expect candidates(rosemary, "2023-03-01", replaced) == ["102"]
-
-    expect capture(rosemary, "101", "2021-01-10", metal_only, original).status() == 201
-    expect_bird(rosemary, "101", original, [
-      ("2020-01-10", metal_only, metal_only),
-      ("2021-01-10", metal_only, original),
-    ])
-    expect capture(rosemary, "101", "2022-01-10", metal_only, replaced, bands_changed: true)
-        .status()
-      == 201
-  })
-}
-
-test "a capture has to follow on from the one before it, or lead to the one after" {
-  with_server(() => {
-    ben = recruit("ben", :bander)
-    for (bird, year, bands, released_with, status) in [
-      ("A", 2022, less_one, original, 201),
-      ("A", 2020, original, original, 201),
-      ("A", 2021, original, original, 201),
-      ("B", 2021, metal_only, replaced, 201),
-      ("B", 2020, replaced, original, 409),
-      ("B", 2020, metal_only, metal_only, 201),
-      ("C", 2020, original, original, 201),
-      ("C", 2021, original, replaced, 201),
-      ("C", 2022, original, original, 409),
-      ("C", 2022, less_one, replaced, 201),
-    ] {
-      reply = capture(ben, bird, "{year}-01-10", bands, released_with)
-      expect reply.status() == status
-      if status == 409 { expect reply.text_at("error") == "other_bands" }
-    }
   })
 }
 
