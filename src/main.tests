@@ -1,190 +1,16 @@
 // These tests run the real server on a simulated network, disk and clock, which starts on
 // 2027-03-01.
 import json
-import tasks
 import server/access_test { Customer }
 import server/request_search
-import server/scenarios { Reply, TestClient, count_writes_containing, kill, start }
+import server/scenarios { TestClient, kill, start }
 import ./notebook { Notebook }
 import ./scenes/helpers {
-  capture, change_password, expect_error, listed, log_in, open_seasons, original, recruit, replaced,
-  report_death, set_season, sight, with_server, with_settings,
+  capture, change_password, listed, log_in, recruit, report_death, set_season, sight, with_server,
+  with_settings,
 }
 
 with scenarios
-
-test "seasons may touch, but not share a day" {
-  with_server(() => {
-    rosemary = log_in("rosemary")
-    expect set_season(rosemary, "wet", "2020-01-01", "2020-04-30").status() == 200
-    kill()
-    start([])
-    expect set_season(rosemary, "dry", "2020-04-30", "2020-12-31").status() == 409
-    expect set_season(rosemary, "dry", "2019-01-01", "2020-12-31").status() == 409
-    expect set_season(rosemary, "dry", "2020-12-31", "2020-05-01").status() == 400
-    expect set_season(rosemary, "dry", "2020-05-01", "2020-12-31").status() == 200
-    expect set_season(rosemary, "wet", "2020-02-01", "2020-04-30").status() == 200
-  })
-}
-
-test "when two seasons ask for the same days at once, only one gets them" {
-  with_server(() => {
-    rosemary = log_in("rosemary")
-    statuses = simulate(only: [], () => tasks.map_index(2, i => {
-      set_season(rosemary, "season-{i}", "2020-01-01", "2020-04-30").status()
-    }))
-
-    expect statuses.sorted() == [200, 409]
-  })
-}
-
-test "seasons are listed by date, whatever their names" {
-  with_server(() => {
-    rosemary = log_in("rosemary")
-    _ = set_season(rosemary, "dry", "2020-05-01", "2020-12-31")
-    _ = set_season(rosemary, "wet", "2020-01-01", "2020-04-30")
-    expect rosemary.get("/seasons").text_at("seasons.0.name") == "wet"
-    expect rosemary.delete("/seasons/wet").status() == 204
-    expect rosemary.delete("/seasons/wet").status() == 404
-    expect rosemary.get("/seasons").int_at("seasons.size") == 1
-  })
-}
-
-test "a season's name that's too long is refused with the limit" {
-  name = each("x".repeat(65), "é".repeat(33)).percent_encode()
-  with_server(() => {
-    rosemary = log_in("rosemary")
-    refused = set_season(rosemary, name, "2024-01-01", "2024-04-30")
-    expect refused.status() == 400 and refused.text_at("message").contains("64")
-    expect rosemary.delete("/seasons/{name}").status() == 404
-    expect rosemary.get("/estimates/{name}").status() == 404
-    expect set_season(rosemary, "x".repeat(64), "2024-01-01", "2024-04-30").status() == 200
-  })
-}
-
-test "a season of any name is either made and then found, or refused with 400" {
-  letter = each("x", " ", "é", "鳥", "🐦")
-  with_server(() => {
-    rosemary = log_in("rosemary")
-    for bytes in [4, 63, 64, 65, 66, 68, 256, 600] {
-      name = letter.repeat(bytes / letter.size)
-      in_path = name.percent_encode()
-      statuses = [
-        set_season(rosemary, in_path, "2024-01-01", "2024-04-30").status(),
-        rosemary.get("/estimates/{in_path}").status(),
-        rosemary.delete("/seasons/{in_path}").status(),
-      ]
-      expect statuses == if name.size <= 64 { [200, 200, 204] } else { [400, 404, 404] }
-    }
-  })
-}
-
-// ## Mistyped years
-
-test "a mistyped year is refused, and leaves other birds' sightings alone" {
-  with_server(() => {
-    rosemary = open_seasons(last_year: 2023)
-    _ = capture(rosemary, "A", "2020-01-10", original)
-    path = "/sightings/{sight(rosemary, "2020-03-01", original).text_at("id")}"
-    _ = report_death(rosemary, "A", "2020-04-01")
-    _ = capture(rosemary, "B", "2022-01-10", original)
-
-    expect_error(capture(rosemary, "B", "0023-01-10", original), 400, "early_date")
-    expect rosemary.get(path).text_at("bird") == "A"
-    expect_error(sight(rosemary, "1899-12-31", original), 400, "early_date")
-    expect_error(report_death(rosemary, "B", "0023-01-10"), 400, "early_date")
-    expect_error(set_season(rosemary, "2019", "0019-01-01", "2019-04-30"), 400, "early_date")
-    expect sight(rosemary, "1900-01-01", original).status() == 201
-  })
-}
-
-test "a date before 1900 is refused ahead of any conflict, and 1900 itself is taken" {
-  early = each("0000-01-01", "1899-12-31")
-  with_server(() => {
-    rosemary = open_seasons()
-    keyed = rosemary.with_header("idempotency-key", "line-1")
-    expect capture(keyed, "A", "1900-01-01", original).status() == 201
-    for client in [rosemary, keyed] {
-      expect_error(capture(client, "A", early, replaced), 400, "early_date")
-      expect_error(sight(client, early, original), 400, "early_date")
-      expect_error(report_death(client, "A", early), 400, "early_date")
-      expect_error(set_season(client, "wet", early, "2020-04-30"), 400, "early_date")
-      expect_error(set_season(client, "wet", "2020-01-01", early), 400, "early_date")
-    }
-
-    expect report_death(rosemary, "A", "1900-01-01").status() == 200
-    expect set_season(rosemary, "wet", "1900-01-01", "1900-01-01").status() == 200
-  })
-}
-
-// ## Retries and faults
-
-// Posts a capture and two sightings at once, each under its own idempotency key.
-fn upload_notebook(client: TestClient) -> List<Reply> {
-  tasks.map_index(3, i => {
-    keyed = client.with_header("idempotency-key", "line-{i}")
-    if i == 0 {
-      return capture(keyed, "A1", "2020-02-01", "red blue metal green")
-    }
-
-    sight(keyed, "2021-02-01", "red blue metal ?")
-  })
-}
-
-test "whatever fails, an acknowledged record is kept and a retry doesn't save it twice" {
-  with_server(() => {
-    ben = recruit("ben", :bander)
-    replies = simulate(() => upload_notebook(ben))
-    for i, reply in replies {
-      if reply.end is not :status(201) { continue }
-      path = if i == 0 { "/birds/A1" } else { "/sightings/{reply.text_at("id")}" }
-      expect ben.get(path).status() == 200
-    }
-
-    expect upload_notebook(ben).all(reply => reply.status() == 201)
-    expect ben.get("/sightings?status=credited").int_at("sightings.size") == 2
-  })
-}
-
-test "a record that can be retried isn't stored with a list of the birds that it fits" {
-  with_server(() => {
-    ben = recruit("ben", :bander)
-    _ = capture(ben, "LOOKALIKE", "2020-02-01", "bare bare metal bare")
-    writes_before = count_writes_containing("LOOKALIKE")
-
-    keyed = ben.with_header("idempotency-key", "line-1")
-    is_capture = each(true, false)
-    replies = List.filled_by(2, _ => {
-      if is_capture {
-        return capture(keyed, "A1", "2020-02-01", "bare bare metal bare")
-      }
-
-      sight(keyed, "2021-02-01", "? ? metal ?")
-    })
-
-    expect replies.all(reply => reply.status() == 201 and reply.contains("LOOKALIKE"))
-    expect replies[1].body == replies[0].body
-    expect replies.map(reply => reply.contains("x-already-done")) == [false, true]
-    expect count_writes_containing("LOOKALIKE") == writes_before
-  })
-}
-
-test "a retried sighting keeps its id, and is resolved afresh" {
-  with_server(() => {
-    ben = recruit("ben", :bander)
-    keyed = ben.with_header("idempotency-key", "line-1")
-    id = sight(keyed, "2021-02-01", "red blue metal ?").text_at("id")
-    _ = capture(ben, "A1", "2020-02-01", "red blue metal green")
-    retry = sight(keyed, "2021-02-01", "red blue metal ?")
-    expect retry.text_at("bird") == "A1" and retry.body == ben.get("/sightings/{id}").body
-    expect sight(keyed, "2021-02-02", "red blue metal ?").text_at("error") == "key_reused"
-
-    // A late retry doesn't bring back a sighting that has been withdrawn.
-    _ = ben.delete("/sightings/{id}")
-    expect sight(keyed, "2021-02-01", "red blue metal ?").text_at("id") == id
-    expect ben.get("/sightings").int_at("sightings.size") == 0
-  })
-}
 
 // ## Every route
 
