@@ -1,6 +1,6 @@
-// A plain model of the service, for main.tests. It's written from the words of SPEC.md, NOTES.md
-// and README.md, and calls none of the service's code. Each record is an entry of its own, dates
-// are texts, and bands are words, as in "red ? metal bare".
+// A plain model of the service, for scenes/records_model.tests. It's written from the words of
+// SPEC.md, NOTES.md and README.md, and calls none of the service's code. Each record is an entry of
+// its own, dates are texts, and bands are words, as in "red ? metal bare".
 import json { Json }
 
 pub data Capture { bird: Text, date: Text, bands: Text, released_with: Text }
