@@ -109,6 +109,20 @@ test "withdrawing a change of bands changes whom stored sightings are credited t
   })
 }
 
+test "a capture in the old bands is taken once the change of bands is withdrawn" {
+  with_server(() => {
+    rosemary = open_seasons(last_year: 2023)
+    expect capture(rosemary, "A", "2020-01-10", original).status() == 201
+    expect capture(rosemary, "A", "2021-01-10", original, released_with: replaced).status() == 201
+    expect capture(rosemary, "A", "2023-01-10", replaced).status() == 201
+    expect_error(capture(rosemary, "A", "2022-01-10", original), 409, "other_bands")
+
+    expect rosemary.delete("/birds/A/captures/2021-01-10").status() == 204
+    expect capture(rosemary, "A", "2022-01-10", original).status() == 201
+    expect credited_on(rosemary, "2022-03-01") == [original, replaced]
+  })
+}
+
 test "changes of bands may be posted in any order, and withdrawn" {
   order = each([0, 1, 2], [0, 2, 1], [1, 0, 2], [1, 2, 0], [2, 0, 1], [2, 1, 0])
   captures = [

@@ -1,4 +1,4 @@
-// Dates whose year must be mistyped, on every route that takes one.
+// Dates that are too early or in the future, on every route that takes one.
 import server/scenarios
 import ./helpers {
   capture, expect_error, open_seasons, original, replaced, report_death, set_season, sight,
@@ -40,5 +40,25 @@ test "a date before 1900 is refused ahead of any conflict, and 1900 itself is ta
 
     expect report_death(rosemary, "A", "1900-01-01").status() == 200
     expect set_season(rosemary, "wet", "1900-01-01", "1900-01-01").status() == 200
+  })
+}
+
+test "a request with a bad date and another fault always gets the same one of the two errors" {
+  with_server(() => {
+    rosemary = open_seasons(last_year: 2023)
+    expect capture(rosemary, "A", "2020-01-10", original).status() == 201
+    expect_error(capture(rosemary, "A", "1899-12-31", "bare bare bare bare"), 400, "early_date")
+    expect_error(capture(rosemary, "A", "9999-01-01", "bare bare bare bare"), 400, "no_bands")
+    expect_error(capture(rosemary, "A", "9999-01-01", replaced), 400, "future_date")
+    expect_error(report_death(rosemary, "Z", "9999-01-01"), 400, "future_date")
+    refused = set_season(rosemary, "x".repeat(65), "1899-01-01", "1899-04-30")
+    expect refused.status() == 400 and refused.text_at("message").contains("64")
+  })
+}
+
+test "a season may be in the future" {
+  with_server(() => {
+    expect set_season(open_seasons(last_year: 2023), "9999", "9999-01-01", "9999-04-30").status()
+      == 200
   })
 }

@@ -1,10 +1,10 @@
 // Each season's counts and estimates.
 import json
-import server/scenarios { Reply, TestClient, kill, start }
+import server/scenarios { Reply, TestClient, checkpoint, kill, start }
 import ../counts { Counts }
 import ./helpers {
   capture_each, expect_half_survived, log_in, open_seasons, post_small_study, report_deaths,
-  sight_each, with_server, with_settings,
+  set_season, sight_each, with_server, with_settings,
 }
 
 with scenarios
@@ -67,6 +67,15 @@ test "a season with too few resightings says so, and gives only its counts" {
       })
       .put("reason", "too few of this season's birds were seen earlier (the minimum is 10)")
     expect rosemary.get("/estimates").json_at("seasons.1") == expected.finish()
+  })
+}
+
+test "the server doesn't start with a minimum of no resightings" {
+  with_server(() => {
+    kill()
+    since = checkpoint()
+    start(["MIN_RESIGHTINGS=0"])
+    expect since.exit_codes() == [2] and since.was_logged("MIN_RESIGHTINGS")
   })
 }
 
@@ -202,6 +211,48 @@ test "only a death that capture caused changes the range" {
   })
 }
 
+test "a death from capture counts only in the season that has its date" {
+  with_server(() => {
+    rosemary = open_seasons(last_year: 2023)
+    capture_each(rosemary, 1, 100, 2020)
+    for (first, last) in [(1, 40), (101, 140)] {
+      capture_each(rosemary, first, last, 2021, "04-30")
+    }
+
+    for (first, last) in [(1, 20), (41, 60)] { capture_each(rosemary, first, last, 2022) }
+    report_deaths(rosemary, 101, 120, "2021-05-01", from_capture: true)
+    left_out = result_for(rosemary, 2021)
+    expect left_out.int_at("counts.released") == 80 and range_in(left_out) == (144, 240, 336)
+    expect left_out.json_at("survival_from_previous") == "1.200"
+
+    expect set_season(rosemary, "2021", "2021-01-01", "2021-05-01").status() == 200
+    counted = result_for(rosemary, 2021)
+    expect counted.int_at("counts.released") == 60 and range_in(counted) == (130, 200, 270)
+    expect counted.json_at("survival_from_previous") == "1.000"
+  })
+}
+
+test "captures between seasons raise the population and its range only once a season has them" {
+  with_server(() => {
+    rosemary = open_seasons(last_year: 2023)
+    for (last, year) in [(100, 2020), (20, 2021), (10, 2022)] {
+      capture_each(rosemary, 1, last, year)
+    }
+
+    report_deaths(rosemary, 21, 60, "2022-02-01")
+    capture_each(rosemary, 61, 100, 2021, "08-01")
+    left_out = result_for(rosemary, 2021)
+    expect range_in(left_out) == (20, 20, 20)
+    expect left_out.json_at("survival_from_previous") == "0.200"
+
+    expect set_season(rosemary, "dry", "2021-05-01", "2021-12-31").status() == 200
+    expect rosemary.get("/histories").json_at("seasons") == `["2020","2021","dry","2022","2023"]`
+    counted = result_for(rosemary, 2021)
+    expect range_in(counted) == (61, 100, 139)
+    expect counted.json_at("survival_from_previous") == "1.000"
+  })
+}
+
 test "the population from all records has no range" {
   with_server(() => {
     found = result_for(post_recaptures(are_only_sighted: true), 2021)
@@ -303,5 +354,8 @@ test "estimates are from all records or from captures, and nothing else" {
         expect rosemary.get("{path}?records={records}").status() == 400
       }
     }
+
+    expect rosemary.get("/estimates/1999?records=sightings").status() == 400
+    expect rosemary.get("/estimates/1999?records=captures").status() == 404
   })
 }

@@ -130,9 +130,9 @@ pub fn bands_of(bird: Int) -> Text {
   "metal {colors[bird / 36]} {colors[bird / 6 % 6]} {colors[bird % 6]}"
 }
 
-pub fn capture_each(client: TestClient, first: Int, last: Int, year: Int) {
+pub fn capture_each(client: TestClient, first: Int, last: Int, year: Int, day: Str = "01-10") {
   for bird in first..=last {
-    expect capture(client, "{bird}", "{year}-01-10", bands_of(bird)).status() == 201
+    expect capture(client, "{bird}", "{year}-{day}", bands_of(bird)).status() == 201
   }
 }
 

@@ -1,6 +1,8 @@
 // Posting, listing and withdrawing sightings.
 import server/scenarios
-import ./helpers { capture, log_in, recruit, report_death, sight, with_server }
+import ./helpers {
+  candidates, capture, log_in, open_seasons, original, recruit, report_death, sight, with_server,
+}
 
 with scenarios
 
@@ -21,6 +23,21 @@ test "a partial sighting follows the captures and deaths that are posted after i
 
     _ = report_death(ben, "A1", "2020-12-01")
     expect olga.get(path).text_at("bird") == "A2"
+  })
+}
+
+test "a bird is given up 20 years after its last capture, even if it's known to have died later" {
+  with_server(() => {
+    rosemary = open_seasons(last_year: 2023)
+    expect capture(rosemary, "A", "2000-01-10", original).status() == 201
+    expect report_death(rosemary, "A", "2022-04-01").status() == 200
+    expect capture(rosemary, "B", "2020-01-10", original).status() == 201
+    expect candidates(rosemary, "2020-12-31", original) == ["A", "B"]
+    posted = sight(rosemary, "2021-01-01", original)
+    expect posted.text_at("bird") == "B"
+
+    expect capture(rosemary, "A", "2001-01-10", original).status() == 201
+    expect rosemary.get("/sightings/{posted.text_at("id")}").text_at("status") == "ambiguous"
   })
 }
 
@@ -68,6 +85,18 @@ test "one bird's sightings come in full pages, whatever lies between them" {
     expect second.text_at("sightings.0.date") == "2020-03-01"
     expect ben.get("/sightings?bird=A1").int_at("sightings.size") == 6
     expect ben.get("/sightings?bird=").int_at("sightings.size") == 12
+  })
+}
+
+test "a page of birds or sightings has a limit of 1 to 1,000, and a status has to be a known one" {
+  with_server(() => {
+    olga = recruit("olga", :observer)
+    for path in ["/birds", "/sightings"] {
+      statuses = [0, 1, 1_000, 1_001].map(limit => olga.get("{path}?limit={limit}").status())
+      expect statuses == [400, 200, 200, 400]
+    }
+
+    expect olga.get("/sightings?status=lost").status() == 400
   })
 }
 
