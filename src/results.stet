@@ -139,17 +139,16 @@ fn season_result(season: Str, previous: Counts?, counts: Counts, minimum: Minimu
   claim has_its_range(result)
   claim explains_what_is_withheld(result)
 
-  // Neither population is ever less than the birds whose histories show that they were alive.
-  claim if result.population is some(birds) { birds >= counts.seen + counts.missed }
-  claim if result.population_from_all_records is some(birds) {
-    birds >= counts.seen + counts.missed
-  }
-
-  // A range never leaves out its own population, or suggests fewer birds than are known alive.
+  // Neither population, nor either end of the range, is ever less than the birds whose histories
+  // show that they were alive. A range never leaves out its own population.
   claim if result.population is some(birds) {
     result.population_low is some(low)
       and result.population_high is some(high)
       and counts.seen + counts.missed <= low <= birds <= high
+  }
+
+  claim if result.population_from_all_records is some(birds) {
+    birds >= counts.seen + counts.missed
   }
 
   // Sightings reach only banded birds, but while the sample is fair, they don't bias the
@@ -171,17 +170,15 @@ fn describe(season: Str, counts: Counts, outcome: Outcome, minimum: Minimum) -> 
   claim (result.status is :too_few_resightings) == (outcome is :too_few(_))
   claim match outcome {
     :too_few(_) => result.population is none
+      and result.population_low is none
+      and result.population_high is none
       and result.population_from_all_records is none
       and result.survival_from_previous is none
     :estimated(found) => result.population == found.population?.birds
+      and result.population_low == found.population?.low
+      and result.population_high == found.population?.high
       and result.population_from_all_records == found.population_from_all_records
       and result.survival_from_previous == found.survival
-  }
-
-  claim match outcome {
-    :too_few(_) => result.population_low is none and result.population_high is none
-    :estimated(found) => result.population_low == found.population?.low
-      and result.population_high == found.population?.high
   }
 
   match outcome {
