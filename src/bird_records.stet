@@ -2,10 +2,6 @@
 // claims that it changes the record that it names, and no other.
 import time { Date }
 import ./birds { Bird, Capture }
-import ./census { are_counts }
-import ./counts { Counts }
-import ./roster { Sighting }
-import ./seasons { Season }
 import ./state { State }
 
 pub data Death { date: Date, from_capture: Bool }
@@ -15,11 +11,11 @@ spec fn has_capture(state: State, id: Str, capture: Capture) -> Bool {
 }
 
 // The two states have the same captures of every bird.
-spec fn have_same_captures(a: State, b: State) -> Bool {
+pub spec fn have_same_captures(a: State, b: State) -> Bool {
   every id: Text, capture: Capture { has_capture(a, id, capture) == has_capture(b, id, capture) }
 }
 
-spec fn death_of(state: State, id: Str) -> Death? {
+pub spec fn death_of(state: State, id: Str) -> Death? {
   bird = try state.birds.row(id)
   Death { date: try bird.died_on, from_capture: bird.died_from_capture }
 }
@@ -98,83 +94,4 @@ pub fn withdraw_death(edit state: State, id: Str) -> Bool {
 // A bird is known only by its captures and its death, so it goes with the last of them.
 fn save(edit state: State, id: Str, take bird: Bird) {
   if bird.has_records() { state.birds.put(id, bird) } else { state.birds.remove(id) }
-}
-
-// A history depends only on which records there are, and not on their order or their repeats.
-pub proof fn posting_order_is_ignored(a: State, b: State, id: Text, season: Season) {
-  require have_same_captures(a, b)
-  require every bird: Text { death_of(a, bird) == death_of(b, bird) }
-  require every sighting: Sighting { a.has_sighting(sighting) == b.has_sighting(sighting) }
-  claim a.was_seen(id, season) == b.was_seen(id, season)
-  claim a.was_caught(id, season) == b.was_caught(id, season)
-  claim a.was_lost(id, season) == b.was_lost(id, season)
-
-  prove every bird: Text { has_captures_of(a, b, bird) and has_captures_of(b, a, bird) } by {
-    captures_carry_over(a, b, bird)
-    captures_carry_over(b, a, bird)  // The same argument works the other way.
-  }
-
-  prove every bird: Text, sighting: Sighting {
-    a.is_candidate(bird, sighting) == b.is_candidate(bird, sighting)
-  } by {
-    candidates_carry_over(a, b, bird, sighting)
-  }
-}
-
-proof fn candidates_carry_over(a: State, b: State, id: Text, sighting: Sighting) {
-  require has_captures_of(a, b, id), has_captures_of(b, a, id)
-  require death_of(a, id) == death_of(b, id)
-  claim a.is_candidate(id, sighting) == b.is_candidate(id, sighting)
-
-  if a.birds.row(id) is some(in_a) and b.birds.row(id) is some(in_b) {
-    birds.only_records_matter(in_a, in_b, sighting.bands, sighting.date)
-  }
-}
-
-spec fn death_from_capture_of(state: State, id: Str) -> Date? {
-  death = try death_of(state, id)
-  if death.from_capture { death.date } else { none }
-}
-
-// The two states may differ in any deaths that capture didn't cause. Unless that changes who a
-// sighting is credited to, they have the same counts, and the estimates follow from those alone.
-pub proof fn other_deaths_are_ignored(
-  a: State,
-  b: State,
-  counts: Counts,
-  ids: [Text],
-  calendar: [(Text, Season)],
-  at: Int,
-) {
-  require have_same_captures(a, b)
-  require every bird: Text {
-    death_from_capture_of(a, bird) == death_from_capture_of(b, bird)
-  }
-
-  require every sighting: Sighting { a.has_sighting(sighting) == b.has_sighting(sighting) }
-  require every bird: Text, sighting: Sighting {
-    if a.has_sighting(sighting) {
-      a.is_credited(bird, sighting) == b.is_credited(bird, sighting)
-    }
-  }
-
-  claim are_counts(counts, a, ids, calendar, at) == are_counts(counts, b, ids, calendar, at)
-
-  prove every bird: Text { has_captures_of(a, b, bird) and has_captures_of(b, a, bird) } by {
-    captures_carry_over(a, b, bird)
-    captures_carry_over(b, a, bird)  // The same argument works the other way.
-  }
-
-  census.counts_carry_over(a, b, counts, ids, calendar, at)
-}
-
-// Each of the bird's captures in `a` is in `b`.
-spec fn has_captures_of(a: State, b: State, id: Str) -> Bool {
-  bird = a.birds.row(id) else return true
-  every capture in bird.captures { b.birds.row(id) is some(same) and same.captures.has(capture) }
-}
-
-proof fn captures_carry_over(a: State, b: State, id: Text) {
-  require have_same_captures(a, b)
-  claim has_captures_of(a, b, id)
 }
