@@ -18,8 +18,9 @@ pub type Minimum = Int where it >= 1
 pub type Survival = Decimal(3)
 
 // A season has the survival that leads into it, and not out of it. All of its estimates then rest
-// on its own M, so a season with too few resightings has none.
-pub type Outcome = estimated(Estimate) | too_few(Shortage)
+// on its own M, so a season with too few resightings has none. One with enough may still lack its
+// population or its survival, which each need another count to reach the minimum.
+pub type Outcome = enough(Estimate) | too_few(Shortage)
 pub data Estimate { population: Population?, population_from_all_records: Int, survival: Survival? }
 
 // An estimate, and the ends of its 95% range.
@@ -30,34 +31,34 @@ pub type Shortage = resighted | seen_again
 
 pub fn estimate(previous: Counts?, counts: Counts, minimum: Minimum) -> Outcome {
   claim (result is :too_few(_)) == (counts.resighted < minimum or counts.seen_again < minimum)
-  claim if result is :estimated(found) {
-    is_population_from_captures(found.population?.birds, counts, minimum)
+  claim if result is :enough(found) {
+    is_population(found.population?.birds, counts, minimum)
       and is_population_from_all_records(found.population_from_all_records, counts)
       and is_survival(found.survival, previous, counts, minimum)
   }
 
-  claim if result is :estimated(found) and found.population is some(given) {
+  claim if result is :enough(found) and found.population is some(given) {
     is_range(given.low, given.birds, given.high, counts)
   }
 
   // Neither population is ever less than the birds whose histories show that they were alive.
-  claim if result is :estimated(found) {
+  claim if result is :enough(found) {
     found.population_from_all_records >= counts.seen + counts.missed
   }
 
-  claim if result is :estimated(found) and found.population is some(given) {
+  claim if result is :enough(found) and found.population is some(given) {
     given.birds >= counts.seen + counts.missed
   }
 
   // No birds are invented when none is known to have been missed.
-  claim if result is :estimated(found) and counts.missed == 0 {
+  claim if result is :enough(found) and counts.missed == 0 {
     found.population_from_all_records == counts.seen
   }
 
   if counts.resighted < minimum { return :too_few(:resighted) }
   if counts.seen_again < minimum { return :too_few(:seen_again) }
 
-  :estimated(Estimate {
+  :enough(Estimate {
     population: if counts.recaught >= minimum { population_with_range(counts) } else { none },
     population_from_all_records: population_from_all_records(counts),
     survival: if previous is some(earlier) and earlier.seen_again >= minimum {
@@ -72,7 +73,7 @@ spec fn is_nearest(rounded: Int, numerator: Int, denominator: Int) -> Bool {
   -denominator <= 2 * (rounded * denominator - numerator) <= denominator
 }
 
-// The claims have their own copy of the next function, so that a slip in it fails their proofs.
+// M r. The claims don't call `banded_times_seen_again`, so that a slip in it fails their proofs.
 spec fn exact_banded_times_seen_again(counts: Counts) -> Int {
   counts.resighted * counts.seen_again + counts.released * counts.missed
 }
@@ -86,8 +87,8 @@ pub spec fn is_population_from_all_records(birds: Int, counts: Counts) -> Bool {
   )
 }
 
-// It's given just if k reaches the minimum. It's then c M / k, or n + z if that's more.
-pub spec fn is_population_from_captures(given: Int?, counts: Counts, minimum: Int) -> Bool {
+// P is given just if k reaches the minimum. It's then c M / k, or n + z if that's more.
+pub spec fn is_population(given: Int?, counts: Counts, minimum: Int) -> Bool {
   birds = given else return counts.recaught < minimum
   denominator = counts.recaught * counts.seen_again
   scaled_up = counts.caught * exact_banded_times_seen_again(counts)
@@ -123,7 +124,7 @@ pub spec fn is_range(low: Int, birds: Int, high: Int, counts: Counts) -> Bool {
   is_margin(margin, birds, counts) and low == max(birds - margin, counts.seen + counts.missed)
 }
 
-// It's given just if r' reaches the minimum. It's then M / (M' - m' + R'), to the nearest
+// Survival is given just if r' reaches the minimum. It's then M / (M' - m' + R'), to the nearest
 // thousandth.
 pub spec fn is_survival(given: Survival?, previous: Counts?, counts: Counts, minimum: Int) -> Bool {
   earlier = previous else return given is none
@@ -153,12 +154,13 @@ fn population_from_all_records(counts: Counts) -> Int {
 }
 
 // N takes m / n as the banded share of the population. But only banded birds are sighted, so
-// sightings overstate that share, and N comes out low. A net catches both kinds alike, so this
-// takes the share from captures alone. It can fall short of the birds known to be alive, as when
-// many were banded between seasons, and then their number is the better estimate.
-fn population_from_captures(counts: Counts) -> Int {
+// sightings overstate that share, and N comes out low. A net catches both kinds alike, so P
+// takes that share from captures, though sightings still count toward M and k. It can fall short of
+// the birds known to be alive, as when many were banded between seasons, and then their number is
+// the better estimate.
+fn population(counts: Counts) -> Int {
   require counts.recaught > 0, counts.seen_again > 0
-  claim is_population_from_captures(result, counts, minimum: 1)
+  claim is_population(result, counts, minimum: 1)
 
   scaled_up = nearest(
     counts.caught * banded_times_seen_again(counts),
@@ -171,10 +173,10 @@ fn population_from_captures(counts: Counts) -> Int {
 // records rule those populations out, so the range stops short of them.
 fn population_with_range(counts: Counts) -> Population {
   require counts.resighted > 0, counts.recaught > 0, counts.seen_again > 0
-  claim is_population_from_captures(result.birds, counts, minimum: 1)
+  claim is_population(result.birds, counts, minimum: 1)
   claim is_range(result.low, result.birds, result.high, counts)
 
-  birds = population_from_captures(counts)
+  birds = population(counts)
   margin = margin_of_error(birds, counts)
   Population { birds, low: max(birds - margin, counts.seen + counts.missed), high: birds + margin }
 }

@@ -3,8 +3,8 @@ fn counts(seen: Size, resighted: Size, released: Size, seen_again: Size, missed:
   Counts { seen, resighted, released, seen_again, missed, caught: 0, recaught: 0 }
 }
 
-fn estimated(population_from_all_records: Int, survival: Survival?) -> Outcome {
-  :estimated(Estimate { population: none, population_from_all_records, survival })
+fn enough(population_from_all_records: Int, survival: Survival?) -> Outcome {
+  :enough(Estimate { population: none, population_from_all_records, survival })
 }
 
 // The expected values were worked out separately, from the textbook formulas in exact fractions.
@@ -20,33 +20,33 @@ test "a study of seven seasons, with deaths and a survival above 1" {
   ]
 
   expect estimate(none, seasons[0], 10) == :too_few(:resighted)
-  expect estimate(seasons[0], seasons[1], 10) == estimated(511, 0.649)
-  expect estimate(seasons[1], seasons[2], 10) == estimated(779, 1.015)
-  expect estimate(seasons[2], seasons[3], 10) == estimated(963, 0.867)
-  expect estimate(seasons[3], seasons[4], 10) == estimated(945, 0.564)
-  expect estimate(seasons[4], seasons[5], 10) == estimated(882, 0.836)
-  expect estimate(seasons[5], seasons[6], 10) == estimated(802, 0.790)
+  expect estimate(seasons[0], seasons[1], 10) == enough(511, 0.649)
+  expect estimate(seasons[1], seasons[2], 10) == enough(779, 1.015)
+  expect estimate(seasons[2], seasons[3], 10) == enough(963, 0.867)
+  expect estimate(seasons[3], seasons[4], 10) == enough(945, 0.564)
+  expect estimate(seasons[4], seasons[5], 10) == enough(882, 0.836)
+  expect estimate(seasons[5], seasons[6], 10) == enough(802, 0.790)
 }
 
 test "the minimum itself is enough, and one less isn't" {
   first = counts(20, 0, 20, 10, 0)
-  expect estimate(first, counts(30, 10, 30, 10, 0), 10) == estimated(30, 0.5)
+  expect estimate(first, counts(30, 10, 30, 10, 0), 10) == enough(30, 0.5)
   expect estimate(first, counts(30, 9, 30, 10, 1), 10) == :too_few(:resighted)
   expect estimate(first, counts(30, 10, 30, 9, 0), 10) == :too_few(:seen_again)
   expect estimate(first, counts(0, 0, 0, 0, 10), 1) == :too_few(:resighted)
 }
 
 test "a thin season leaves the next with a population, but no survival" {
-  expect estimate(counts(20, 5, 20, 9, 1), counts(30, 10, 30, 10, 0), 10) == estimated(30, none)
+  expect estimate(counts(20, 5, 20, 9, 1), counts(30, 10, 30, 10, 0), 10) == enough(30, none)
 }
 
 test "a billion birds don't overflow" {
   billion = 1_000_000_000
   huge = counts(billion, billion, billion, billion, billion)
-  expect estimate(huge, huge, 10) == estimated(2 * billion, 1)
+  expect estimate(huge, huge, 10) == enough(2 * billion, 1)
 }
 
-test "the population from captures needs enough recaptures, and covers the birds known alive" {
+test "the population needs enough recaptures, and covers the birds known alive" {
   // M is 50 + 100 * 20 / 40, which is 100.
   sighted = counts(100, 50, 100, 40, 20)
   cases: List<(Size, Size, Population?)> = [
@@ -58,7 +58,7 @@ test "the population from captures needs enough recaptures, and covers the birds
 
   for (caught, recaught, expected) in cases {
     outcome = estimate(none, Counts { ..sighted, caught, recaught }, 10)
-    expect outcome == :estimated(Estimate {
+    expect outcome == :enough(Estimate {
       population: expected,
       population_from_all_records: 200,
       survival: none,
@@ -67,8 +67,7 @@ test "the population from captures needs enough recaptures, and covers the birds
 }
 
 fn population_of(sighted: Counts, caught: Size, recaught: Size, minimum: Minimum) -> Population? {
-  :estimated(found) =
-    estimate(none, Counts { ..sighted, caught, recaught }, minimum) else return none
+  :enough(found) = estimate(none, Counts { ..sighted, caught, recaught }, minimum) else return none
   found.population
 }
 

@@ -41,7 +41,7 @@ spec fn follows_from_counts(found: SeasonResult, previous: Counts?, minimum: Int
 
   found.population_from_all_records is some(birds)
     and jolly_seber.is_population_from_all_records(birds, counts)
-    and jolly_seber.is_population_from_captures(found.population, counts, minimum)
+    and jolly_seber.is_population(found.population, counts, minimum)
     and jolly_seber.is_survival(found.survival_from_previous, previous, counts, minimum)
     and found.status is not :too_few_resightings
 }
@@ -74,7 +74,7 @@ spec fn is_fair_sample(counts: Counts, birds: Int, banded: Int) -> Bool {
 
 proof fn fair_sample_gives_truth(counts: Counts, birds: Int, banded: Int, given: Int) {
   require is_fair_sample(counts, birds, banded), counts.seen_again > 0
-  require jolly_seber.is_population_from_captures(given, counts, minimum: 1)
+  require jolly_seber.is_population(given, counts, minimum: 1)
   claim given == birds
 
   prove counts.resighted * counts.seen_again + counts.released * counts.missed
@@ -174,7 +174,7 @@ fn describe(season: Str, counts: Counts, outcome: Outcome, minimum: Minimum) -> 
       and result.population_high is none
       and result.population_from_all_records is none
       and result.survival_from_previous is none
-    :estimated(found) => result.population == found.population?.birds
+    :enough(found) => result.population == found.population?.birds
       and result.population_low == found.population?.low
       and result.population_high == found.population?.high
       and result.population_from_all_records == found.population_from_all_records
@@ -187,7 +187,7 @@ fn describe(season: Str, counts: Counts, outcome: Outcome, minimum: Minimum) -> 
         "too few of this season's birds were {shortage_words(shortage)} (the minimum is {minimum})"
       SeasonResult { season, status: :too_few_resightings, counts, reason }
     }
-    :estimated(found) => {
+    :enough(found) => {
       reason = why_incomplete(found, minimum)
       SeasonResult {
         season,
