@@ -33,10 +33,10 @@ pub spec fn are_counts(
     and counts.recaught
       == ids.count(id => state.was_caught(id, season) and was_seen_before(state, id, calendar, at))
     and counts.released
-      == ids.count(id => state.was_seen(id, season) and not state.was_lost(id, season))
+      == ids.count(id => state.was_seen(id, season) and not state.died_from_capture_in(id, season))
     and counts.seen_again == ids.count(
       id => state.was_seen(id, season)
-        and not state.was_lost(id, season)
+        and not state.died_from_capture_in(id, season)
         and was_seen_after(state, id, calendar, at)
     )
 }
@@ -51,7 +51,10 @@ pub proof fn counts_carry_over(
 ) {
   require every id: Text, season: Season { a.was_caught(id, season) == b.was_caught(id, season) }
   require every id: Text, season: Season { a.was_seen(id, season) == b.was_seen(id, season) }
-  require every id: Text, season: Season { a.was_lost(id, season) == b.was_lost(id, season) }
+  require every id: Text, season: Season {
+    a.died_from_capture_in(id, season) == b.died_from_capture_in(id, season)
+  }
+
   claim are_counts(counts, a, ids, calendar, at) == are_counts(counts, b, ids, calendar, at)
 
   prove every id in ids {
@@ -82,7 +85,7 @@ pub proof fn counts_match_records(
   prove every bird, id in ids {
     histories[bird].seen_in.has(at) == state.was_seen(id, season)
       and histories[bird].caught_in.has(at) == state.was_caught(id, season)
-      and (histories[bird].lost_in == at) == state.was_lost(id, season)
+      and (histories[bird].died_from_capture_in == at) == state.died_from_capture_in(id, season)
   }
 
   counts_agree(histories, ids, history => history.seen_in.has(at), id => state.was_seen(id, season))
@@ -107,15 +110,17 @@ pub proof fn counts_match_records(
   counts_agree(
     histories,
     ids,
-    history => history.seen_in.has(at) and history.lost_in != at,
-    id => state.was_seen(id, season) and not state.was_lost(id, season),
+    history => history.seen_in.has(at) and history.died_from_capture_in != at,
+    id => state.was_seen(id, season) and not state.died_from_capture_in(id, season),
   )
   counts_agree(
     histories,
     ids,
-    history => history.seen_in.has(at) and history.lost_in != at and has_later(history, at),
+    history => history.seen_in.has(at)
+      and history.died_from_capture_in != at
+      and has_later(history, at),
     id => state.was_seen(id, season)
-      and not state.was_lost(id, season)
+      and not state.died_from_capture_in(id, season)
       and was_seen_after(state, id, calendar, at),
   )
   counts_agree(

@@ -38,11 +38,12 @@ pub fn count(histories: [History], season: Size) -> Counts {
 
   claim result.resighted
     == histories.count(history => history.seen_in.has(season) and has_earlier(history, season))
-  claim result.released
-    == histories.count(history => history.seen_in.has(season) and history.lost_in != season)
+  claim result.released == histories.count(
+    history => history.seen_in.has(season) and history.died_from_capture_in != season
+  )
   claim result.seen_again == histories.count(
     history => history.seen_in.has(season)
-      and history.lost_in != season
+      and history.died_from_capture_in != season
       and has_later(history, season)
   )
   claim result.missed == histories.count(

@@ -3,8 +3,8 @@ test "each kind of history adds to its own counts" {
     History { seen_in: [] },
     History { seen_in: [0] },
     History { seen_in: [1], caught_in: [1] },
-    History { seen_in: [0, 1], lost_in: 1 },
-    History { seen_in: [0, 1], lost_in: 2 },
+    History { seen_in: [0, 1], died_from_capture_in: 1 },
+    History { seen_in: [0, 1], died_from_capture_in: 2 },
     History { seen_in: [0, 2] },
     History { seen_in: [1, 3] },
     History { seen_in: [0, 1, 2], caught_in: [1, 2] },

@@ -4,19 +4,18 @@ part of state
 pub spec fn State.bird_ids(self) -> List<Text> { @birds.entries().map(((id, _)) => id) }
 
 // The sighting could be of the bird that's stored under this id.
-pub spec fn State.is_candidate(self, id: Str, sighting: Sighting) -> Bool {
+pub spec fn State.could_be(self, id: Str, sighting: Sighting) -> Bool {
   @birds.row(id) is some(bird) and could_be(bird, sighting)
 }
 
 // The sighting could be of that bird, and of no other that's stored.
 pub spec fn State.is_credited(self, id: Str, sighting: Sighting) -> Bool {
-  @is_candidate(id, sighting)
-    and every other: Text { other == id or not @is_candidate(other, sighting) }
+  @could_be(id, sighting) and every other: Text { other == id or not @could_be(other, sighting) }
 }
 
 // The list has each of the sighting's candidates once, and no other id.
 pub spec fn State.are_candidates(self, ids: [Text], sighting: Sighting) -> Bool {
-  every id: Text { ids.has(id) == @is_candidate(id, sighting) } and every at, id in ids {
+  every id: Text { ids.has(id) == @could_be(id, sighting) } and every at, id in ids {
     every earlier in 0..at { ids[earlier] != id }
   }
 }
@@ -39,7 +38,7 @@ pub spec fn Flock.covers(self, state: State, reading: Reading) -> Bool {
 proof fn flock_has_candidates(flock: Flock, state: State, sighting: Sighting) {
   require flock.covers(state, sighting.bands)
   claim every id: Text {
-    state.is_candidate(id, sighting)
+    state.could_be(id, sighting)
       == any at, other in flock.ids { other == id and could_be(flock.roster.birds[at], sighting) }
   }
 }

@@ -8,14 +8,17 @@ import ./seasons { Season, are_apart }
 pub data History {
   seen_in: List<Size>,
   caught_in: List<Size> = [],  // those of `seen_in` in which it was caught, and not only sighted
-  lost_in: Size? = none,       // the season of its death, if capture caused it
+  died_from_capture_in: Size? = none,
 }
 
 pub fn History.is_seen(self, season: Size) -> Bool { @seen_in.has(season) }
 pub fn History.is_caught(self, season: Size) -> Bool { @caught_in.has(season) }
 pub fn History.is_seen_before(self, season: Size) -> Bool { @seen_in.any(other => other < season) }
 pub fn History.is_seen_after(self, season: Size) -> Bool { @seen_in.any(other => other > season) }
-pub fn History.is_released(self, season: Size) -> Bool { @is_seen(season) and @lost_in != season }
+
+pub fn History.is_released(self, season: Size) -> Bool {
+  @is_seen(season) and @died_from_capture_in != season
+}
 
 // The history as ecologists write it, such as "01101", with a 1 for each season that it was seen.
 pub fn History.digits(self, season_count: Size) -> Text {
@@ -45,7 +48,7 @@ pub spec fn has_banders_records(history: History, bird: Bird, seasons: [Season])
   every at in 0..seasons.size {
     history.caught_in.has(at) == any caught in bird.captures { seasons[at].includes(caught.date) }
       and if are_apart(seasons) {
-        (history.lost_in == at)
+        (history.died_from_capture_in == at)
           == (bird.died_from_capture and bird.died_on is some(day) and seasons[at].includes(day))
       }
   }
@@ -118,7 +121,7 @@ fn history_of(bird: Bird, sighted_on: [Date], seasons: [Season]) -> History {
   History {
     seen_in: seasons_of(caught_on + sighted_on, seasons),
     caught_in: seasons_of(caught_on, seasons),
-    lost_in: seasons.find_where(
+    died_from_capture_in: seasons.find_where(
       season => bird.died_from_capture and bird.died_on is some(day) and season.includes(day)
     ),
   }

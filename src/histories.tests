@@ -43,5 +43,6 @@ test "dying isn't being seen, and only a death from capture is in the history" {
   expect histories_of([bird], []) == [History { seen_in: [0], caught_in: [0] }]
 
   bird.set_death(day("2021-02-01"), from_capture: true)
-  expect histories_of([bird], []) == [History { seen_in: [0], caught_in: [0], lost_in: 1 }]
+  expect histories_of([bird], [])
+    == [History { seen_in: [0], caught_in: [0], died_from_capture_in: 1 }]
 }

@@ -16,7 +16,7 @@ pub proof fn posting_order_is_ignored(a: State, b: State, id: Text, season: Seas
   require every sighting: Sighting { a.has_sighting(sighting) == b.has_sighting(sighting) }
   claim a.was_seen(id, season) == b.was_seen(id, season)
   claim a.was_caught(id, season) == b.was_caught(id, season)
-  claim a.was_lost(id, season) == b.was_lost(id, season)
+  claim a.died_from_capture_in(id, season) == b.died_from_capture_in(id, season)
 
   prove every bird: Text { has_captures_of(a, b, bird) and has_captures_of(b, a, bird) } by {
     captures_carry_over(a, b, bird)
@@ -24,7 +24,7 @@ pub proof fn posting_order_is_ignored(a: State, b: State, id: Text, season: Seas
   }
 
   prove every bird: Text, sighting: Sighting {
-    a.is_candidate(bird, sighting) == b.is_candidate(bird, sighting)
+    a.could_be(bird, sighting) == b.could_be(bird, sighting)
   } by {
     candidates_carry_over(a, b, bird, sighting)
   }
@@ -83,7 +83,7 @@ proof fn captures_carry_over(a: State, b: State, id: Text) {
 proof fn candidates_carry_over(a: State, b: State, id: Text, sighting: Sighting) {
   require has_captures_of(a, b, id), has_captures_of(b, a, id)
   require death_of(a, id) == death_of(b, id)
-  claim a.is_candidate(id, sighting) == b.is_candidate(id, sighting)
+  claim a.could_be(id, sighting) == b.could_be(id, sighting)
 
   if a.birds.row(id) is some(in_a) and b.birds.row(id) is some(in_b) {
     birds.only_records_matter(in_a, in_b, sighting.bands, sighting.date)

@@ -71,6 +71,7 @@ pub spec fn could_be(bird: Bird, sighting: Sighting) -> Bool {
   bird.fits_on(sighting.bands, sighting.date) and bird.could_be_alive(sighting.date)
 }
 
+// Claims say `could_be`, and this is the code that works it out.
 pub fn is_candidate(bird: Bird, sighting: Sighting) -> Bool {
   claim result == could_be(bird, sighting)
 

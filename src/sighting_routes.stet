@@ -125,7 +125,7 @@ fn list(_: Observer, request: Request, search: Search) -> SightingPage {
 fn find_page(state: State, search: Search, team: Members) -> SightingPage? {
   claim (result is none) == (search.bird is some(id) and state.birds.row(id) is none)
   claim before describe(_, report, _, _) {
-    if search.bird is some(id) { state.is_candidate(id, report.sighting) }
+    if search.bird is some(id) { state.could_be(id, report.sighting) }
   }
 
   // With the claim on `describe`, this makes a list agree with a sighting that's read by itself.

@@ -22,8 +22,8 @@ pub spec fn State.was_seen(self, id: Str, season: Season) -> Bool {
   @was_caught(id, season) or @was_sighted(id, season)
 }
 
-// The bird is what Jolly-Seber calls a loss on capture: it has a marked death in that season.
-pub spec fn State.was_lost(self, id: Str, season: Season) -> Bool {
+// The bird has a marked death in that season. Texts on Jolly-Seber call this a loss on capture.
+pub spec fn State.died_from_capture_in(self, id: Str, season: Season) -> Bool {
   @birds.row(id) is some(bird)
     and bird.died_from_capture
     and bird.died_on is some(day)
@@ -42,7 +42,9 @@ pub spec fn State.has_history(self, id: Str, history: History, calendar: [(Text,
   every at in history.seen_in { at < calendar.size } and every at, (_, season) in calendar {
     history.seen_in.has(at) == @was_seen(id, season)
       and history.caught_in.has(at) == @was_caught(id, season)
-      and if @has_seasons_apart() { (history.lost_in == at) == @was_lost(id, season) }
+      and if @has_seasons_apart() {
+        (history.died_from_capture_in == at) == @died_from_capture_in(id, season)
+      }
   }
 }
 
