@@ -5,10 +5,6 @@ import time { Date }
 import server/store
 import ./bands { Bands, Reading, fits, possible_readings }
 
-// Darwin's finches have been known to reach about 17. Erring high only leaves a sighting
-// uncredited, while erring low could credit it to the wrong bird.
-const max_years_since_capture = 20
-
 // The number that banders know a bird by. It has no lower case, so "a1" and "A1" can't be two
 // birds.
 pub type BirdId = Text
@@ -41,56 +37,15 @@ pub type Bird {
 
 pub Bird is Equal
 
-pub Bird is store.Row {
-  version = 2
-  fn upgrade(take old: BirdV1) -> Bird {
-    claim result.died_on == old.died_on and result.died_from_capture == old.died_from_capture
-    claim every capture: Capture {
-      result.captures.has(capture)
-        == (old.caught_on.has(capture.date)
-          and capture.bands == old.bands
-          and capture.released_with == old.bands)
-    }
-
-    var days = old.caught_on.sorted()
-    days.dedup()
-    Bird {
-      captures: days.map(date => Capture { date, bands: old.bands, released_with: old.bands }),
-      died_on: old.died_on,
-      died_from_capture: old.died_from_capture,
-    }
-  }
-}
-
-// A bird as it was stored when its bands couldn't change.
-type BirdV1 {
-  bands: Bands,
-  caught_on: List<Date>,  // in the order that they were posted
-  died_on: Date? = none,
-  died_from_capture: Bool = false,
-}
-  claim if @died_on is some(death) {
-    every day in @caught_on { day <= death }
-  }
-
-  claim if @died_from_capture { @died_on is not none }
-
-pub BirdV1 is store.Row
-
-// Why a new record can't be true of the bird.
-pub type Contradiction = other_bands | other_bands_that_day | caught_after_death
-
 pub fn Bird.new(banding: Capture) -> Bird { Bird { captures: [banding] } }
 
 pub fn Bird.caught_on(self) -> List<Date> { @captures.map(capture => capture.date) }
 
 pub fn Bird.latest_bands(self) -> Bands? { @captures.last()?.released_with }
 
-proof fn captures_are_in_order(bird: Bird) {
-  claim every later in 0..bird.captures.size {
-    every earlier in 0..later { bird.captures[earlier].date < bird.captures[later].date }
-  }
-}
+pub fn Bird.has_records(self) -> Bool { not @captures.is_empty() or @died_on is not none }
+
+fn Bird.was_dead_before(self, day: Date) -> Bool { @died_on is some(death) and death < day }
 
 // The position of the first capture after that day, or the end of the list if there's none.
 fn Bird.position_after(self, day: Date) -> Int {
@@ -99,6 +54,22 @@ fn Bird.position_after(self, day: Date) -> Int {
 
   @captures.partition_point(capture => capture.date <= day)
 }
+
+// No capture is dated strictly between these two days.
+spec fn Bird.is_uncaught_between(self, first: Date, last: Date) -> Bool {
+  every capture in @captures { capture.date <= first or last <= capture.date }
+}
+
+proof fn captures_are_in_order(bird: Bird) {
+  claim every later in 0..bird.captures.size {
+    every earlier in 0..later { bird.captures[earlier].date < bird.captures[later].date }
+  }
+}
+
+// ## Which records it accepts
+
+// Why a new record can't be true of the bird.
+pub type Contradiction = other_bands | other_bands_that_day | caught_after_death
 
 // The new capture follows on from the one just before it, or the one just after it follows on from
 // it. This goes by the captures' dates alone, and not by their positions.
@@ -170,9 +141,11 @@ pub fn Bird.clear_death(edit self) {
   @died_from_capture = false
 }
 
-pub fn Bird.has_records(self) -> Bool { not @captures.is_empty() or @died_on is not none }
+// ## When it could be alive
 
-fn Bird.was_dead_before(self, day: Date) -> Bool { @died_on is some(death) and death < day }
+// Darwin's finches have been known to reach about 17. Erring high only leaves a sighting
+// uncredited, while erring low could credit it to the wrong bird.
+const max_years_since_capture = 20
 
 pub fn Bird.could_be_alive(self, day: Date) -> Bool {
   // No bird is seen before it was banded, or after it died.
@@ -200,10 +173,7 @@ pub fn Bird.could_be_alive(self, day: Date) -> Bool {
   was_banded and is_young_enough and not @was_dead_before(day)
 }
 
-// No capture is dated strictly between these two days.
-spec fn Bird.is_uncaught_between(self, first: Date, last: Date) -> Bool {
-  every capture in @captures { capture.date <= first or last <= capture.date }
-}
+// ## What it could be wearing
 
 // The reading fits a combination that the bird could have been wearing on that day. This goes by
 // the captures' dates alone, and not by their positions.
@@ -298,3 +268,41 @@ pub proof fn only_records_matter(a: Bird, b: Bird, reading: Reading, day: Date) 
   captures_are_in_order(b)
   same_members_sorted(a.captures, b.captures, (x, y) => x.date < y.date)
 }
+
+// ## How it's stored
+
+pub Bird is store.Row {
+  version = 2
+  fn upgrade(take old: BirdV1) -> Bird {
+    claim result.died_on == old.died_on and result.died_from_capture == old.died_from_capture
+    claim every capture: Capture {
+      result.captures.has(capture)
+        == (old.caught_on.has(capture.date)
+          and capture.bands == old.bands
+          and capture.released_with == old.bands)
+    }
+
+    var days = old.caught_on.sorted()
+    days.dedup()
+    Bird {
+      captures: days.map(date => Capture { date, bands: old.bands, released_with: old.bands }),
+      died_on: old.died_on,
+      died_from_capture: old.died_from_capture,
+    }
+  }
+}
+
+// A bird as it was stored when its bands couldn't change.
+type BirdV1 {
+  bands: Bands,
+  caught_on: List<Date>,  // in the order that they were posted
+  died_on: Date? = none,
+  died_from_capture: Bool = false,
+}
+  claim if @died_on is some(death) {
+    every day in @caught_on { day <= death }
+  }
+
+  claim if @died_from_capture { @died_on is not none }
+
+pub BirdV1 is store.Row
