@@ -12,9 +12,16 @@ pub fn check_not_future(date: Date, now: Moment) {
   error.check(date <= time.date(now), "that date is in the future", code: "future_date")
 }
 
+// The store's rule has its own copy of this, and state.stet says why.
+const earliest_year = 1900
+
 // Call this before `database.write`, so that it comes ahead of the 409 for a reused key too.
 pub fn check_not_early(date: Date) {
-  error.check(date.year >= 1900, "a date can't be before 1900-01-01", code: "early_date")
+  error.check(
+    date.year >= earliest_year,
+    "a date can't be before {earliest_year}-01-01",
+    code: "early_date",
+  )
 }
 
 pub fn check_shows_a_band(reading: Reading) {

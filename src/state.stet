@@ -75,33 +75,18 @@ pub fn State.has_overlap(self, name: Str, season: Season) -> Bool {
   @seasons.all().any(row => row.key() != name and row.value().overlaps(season))
 }
 
-// A capture is lost if its bands change, and a death if its date or its mark does.
-fn loses_one_record_at_most(before: Bird?, after: Bird?) -> Bool {
-  was = before else return true
-  kept = if after is some(now) { Set.of(now.captures) } else { Set<Capture>() }
-  lost = was.captures.filter(capture => not kept.has(capture))
-
-  loses_death = was.died_on is not none
-    and (after?.died_on != was.died_on or after?.died_from_capture != was.died_from_capture)
-  if loses_death { lost.is_empty() } else { lost.all(capture => capture == lost[0]) }
-}
-
-// Records from before there was an earliest date may stay.
-fn gains_no_early_record(before: Bird?, after: Bird?) -> Bool {
-  now = after else return true
-  if now.died_on is some(death) and death.year < 1900 and before?.died_on != death { return false }
-  now.captures.all(
-    capture => capture.date.year >= 1900 or (before is some(was) and was.captures.has(capture))
-  )
-}
+// ## The rules that every change has to pass
 
 pub State is saved_state.Stored {
   keeps_members = true
 
+  // Each table's rules begin with who may change it. Every rule is checked on every change, and
+  // those that are given to `keeps_rule` are proved too.
   fn rules(before: State, after: State, edit tx: Tx) {
     // A new table won't compile until it's listed here.
     State { seasons, birds, sightings } = after
 
+    // Seasons.
     by_coordinator = seasons.all_changes(before.seasons, (_, _, _) => acts_as(tx, :coordinator))
     tx.guard_rule("only a coordinator changes the seasons", by_coordinator)
 
@@ -111,10 +96,15 @@ pub State is saved_state.Stored {
 
     kept_apart = tx.keeps_rule("no day is in two seasons", no_overlap)
     proved require kept_apart
+
+    // That rule looks only at the seasons that changed, but the claims on the results need all of
+    // them to be apart. Like `keeps_rule`, this leaves out a change that skips its proof, as the
+    // tests that break a rule on purpose do. package.stet lets no route skip it.
     if not tx.skips_proof {
       proved require if before.has_seasons_apart() { after.has_seasons_apart() }
     }
 
+    // Birds.
     by_bander = birds.all_changes(before.birds, (_, _, _) => acts_as(tx, :bander))
     tx.guard_rule("only a bander changes a bird", by_bander)
 
@@ -123,11 +113,7 @@ pub State is saved_state.Stored {
     kept_other_records = tx.keeps_rule("a bird's record never takes another with it", one_at_a_time)
     proved require kept_other_records
 
-    are_unedited =
-      sightings.all_changes(before.sightings, (_, was, now) => was is none or now is none)
-    kept_unedited = tx.keeps_rule("a sighting is never edited or overwritten", are_unedited)
-    proved require kept_unedited
-
+    // Sightings.
     by_observer = sightings.all_changes(before.sightings, (_, _, saved) => {
       acts_as(tx, :observer) and (saved is none or saved?.observer_id == tx.user_id)
     })
@@ -140,29 +126,79 @@ pub State is saved_state.Stored {
       tx.keeps_rule("only its observer or a coordinator withdraws a sighting", by_owner)
     proved require kept_by_owner
 
-    no_early_bird =
-      birds.all_changes(before.birds, (_, was, now) => gains_no_early_record(was, now))
-    no_early_sighting =
-      sightings.all_new_values(before.sightings, it => it.sighting.date.year, year => year >= 1900)
-    no_early_season = seasons.all_changes(before.seasons, (_, _, saved) => {
-      not (saved is some(season) and season.first_day.year < 1900)
-    })
+    are_unedited =
+      sightings.all_changes(before.sightings, (_, was, now) => was is none or now is none)
+    kept_unedited = tx.keeps_rule("a sighting is never edited or overwritten", are_unedited)
+    proved require kept_unedited
 
-    kept_from_1900_on = tx.keeps_rule(
-      "nothing new is dated before 1900",
-      no_early_bird and no_early_sighting and no_early_season,
-    )
-    proved require kept_from_1900_on
+    // All the tables.
+    kept_early_dates_out =
+      tx.keeps_rule("nothing new is dated before 1900", adds_no_early_date(before, after))
+    proved require kept_early_dates_out
 
-    unchanged = [
-      seasons.all_changes(before.seasons, (_, _, _) => false),
-      birds.all_changes(before.birds, (_, _, _) => false),
-      sightings.all_changes(before.sightings, (_, _, _) => false),
-    ]
     kept_other_tables = tx.keeps_rule(
       "a change to one table leaves the others alone",
-      unchanged.count(is_same => not is_same) <= 1,
+      changes_one_table_at_most(before, after),
     )
     proved require kept_other_tables
   }
+}
+
+// A capture is lost if its bands change, and a death if its date or its mark does.
+fn loses_one_record_at_most(before: Bird?, after: Bird?) -> Bool {
+  was = before else return true
+  kept = if after is some(now) { Set.of(now.captures) } else { Set<Capture>() }
+  lost = was.captures.filter(capture => not kept.has(capture))
+
+  loses_death = was.died_on is not none
+    and (after?.died_on != was.died_on or after?.died_from_capture != was.died_from_capture)
+  if loses_death { return lost.is_empty() }
+
+  // No two of a bird's captures are alike, so this means `lost.size <= 1`. It's put this way for
+  // the proof, since the claims in bird_records.stet say which captures remain, and not how many.
+  lost.all(capture => capture == lost[0])
+}
+
+// The routes check dates against their own copy of this, in inputs.stet. The two stay apart, so
+// that a slip that lets an earlier date past the routes fails the rule's proof.
+const earliest_year = 1900
+
+fn adds_no_early_date(before: State, after: State) -> Bool {
+  no_early_season = after.seasons.all_changes(before.seasons, (_, _, saved) => {
+    not (saved is some(season) and season.first_day.year < earliest_year)
+  })
+
+  no_early_bird =
+    after.birds.all_changes(before.birds, (_, was, now) => gains_no_early_record(was, now))
+  no_early_sighting = after.sightings.all_new_values(
+    before.sightings,
+    report => report.sighting.date.year,
+    year => year >= earliest_year,
+  )
+
+  no_early_season and no_early_bird and no_early_sighting
+}
+
+// Records from before there was an earliest date may stay.
+fn gains_no_early_record(before: Bird?, after: Bird?) -> Bool {
+  now = after else return true
+  if now.died_on is some(death) and death.year < earliest_year and before?.died_on != death {
+    return false
+  }
+
+  now.captures.all(
+    capture => capture.date.year >= earliest_year
+      or (before is some(was) and was.captures.has(capture))
+  )
+}
+
+fn changes_one_table_at_most(before: State, after: State) -> Bool {
+  // No changed row passes a test that's always false, so each of these says that its table has
+  // none. That reads only this change's edits, and not the whole table.
+  unchanged = [
+    after.seasons.all_changes(before.seasons, (_, _, _) => false),
+    after.birds.all_changes(before.birds, (_, _, _) => false),
+    after.sightings.all_changes(before.sightings, (_, _, _) => false),
+  ]
+  unchanged.count(is_same => not is_same) <= 1
 }

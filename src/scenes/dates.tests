@@ -15,7 +15,9 @@ test "a mistyped year is refused, and leaves other birds' sightings alone" {
     _ = report_death(rosemary, "A", "2020-04-01")
     _ = capture(rosemary, "B", "2022-01-10", original)
 
-    expect_error(capture(rosemary, "B", "0023-01-10", original), 400, "early_date")
+    refused = capture(rosemary, "B", "0023-01-10", original)
+    expect_error(refused, 400, "early_date")
+    expect refused.text_at("message") == "a date can't be before 1900-01-01"
     expect rosemary.get(path).text_at("bird") == "A"
     expect_error(sight(rosemary, "1899-12-31", original), 400, "early_date")
     expect_error(report_death(rosemary, "B", "0023-01-10"), 400, "early_date")
