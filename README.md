@@ -1,133 +1,81 @@
 # Finch sightings and survival
 
-An HTTP service that builds histories of color-banded finches from captures and sightings, and
-estimates each season's population and survival by the Jolly-Seber method. It stores only what people
-report, and works out the rest on each read, so a late or corrected record counts at once, and the
-estimates for past seasons change as missed birds reappear.
+This HTTP service tells a field team how many finches live on their island, and how many survive from
+one season to the next. Banders post each bird that they catch, with its colored leg bands. Observers
+post the bands that they see, even if they couldn't read them all. The service works out which bird each
+sighting is of, and builds a seen-or-unseen history for each bird. From those it makes its estimates by
+the Jolly-Seber method, which allows for birds that were alive but missed.
 
-## Running it
+It stores only what people report, and works out the rest on each read. So a late or corrected record
+counts at once, and the estimates for past seasons change as missed birds reappear.
+
+The matching of sightings, the histories and the formulas are proved. Reading requests, writing replies,
+logins and surviving a crash are only tested. [What's checked](#whats-checked) has the details.
+
+## A first study
+
+Run these commands in bash, from the project's folder. They need curl. First build the service, and start
+it on an empty data folder, with Rosemary as its first coordinator:
 
     stet build
-    COORDINATOR_NAME=rosemary COORDINATOR_PASSWORD='a long password' tmp/main
+    DATA=$(mktemp -d) COORDINATOR_NAME=rosemary COORDINATOR_PASSWORD='a long password' \
+      tmp/main 2> tmp/server.log &
+    curl -s --retry 5 --retry-connrefused -o /dev/null 127.0.0.1:8080/healthz
 
-Those two settings make the first coordinator. The others are `HOST` (127.0.0.1), `PORT` (8080),
-`HOSTS` (the names that it answers to), `DATA` (its folder, data/), `MIN_RESIGHTINGS` (10) and
-`DEMOTE` (below).
+Log in, and set three field seasons. A season gets estimates only if there's one on each side of it.
 
     TOKEN=$(curl -s 127.0.0.1:8080/login --json '{"name": "rosemary", "password": "a long password"}' |
       sed 's/.*"token":"\([^"]*\)".*/\1/')
     api() { curl -s -w '\n' -H "Authorization: Bearer $TOKEN" "127.0.0.1:8080$@"; }
 
-    api /seasons/2025 -X PUT --json '{"first_day": "2025-01-01", "last_day": "2025-04-30"}'
-    api /seasons/2026 -X PUT --json '{"first_day": "2026-01-01", "last_day": "2026-04-30"}'
-    api /captures --json '{"bird": "5110", "date": "2025-02-10", "bands": ["red", "blue", "metal", "green"]}'
-    api /sightings --json '{"date": "2026-03-02", "bands": ["red", null, "metal", "green"]}'
-    api /histories
-    api /estimates
+    api /seasons/2020 -X PUT --json '{"first_day": "2020-01-01", "last_day": "2020-04-30"}'
+    api /seasons/2021 -X PUT --json '{"first_day": "2021-01-01", "last_day": "2021-04-30"}'
+    api /seasons/2022 -X PUT --json '{"first_day": "2022-01-01", "last_day": "2022-04-30"}'
 
-### When a band is lost or replaced
+An estimate needs at least ten resightings, so these helpers post many records at once. Each takes a
+date and some birds' numbers, and gives each bird its own combination of four bands.
 
-A capture's `bands` is what the bird wore when it was caught, or what was put on if it had none. If it
-was let go in anything else, add `released_with`. Here 5110 has lost its red band, and gets another:
+    colors=(black blue brown gray green orange pink purple red white)
+    bands() {
+      printf '["%s", "%s", "metal", "%s"]' ${colors[$1 / 100]} ${colors[$1 / 10 % 10]} ${colors[$1 % 10]}
+    }
+    capture() {
+      for bird in "${@:2}"; do
+        api /captures --json '{"bird": "'$bird'", "date": "'$1'", "bands": '"$(bands $bird)"'}'
+      done > /dev/null
+    }
+    sight() {
+      for bird in "${@:2}"; do
+        api /sightings --json '{"date": "'$1'", "bands": '"$(bands $bird)"'}'
+      done > /dev/null
+    }
 
-    api /captures --json '{"bird": "5110", "date": "2026-03-10", "bands": ["bare", "blue", "metal", "green"],
-      "released_with": ["red", "blue", "metal", "green"]}'
+Band 100 birds in 2020 and 40 more in 2021, and meet some of them again. Then ask about the middle season:
 
-Here it's given a new combination:
+    capture 2020-01-10 {1..100}
+    capture 2021-01-10 {1..20} {51..70} {101..140}
+    sight 2021-03-01 {1..50}
+    capture 2022-01-10 {1..10} {21..35} {51..60} {71..85} {101..120}
+    sight 2022-03-01 {1..50}
+    api /estimates/2021
 
-    api /captures --json '{"bird": "5110", "date": "2026-03-20", "bands": ["red", "blue", "metal", "green"],
-      "released_with": ["white", "yellow", "metal", "green"]}'
+The reply comes on one line, and is spread out here:
 
-A later capture *follows on* from an earlier one if its `bands` or its `released_with` is the earlier
-one's `released_with`. If a bird has captures, a new one has to follow on from the one just before it by
-date, or the one just after it has to follow on from it. Otherwise its id may be mistyped, so it gets
-409 `other_bands`. Check the id, and then add `bands_changed`. Here 5110 has lost its white band, and is
-let go without one:
+    {
+      "season": "2021",
+      "status": "estimated",
+      "counts": {"seen": 110, "resighted": 70, "released": 110, "seen_again": 80, "missed": 15,
+        "caught": 80, "recaught": 40},
+      "population": 181,
+      "population_low": 146,
+      "population_high": 216,
+      "population_from_all_records": 142,
+      "survival_from_previous": 0.906
+    }
 
-    api /captures --json '{"bird": "5110", "date": "2026-04-01", "bands": ["bare", "yellow", "metal", "green"],
-      "bands_changed": true}'
-
-**A mistyped id can't be noticed while both birds wear the same bands,** as two chicks in metal alone do.
-
-A bird has one capture a day, so to correct its bands, withdraw it and post it again. A sighting has to
-fit one whole combination that the bird could have been wearing:
-
-| On | It could have been wearing |
-|-|-|
-| The day of a capture | That capture's `bands` or its `released_with` |
-| A day between two captures | The earlier one's `released_with` or the later one's `bands` |
-| A day after its last capture | That capture's `released_with` |
-
-So posting or withdrawing a capture can change whom an old sighting is credited to. To check:
-
-    api '/sightings?bird=5110'
-
-**A loss goes unnoticed until the bird is caught again.** Until then, sightings of what it now wears
-aren't credited to it, so survival can still run low.
-
-### Removing a coordinator
-
-Coordinators can't change each other's roles, or their own. To remove one, first check `GET /team` for
-anyone whom they promoted, who could promote them again. Then stop the service, and start it with all
-of the names, with `/` between them. **Copy the names from `GET /team`,** since two can look alike.
-
-    DEMOTE=peter/spare tmp/main
-
-Before it serves any request, it makes them all visitors and ends all their sessions. Their records
-stay, in their names. This works on any account. If nobody has one of the names, the service says which,
-demotes nobody, and doesn't start. Then take the setting away, or every start will demote them again.
-They stay visitors until a coordinator gives them a role.
-
-Their passwords still log in. **After a stolen password, the only safe course is a new name,** since the
-thief can change the password too. Leave that account a visitor, and have its owner join again.
-
-### When no coordinator is left
-
-Start the service with a name that no account has, and a password:
-
-    COORDINATOR_NAME=david COORDINATOR_PASSWORD='another long password' tmp/main
-
-That adds a coordinator, who can give the others their roles back. `COORDINATOR_NAME` never gives the
-role to an account that already exists, even the first coordinator's.
-
-## The API
-
-`bands` lists four places: upper left, lower left, upper right and lower right. Each is black, blue,
-brown, gray, green, orange, pink, purple, red, white, yellow, metal, or `bare` for no band. In a
-sighting, `null` is a place that couldn't be read.
-
-Anyone may join, and is a `visitor`, with no access, until a coordinator makes them an `observer`, a
-`bander` or a `coordinator`. Each role includes the ones before it.
-
-| Route | Role | What it does |
-|-|-|-|
-| `POST /join`, `POST /login` | | Takes `name` and `password`, and returns a `token` |
-| `POST /logout` | visitor | Ends the session |
-| `POST /password` | visitor | Takes `old_password` and `new_password`, ends all your sessions, and returns a new `token` |
-| `GET /team`, `PUT /team/:name` | coordinator | Lists the team, or sets someone's `role` |
-| `GET /seasons` | observer | Lists the seasons, earliest first |
-| `PUT`, `DELETE /seasons/:name` | coordinator | Sets a season's `first_day` and `last_day`, or removes it. A name of over 64 bytes gets 400 when it's set |
-| `POST /captures` | bander | Records a banding or a recapture: `bird`, `date` and `bands`, and optionally `released_with` and `bands_changed`. Replies with the `bird`, and in `same_bands_as`, the others with a capture that names its `released_with` |
-| `DELETE /birds/:id/captures/:date` | bander | Withdraws a capture. The bird's death, if it has one, stays |
-| `PUT`, `DELETE /birds/:id/death` | bander | Records the `date` of a death, with `"from_capture": true` if handling caused it, or withdraws it |
-| `GET /birds`, `GET /birds/:id` | observer | Shows the `bands` that it was released with at its latest capture by date, `caught_on`, `captures` (each with `date`, `bands` and `released_with`), `died_on` and `died_from_capture` |
-| `POST /sightings` | observer | Records a `date` and `bands`, and replies as the next route does |
-| `GET /sightings/:id` | observer | Shows its `status` (`credited`, `ambiguous` or `unmatched`), its `bird` and its `candidates` |
-| `GET /sightings` | observer | Lists them, last posted first. `?status=` filters them, and `?bird=` keeps those that the bird is a candidate for |
-| `DELETE /sightings/:id` | observer | Withdraws your own. A coordinator may withdraw anyone's |
-| `GET /histories`, `GET /histories/:id` | observer | Shows every bird's history, such as `"1011"`, or one bird's by season |
-| `GET /estimates`, `GET /estimates/:season` | observer | Shows the counts and estimates. `?records=captures` leaves out the sightings |
-| `GET /healthz` | | Says that the service is up |
-
-A capture, sighting, death or season with a date before 1900-01-01 gets 400 `early_date`, since its year
-must be mistyped. Any that an earlier release stored still count, and can be withdrawn.
-
-A second report of a bird's death replaces both its date and its `from_capture` mark. Deaths that were
-stored before there were marks are unmarked.
-
-`/birds` and `/sightings` come in pages: pass `?limit=` (up to 1,000), and a reply's `next` as
-`?from=`. A record's write is safe to retry for a day under an `Idempotency-Key` header. A retry's
-reply shows the birds that the record fits by then. An error is `{"error": code, "message": text}`.
+So 110 birds were seen in 2021, and the population is estimated at 181, with a 95% range of 146 to 216.
+Survival from 2020 is estimated at 91%. `api /estimates` gives every season, and `api /histories` gives
+every bird's history. The examples below go on from here. When you're done, `kill $!` stops the service.
 
 ## The estimates
 
@@ -182,8 +130,8 @@ The records can't show whether sightings were fair, so compare:
 
 With `?records=captures`, both routes answer exactly as they would if no sighting were stored, counts
 and `status` included. Deaths count either way. If `records` is left out, empty or `all`, every record
-counts, and any other value gets 400. In this study, the net caught all birds alike, but only half of
-the first season's were ever sighted:
+counts, and any other value gets 400. In the first study above, the net caught all birds alike, but only
+half of the first season's were ever sighted:
 
 | `records` | `seen` | `population` | Its range | `survival_from_previous` |
 |-|-|-|-|-|
@@ -192,6 +140,123 @@ the first season's were ever sighted:
 
 If the plain `population` is the lower one season after season, suspect the sightings. Captures alone
 are fewer records, so their range is usually wider, and more seasons have too few resightings.
+
+## When a band is lost or replaced
+
+A capture's `bands` is what the bird wore when it was caught, or what was put on if it had none. Here
+5110 is banded, and is later sighted by someone who couldn't read its second band:
+
+    api /captures --json '{"bird": "5110", "date": "2025-02-10", "bands": ["red", "blue", "metal", "green"]}'
+    api /sightings --json '{"date": "2026-03-02", "bands": ["red", null, "metal", "green"]}'
+
+If a bird is let go in anything but its `bands`, add `released_with`. Here 5110 has lost its red band,
+and gets another:
+
+    api /captures --json '{"bird": "5110", "date": "2026-03-10", "bands": ["bare", "blue", "metal", "green"],
+      "released_with": ["red", "blue", "metal", "green"]}'
+
+Here it's given a new combination:
+
+    api /captures --json '{"bird": "5110", "date": "2026-03-20", "bands": ["red", "blue", "metal", "green"],
+      "released_with": ["white", "yellow", "metal", "green"]}'
+
+A later capture *follows on* from an earlier one if its `bands` or its `released_with` is the earlier
+one's `released_with`. If a bird has captures, a new one has to follow on from the one just before it by
+date, or the one just after it has to follow on from it. Otherwise its id may be mistyped, so it gets
+409 `other_bands`. Check the id, and then add `bands_changed`. Here 5110 has lost its white band, and is
+let go without one:
+
+    api /captures --json '{"bird": "5110", "date": "2026-04-01", "bands": ["bare", "yellow", "metal", "green"],
+      "bands_changed": true}'
+
+**A mistyped id can't be noticed while both birds wear the same bands,** as two chicks in metal alone do.
+
+A bird has one capture a day, so to correct its bands, withdraw it and post it again. A sighting has to
+fit one whole combination that the bird could have been wearing:
+
+| On | It could have been wearing |
+|-|-|
+| The day of a capture | That capture's `bands` or its `released_with` |
+| A day between two captures | The earlier one's `released_with` or the later one's `bands` |
+| A day after its last capture | That capture's `released_with` |
+
+So posting or withdrawing a capture can change whom an old sighting is credited to. This lists the
+sightings that 5110 could have given:
+
+    api '/sightings?bird=5110'
+
+**A loss goes unnoticed until the bird is caught again.** Until then, sightings of what it now wears
+aren't credited to it, so survival can still run low.
+
+## The API
+
+`bands` lists four places: upper left, lower left, upper right and lower right. Each is black, blue,
+brown, gray, green, orange, pink, purple, red, white, yellow, metal, or `bare` for no band. In a
+sighting, `null` is a place that couldn't be read.
+
+Anyone may join, and is a `visitor`, with no access, until a coordinator makes them an `observer`, a
+`bander` or a `coordinator`. Each role includes the ones before it.
+
+| Route | Role | What it does |
+|-|-|-|
+| `POST /join`, `POST /login` | | Takes `name` and `password`, and returns a `token` |
+| `POST /logout` | visitor | Ends the session |
+| `POST /password` | visitor | Takes `old_password` and `new_password`, ends all your sessions, and returns a new `token` |
+| `GET /team`, `PUT /team/:name` | coordinator | Lists the team, or sets someone's `role` |
+| `GET /seasons` | observer | Lists the seasons, earliest first |
+| `PUT`, `DELETE /seasons/:name` | coordinator | Sets a season's `first_day` and `last_day`, or removes it. A name of over 64 bytes gets 400 when it's set |
+| `POST /captures` | bander | Records a banding or a recapture: `bird`, `date` and `bands`, and optionally `released_with` and `bands_changed`. Replies with the `bird`, and in `same_bands_as`, the others with a capture that names its `released_with` |
+| `DELETE /birds/:id/captures/:date` | bander | Withdraws a capture. The bird's death, if it has one, stays |
+| `PUT`, `DELETE /birds/:id/death` | bander | Records the `date` of a death, with `"from_capture": true` if handling caused it, or withdraws it |
+| `GET /birds`, `GET /birds/:id` | observer | Shows the `bands` that it was released with at its latest capture by date, `caught_on`, `captures` (each with `date`, `bands` and `released_with`), `died_on` and `died_from_capture` |
+| `POST /sightings` | observer | Records a `date` and `bands`, and replies as the next route does |
+| `GET /sightings/:id` | observer | Shows its `status` (`credited`, `ambiguous` or `unmatched`), its `bird` and its `candidates` |
+| `GET /sightings` | observer | Lists them, last posted first. `?status=` filters them, and `?bird=` keeps those that the bird is a candidate for |
+| `DELETE /sightings/:id` | observer | Withdraws your own. A coordinator may withdraw anyone's |
+| `GET /histories`, `GET /histories/:id` | observer | Shows every bird's history, such as `"1011"`, or one bird's by season |
+| `GET /estimates`, `GET /estimates/:season` | observer | Shows the counts and estimates. `?records=captures` leaves out the sightings |
+| `GET /healthz` | | Says that the service is up |
+
+A capture, sighting, death or season with a date before 1900-01-01 gets 400 `early_date`, since its year
+must be mistyped. Any that an earlier release stored still count, and can be withdrawn.
+
+A second report of a bird's death replaces both its date and its `from_capture` mark. Deaths that were
+stored before there were marks are unmarked.
+
+`/birds` and `/sightings` come in pages: pass `?limit=` (up to 1,000), and a reply's `next` as
+`?from=`. A record's write is safe to retry for a day under an `Idempotency-Key` header. A retry's
+reply shows the birds that the record fits by then. An error is `{"error": code, "message": text}`.
+
+## Operating the service
+
+`COORDINATOR_NAME` and `COORDINATOR_PASSWORD` make the first coordinator. The other settings are `HOST`
+(127.0.0.1), `PORT` (8080), `HOSTS` (the names that it answers to), `DATA` (its folder, data/),
+`MIN_RESIGHTINGS` (10) and `DEMOTE` (below).
+
+### Removing a coordinator
+
+Coordinators can't change each other's roles, or their own. To remove one, first check `GET /team` for
+anyone whom they promoted, who could promote them again. Then stop the service, and start it with all
+of the names, with `/` between them. **Copy the names from `GET /team`,** since two can look alike.
+
+    DEMOTE=peter/spare tmp/main
+
+Before it serves any request, it makes them all visitors and ends all their sessions. Their records
+stay, in their names. This works on any account. If nobody has one of the names, the service says which,
+demotes nobody, and doesn't start. Then take the setting away, or every start will demote them again.
+They stay visitors until a coordinator gives them a role.
+
+Their passwords still log in. **After a stolen password, the only safe course is a new name,** since the
+thief can change the password too. Leave that account a visitor, and have its owner join again.
+
+### When no coordinator is left
+
+Start the service with a name that no account has, and a password:
+
+    COORDINATOR_NAME=david COORDINATOR_PASSWORD='another long password' tmp/main
+
+That adds a coordinator, who can give the others their roles back. `COORDINATOR_NAME` never gives the
+role to an account that already exists, even the first coordinator's.
 
 ## What's checked
 
@@ -252,27 +317,28 @@ are fewer records, so their range is usually wider, and more seasons have too fe
 The proofs assume that the store's tables and indexes work, and don't rule out a request that crashes
 or runs out of time.
 
-**Checked on every change, and not proved:** that its author has the role for it, and that a sighting
-is in its author's name.
+**Checked on every change, and not proved:** The store refuses a change whose author lacks the role for
+it, and a sighting that isn't in its author's name.
 
 **Only tested:**
-- Reading and checking requests, passing them (`?records=` too) and `MIN_RESIGHTINGS` to the proved
-  functions, and writing the JSON.
-- That the routes for sightings and seasons save or remove just the one that was asked for, and that
-  the reply to `POST /sightings` has the right candidates.
-- `/birds`, `/seasons`, `same_bands_as`, which sightings are on a page or pass `?status=`, and picking
-  one season out of `/estimates`.
-- Who may call each route, requests that race, and that acknowledged records survive crashes and disk
-  faults.
-- That `DEMOTE` demotes everyone that it names or nobody, and that no earlier token works after it or
+- Requests are read and checked correctly, and reach the proved functions along with `?records=` and
+  `MIN_RESIGHTINGS`. The JSON shows what those functions return.
+- The routes for sightings and seasons save or remove just the one that was asked for, and the reply to
+  `POST /sightings` has the right candidates.
+- `/birds`, `/seasons` and `same_bands_as` show what's stored. The right sightings are on each page and
+  pass `?status=`, and the right season is picked out of `/estimates`.
+- Each route refuses the roles that it isn't for. Requests that race keep the rules, and acknowledged
+  records survive crashes and disk faults.
+- `DEMOTE` demotes everyone that it names or nobody, and no earlier token works after it or
   `POST /password`. The compiler does check that no route uses the operator's power over every account.
-- That the estimates find the truth on simulated islands, where each bird is given its own combination,
-  and that survival stays within 0.02 of it when 5% of banded birds lose a band each year.
-- That the range holds the true population about 95% of the time. On those islands, with no bands lost,
-  it does in 112 of 120 seasons.
-- That `?records=captures` still finds the truth on islands where some birds are sighted far more often.
+- The estimates find the truth on simulated islands, where each bird is given its own combination, and
+  survival stays within 0.02 of it when 5% of banded birds lose a band each year.
+- The range holds the true population about 95% of the time. On those islands, with no bands lost, it
+  does in 112 of 120 seasons.
+- `?records=captures` still finds the truth on islands where some birds are sighted far more often.
 
-One test posts and withdraws drawn records, moves seasons and crashes the server, and after each step
-compares what it serves with the plain model in src/notebook.tests. Another, in
-src/scenes/access_model.tests, does the same for logins, roles, demotions and passwords. test/run.stet takes
-40 seasons and 20,000 birds through the built server.
+To run the proofs and the tests, use `stet prove` and `stet test --scripts`. The test in
+src/scenes/records_model.tests posts and withdraws drawn records, moves seasons and crashes the server,
+and after each step compares what it serves with the plain model in src/notebook.tests. The one in
+src/scenes/access_model.tests does the same for logins, roles, demotions and passwords. test/run.stet
+takes 40 seasons and 20,000 birds through the built server.

@@ -280,6 +280,7 @@ test "when every bird is caught, the range is just the population" {
 // ## Estimates from captures alone
 
 // Of 100 birds banded in 2020, the net catches both halves alike, but only the first is sighted.
+// This is README.md's first study.
 fn post_uneven_sightings() -> TestClient {
   rosemary = open_seasons(last_year: 2023)
   capture_each(rosemary, 1, 100, 2020)
