@@ -138,8 +138,13 @@ half of the first season's were ever sighted:
 | `all` | 110 | 181 | 146 to 216 | 0.906 |
 | `captures` | 80 | 200 | 147 to 253 | 1.000 |
 
-If the plain `population` is the lower one season after season, suspect the sightings. Captures alone
-are fewer records, so their range is usually wider, and more seasons have too few resightings.
+Captures alone are fewer records, so their range is usually wider, and more seasons have too few
+resightings.
+
+If the plain `population` is the lower one season after season, the sightings may be uneven. **But a
+lower plain figure isn't always the sightings' fault.** Poor first-year survival raises `population`, and
+can raise it more from captures alone. On ten simulated islands of 1,000 birds, where 30% survived their
+first year and 70% each later one, it averaged 1,098, and 1,378 from captures alone.
 
 ## When a band is lost or replaced
 
@@ -186,7 +191,8 @@ sightings that 5110 could have given:
     api '/sightings?bird=5110'
 
 **A loss goes unnoticed until the bird is caught again.** Until then, sightings of what it now wears
-aren't credited to it, so survival can still run low.
+aren't credited to it, so survival can still run low. They can even be credited to another bird that
+wears those bands.
 
 ## The API
 
@@ -220,18 +226,34 @@ Anyone may join, and is a `visitor`, with no access, until a coordinator makes t
 A capture, sighting, death or season with a date before 1900-01-01 gets 400 `early_date`, since its year
 must be mistyped. Any that an earlier release stored still count, and can be withdrawn.
 
-A second report of a bird's death replaces both its date and its `from_capture` mark. Deaths that were
+A death from capture counts only in the season that has its date, so one that's dated the morning after a
+season ends isn't taken out of that season's `released`. A second report of a death replaces both its
+date and its `from_capture` mark, so **a second report without the mark clears it.** Deaths that were
 stored before there were marks are unmarked.
 
+A bird stops being a candidate for sightings after the 20th calendar year from its last capture. That
+limit holds even when a later death is recorded.
+
 `/birds` and `/sightings` come in pages: pass `?limit=` (up to 1,000), and a reply's `next` as
-`?from=`. A record's write is safe to retry for a day under an `Idempotency-Key` header. A retry's
-reply shows the birds that the record fits by then. An error is `{"error": code, "message": text}`.
+`?from=`. A short page may not be the last, so follow `next` until it's null.
+
+A record's write is safe to retry for a day under an `Idempotency-Key` header. A retry's reply shows the
+birds that the record fits by then. An error is `{"error": code, "message": text}`.
 
 ## Operating the service
 
 `COORDINATOR_NAME` and `COORDINATOR_PASSWORD` make the first coordinator. The other settings are `HOST`
 (127.0.0.1), `PORT` (8080), `HOSTS` (the names that it answers to), `DATA` (its folder, data/),
 `MIN_RESIGHTINGS` (10) and `DEMOTE` (below).
+
+Results slow down when many birds look alike. They take about 3 seconds after 40 seasons that each band
+500 chicks in metal alone.
+
+### Backups
+
+Withdrawn records aren't kept, so only a backup can show what was erased by mistake. Take backups, by
+stopping the service and copying its data folder. **Stop the service before restoring one,** or it may
+acknowledge records that are gone after its next start.
 
 ### Removing a coordinator
 
